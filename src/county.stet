@@ -1,0 +1,69 @@
+// The county's radio system, as the operator's file describes it.
+import json { Json }
+
+// A name is one word of a reply, so it can't hold a space or the punctuation that replies use.
+pub type Name = Text
+  where is_name(it), "must be a letter and then up to 31 letters, digits or hyphens"
+
+fn is_name(text: Str) -> Bool {
+  1 <= text.size <= 32
+    and text[0].is_letter()
+    and text.bytes.all(byte => byte.is_letter() or byte.is_digit() or byte == '-')
+}
+
+// A hilltop receiver, and the transmitter that reaches the radios that it hears.
+pub data Site { name: Name, transmitter: Name }
+
+// A site's position in the county's list.
+pub type SiteId = Size
+
+// Two transmitters whose coverage overlaps, in either order.
+pub type Overlap = (Name, Name)
+
+pub data County is Json {
+  transmitters: List<Name>,
+  overlaps: List<Overlap>,  // This has no default, since leaving it out would allow any keying.
+  sites: List<Site>,
+}
+
+pub type Mistake =
+  | no_sites
+  | repeated_site(Name)
+  | repeated_transmitter(Name)
+  | unknown_transmitter(Name)
+  | overlaps_itself(Name)
+
+pub Mistake is Shown {
+  fn text(self) -> LogLine {
+    match self {
+      :no_sites => "the county has no sites"
+      :repeated_site(name) => "the site {name} is listed twice"
+      :repeated_transmitter(name) => "the transmitter {name} is listed twice"
+      :unknown_transmitter(name) => "{name} isn't one of the county's transmitters"
+      :overlaps_itself(name) => "an overlap names {name} twice"
+    }
+  }
+}
+
+// A misspelled overlap would protect nothing, so every name has to match.
+pub fn County.validate(self) {
+  if @sites.is_empty() { fail Mistake.no_sites }
+  for site in @sites {
+    if @sites.count(other => other.name == site.name) > 1 { fail Mistake.repeated_site(site.name) }
+    @check_transmitter(site.transmitter)
+  }
+
+  for name in @transmitters {
+    if @transmitters.count(other => other == name) > 1 { fail Mistake.repeated_transmitter(name) }
+  }
+
+  for (first, second) in @overlaps {
+    @check_transmitter(first)
+    @check_transmitter(second)
+    if first == second { fail Mistake.overlaps_itself(first) }
+  }
+}
+
+fn County.check_transmitter(self, name: Name) {
+  if not @transmitters.has(name) { fail Mistake.unknown_transmitter(name) }
+}

@@ -1,0 +1,34 @@
+import ./fixtures { sample_county }
+
+fn validate_after(change: fn(edit County)) {
+  var county = sample_county()
+  change(edit county)
+  county.validate()
+}
+
+test "the sample county is valid" { sample_county().validate() }
+
+test "a county whose names don't add up is refused" {
+  expect validate_after(county => county.sites.clear()) fails Mistake.no_sites
+  expect validate_after(county => county.sites[1].name = "ridge") fails Mistake.repeated_site(
+    "ridge"
+  )
+  expect validate_after(
+    county => county.transmitters.push("north")
+  ) fails Mistake.repeated_transmitter("north")
+  expect validate_after(
+    county => county.sites[0].transmitter = "east"
+  ) fails Mistake.unknown_transmitter("east")
+  expect validate_after(
+    county => county.overlaps.push(("north", "suoth"))
+  ) fails Mistake.unknown_transmitter("suoth")
+  expect validate_after(
+    county => county.overlaps.push(("north", "north"))
+  ) fails Mistake.overlaps_itself("north")
+}
+
+test "a name is one short word" {
+  expect is_name(each("a", "Hill-2"))
+  expect not is_name(each("", "-", "2nd", "big hill", "a=b", "a,b", "é"))
+  expect is_name("a".repeat(32)) and not is_name("a".repeat(33))
+}
