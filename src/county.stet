@@ -26,6 +26,8 @@ pub data County is Json {
   sites: List<Site>,
 }
 
+pub fn County.find_site(self, name: Str) -> SiteId? { @sites.find_where(site => site.name == name) }
+
 pub type Mistake =
   | no_sites
   | repeated_site(Name)

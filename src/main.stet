@@ -8,6 +8,7 @@ import system
 import tasks
 import server/config
 import server/listener
+import ./access
 import ./county { County }
 import ./talk
 
@@ -27,12 +28,13 @@ fn main() {
   system.private_file_modes()  // so that this machine's other users can't read what it saves
   options = cli.read<Options>("voter")
   county = read_county(options.county)
+  roster = access.read_roster(county)
   has_listened = listener.serve(
     options.listen.host,
     options.listen.port,
     talk.options,
     port => Console.line("listening on {options.listen.line_with_port(port)}"),
-    connection => talk.handle_connection(edit connection, county),
+    connection => talk.handle_connection(edit connection, roster, county),
     talk.send_goodbye,
   )
   if not has_listened { tasks.quit(1) }

@@ -1,13 +1,28 @@
 // These tests run the real main on a simulated network, disk and clock.
-import server/scenarios { checkpoint, send_sigterm, write_bytes }
+import server/scenarios { checkpoint, close, send_sigterm, start, write_bytes }
 import ./fixtures { county_file }
 
 with scenarios
 
+const site_names: List<Text> = ["ridge", "quarry", "town", "lake"]
+const console_names: List<Text> = ["ann", "bo", "cy"]
+
+fn token_of(name: Str) -> Text { "the-test-token-of-{name}" }
+fn token_list(names: [Text]) -> Text { names.map(name => "{name}:{token_of(name)}").join(",") }
+
 fn with_server(scenario: fn()) {
+  site_tokens = "SITE_TOKENS={token_list(site_names)}"
+  console_tokens = "CONSOLE_TOKENS={token_list(console_names)}"
   scenarios.run(
     main,
-    settings: ["--listen", "127.0.0.1:8090", "--county", "county.json"],
+    settings: [
+      "--listen",
+      "127.0.0.1:8090",
+      "--county",
+      "county.json",
+      site_tokens,
+      console_tokens,
+    ],
     files: [("county.json", county_file)],
     scenario,
   )
@@ -18,8 +33,52 @@ fn send(connection: Str, request: Str) -> Text {
   write_bytes(connection, "{request}\n", 1s).bytes().utf8_lossy().trim_end()
 }
 
+// Opens a new connection for each of these sites and consoles, under its name.
+fn sign_in(names: [Str]) {
+  for name in names {
+    role = if site_names.has(name) { "SITE" } else { "CONSOLE" }
+    expect send(name, "{role} {token_of(name)}") == "OK"
+  }
+}
+
+test "a client that doesn't sign in is disconnected, and its later lines aren't run" {
+  with_server(() => {
+    for line in ["SITES", "", "CONSOLE", "CONSOLE guess", "CONSOLE the-test-token-of-ridge"] {
+      reply = write_bytes("stranger", "{line}\nSITES\n", 1s)
+      expect reply.bytes() == "ERR denied\n"
+      expect reply.is_closed()
+      close("stranger")
+    }
+  })
+}
+
+test "a mistyped line doesn't end a session" {
+  with_server(() => {
+    sign_in(["ann"])
+    expect send("ann", "HELLO") == "ERR unknown"
+    expect send("ann", "SITES please") == "ERR bad"
+    expect send("ann", "SITES\r").starts_with("OK 4")
+  })
+}
+
+test "the server won't start with tokens that don't fit the county" {
+  with_server(() => {
+    send_sigterm()
+    since = checkpoint()
+    start([
+      each(
+        "SITE_TOKENS=nowhere:the-test-token-of-nowhere",
+        "CONSOLE_TOKENS=a=b:the-test-token-of-ann",
+        "CONSOLE_TOKENS=ann:the-test-token-of-ridge",
+      ),
+    ])
+    expect since.exit_codes() == [2]
+  })
+}
+
 test "the sites are listed in the county's order" {
   with_server(() => {
+    sign_in(["ann"])
     expect send("ann", "SITES") == """
       OK 4
       ridge transmitter=north
@@ -32,7 +91,7 @@ test "the sites are listed in the county's order" {
 
 test "a shutdown doesn't wait for an idle client" {
   with_server(() => {
-    expect send("ann", "SITES").starts_with("OK")
+    sign_in(["ann", "ridge"])
     since = checkpoint()
     send_sigterm()
     expect since.exit_codes() == [0]

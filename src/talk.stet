@@ -1,7 +1,9 @@
-// Handles one connection: it reads each line, and sends the reply.
+// Handles one connection: it signs the client in, and then replies to each line.
 import net
 import server/listener
+import ./access { Client, Roster }
 import ./county { County }
+import ./protocol
 
 const max_line_size = 4_096
 
@@ -10,13 +12,32 @@ pub const options: listener.Options = listener.Options {
   shutdown_timeout: 4s,
 }
 
-pub fn handle_connection(edit connection: listener.Connection, county: County) {
+pub fn handle_connection(edit connection: listener.Connection, roster: Roster, county: County) {
+  _ = sign_in(edit connection, roster) catch access.Refusal(reason) {
+    return connection.send("ERR {reason.name}\n")
+  }
+
+  connection.send("OK\n")
+  connection.idle_timeout = forever  // A night can be quiet. TCP keepalive drops a dead client.
   loop {
     connection.mark_idle()  // A shutdown doesn't wait for a connection that is between requests.
-    if connection.read_line(max_line_size) != "SITES" { return connection.send("ERR unknown\n") }
-    connection.send("OK {county.sites.size}\n")
-    for site in county.sites {
-      connection.send("{site.name} transmitter={site.transmitter}\n")
+    line = connection.read_line(max_line_size)
+    reply = respond(county, line) catch reason { "ERR {reason.name}" }
+    connection.send("{reply}\n")
+  }
+}
+
+fn sign_in(edit connection: listener.Connection, roster: Roster) -> Client {
+  connection.mark_idle()
+  line = connection.read_line(max_line_size)
+  roster.identify(connection.socket, protocol.parse_sign_in(line) else fail access.Refusal.denied)
+}
+
+fn respond(county: County, line: [u8]) -> Text {
+  match protocol.parse(line) {
+    :query(:sites) => {
+      lines = county.sites.map(site => "{site.name} transmitter={site.transmitter}")
+      "OK {lines.size}\n{lines.join("\n")}"
     }
   }
 }
