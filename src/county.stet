@@ -20,10 +20,23 @@ pub type SiteId = Size
 // Two transmitters whose coverage overlaps, in either order.
 pub type Overlap = (Name, Name)
 
+// A threshold of 0 would make silence usable, and a margin of 0 would let equal sites take turns.
+pub type Points = Int where 1 <= it <= 100
+
+// A length of time in frames, of up to a day.
+pub type Period = Int where 1 <= it <= 864_000
+
+pub data Tuning {
+  usable_quality: Points = 20,  // A signal of at least this quality is usable.
+  margin: Points = 10,          // A rival has to be better by at least this much,
+  hold_frames: Period = 5,      // for this many frames in a row.
+}
+
 pub data County is Json {
   transmitters: List<Name>,
   overlaps: List<Overlap>,  // This has no default, since leaving it out would allow any keying.
   sites: List<Site>,
+  tuning: Tuning = Tuning {},
 }
 
 pub fn County.find_site(self, name: Str) -> SiteId? { @sites.find_where(site => site.name == name) }

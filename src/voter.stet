@@ -1,0 +1,140 @@
+// Chooses one receiver in each frame.
+import ./county { SiteId, Tuning }
+import ./signal { Quality }
+
+// What each site heard in one frame, or none if it didn't report in time.
+pub type Readings = List<Quality?>
+
+// Why a site was selected.
+pub type Reason =
+  | best      // Nothing was selected, and it had the best signal.
+  | better    // It stayed better than the selected site by the margin.
+  | fallback  // The selected site dropped out, and this was the best that remained.
+
+pub data Selection { site: SiteId, reason: Reason }
+
+pub data Receiver {
+  quality: Quality? = none,
+  lead: Size = 0,  // For how many frames in a row it has beaten the selected site by the margin.
+}
+
+pub type Voter {
+  pub readonly tuning: Tuning,
+  pub readonly receivers: List<Receiver>,
+  pub readonly selection: Selection? = none,
+}
+  // Something is selected whenever a receiver has a usable signal,
+  claim if @selection is none {
+    every receiver in @receivers { not can_carry(receiver, @tuning) }
+  }
+  // and it's such a receiver.
+  claim if @selection is some(selected) {
+    selected.site < @receivers.size and can_carry(@receivers[selected.site], @tuning)
+  }
+
+spec fn can_carry(receiver: Receiver, tuning: Tuning) -> Bool {
+  receiver.quality is some(quality) and quality >= tuning.usable_quality
+}
+
+pub fn Voter.new(site_count: Size, tuning: Tuning) -> Voter {
+  Voter { tuning, receivers: List.filled(site_count, Receiver {}) }
+}
+
+// Votes on the next frame.
+pub fn Voter.vote(edit self, readings: Readings) {
+  require readings.size == @receivers.size
+  claim @receivers.size == readings.size
+  claim every site, reading in readings { @receivers[site].quality == reading }
+
+  // A call starts on the clearest site.
+  claim if old @selection is none and @selection is some(selected) {
+    is_clearest(selected.site, @receivers, @tuning, 0)
+  }
+
+  to_beat = if @selection is some(selected) { readings[selected.site] } else { none }
+  @settle(List.filled_by(readings.size, site => {
+    @receivers[site].after(readings[site], to_beat, @tuning)
+  }))
+}
+
+// Replaces the receivers, and chooses among them again.
+fn Voter.settle(edit self, take receivers: List<Receiver>) {
+  selection = choose(receivers, @selection, @tuning)
+
+  // A lead over one site says nothing about the next.
+  @receivers = if selection?.site == @selection?.site {
+    receivers
+  } else {
+    receivers.map(receiver => Receiver { ..receiver, lead: 0 })
+  }
+
+  @selection = selection
+}
+
+fn choose(receivers: [Receiver], current: Selection?, tuning: Tuning) -> Selection? {
+  best = try clearest(receivers, tuning, min_lead: 0)
+  selected = current else return Selection { site: best, reason: :best }
+  if receivers[selected.site].bid(tuning) is none {
+    return Selection { site: best, reason: :fallback }
+  }
+
+  rival = clearest(receivers, tuning, min_lead: tuning.hold_frames) else return selected
+  Selection { site: rival, reason: :better }
+}
+
+// The highest bidder of those with such a lead. A tie goes to the site that's listed first.
+fn clearest(receivers: [Receiver], tuning: Tuning, min_lead: Size) -> SiteId? {
+  claim if result is none {
+    every receiver in receivers { not contends(receiver, tuning, min_lead) }
+  }
+
+  claim if result is some(site) { is_clearest(site, receivers, tuning, min_lead) }
+
+  var best: SiteId? = none, best_bid = 0
+  for site, receiver in receivers {
+    invariant if best is some(leader) {
+      leader < site
+        and contends(receivers[leader], tuning, min_lead)
+        and best_bid == heard(receivers[leader])
+    } else {
+      best_bid == 0
+    }
+
+    invariant every done in 0..site {
+      if contends(receivers[done], tuning, min_lead) { heard(receivers[done]) <= best_bid }
+    }
+
+    if receiver.lead >= min_lead and receiver.bid(tuning) is some(bid) and bid > best_bid {
+      best = site
+      best_bid = bid
+    }
+  }
+
+  best
+}
+
+spec fn heard(receiver: Receiver) -> Int { receiver.quality else 0 }
+
+spec fn contends(receiver: Receiver, tuning: Tuning, min_lead: Int) -> Bool {
+  can_carry(receiver, tuning) and receiver.lead >= min_lead
+}
+
+spec fn is_clearest(site: SiteId, receivers: [Receiver], tuning: Tuning, min_lead: Int) -> Bool {
+  site < receivers.size
+    and contends(receivers[site], tuning, min_lead)
+    and every other in receivers {
+      if contends(other, tuning, min_lead) { heard(other) <= heard(receivers[site]) }
+    }
+}
+
+// The quality with which it takes part in the vote, or none if it's out.
+fn Receiver.bid(self, tuning: Tuning) -> Quality? {
+  quality = try @quality
+  if quality >= tuning.usable_quality { quality } else { none }
+}
+
+// The receiver after one more frame, in which the selected site heard `to_beat`.
+fn Receiver.after(self, quality: Quality?, to_beat: Quality?, tuning: Tuning) -> Receiver {
+  is_ahead = quality is some(own) and to_beat is some(other) and own - other >= tuning.margin
+  Receiver { quality, lead: if is_ahead { @lead + 1 } else { 0 } }
+}

@@ -1,0 +1,56 @@
+const tuning = Tuning { usable_quality: 20, margin: 10, hold_frames: 3 }
+
+// Votes on frames such as "50 70 -, 50 65 0", where a dash is a missing report. Returns the site
+// that was selected in each, as a letter, or a dot if there was none.
+fn Voter.play(edit self, frames: Str) -> Text {
+  var selected = ""
+  for frame in frames.split(',') {
+    @vote(frame.words().map(word => Quality.of(try word.to_int())))
+    selected.add(if @selection is some(selection) { ["a", "b", "c"][selection.site] } else { "." })
+  }
+
+  selected
+}
+
+fn play(frames: Str) -> Text {
+  var voter = Voter(3, tuning)
+  voter.play(frames)
+}
+
+test "the clearest usable signal is selected at once" {
+  expect play("0 - 19, 20 - 19, - - -, 30 70 50") == ".a.b"
+}
+
+test "a tie goes to the site that's listed first, and never unseats the selected site" {
+  expect play("0 50 50, 50 50 50, 50 50 50, 50 50 50") == "bbbb"
+}
+
+test "a rival takes over once it has been better by the margin for the hold time" {
+  expect play("50 0 0, 50 60 0, 50 60 0, 50 60 0") == "aaab"
+  expect play("50 0 0, 50 59 0, 50 59 0, 50 59 0, 50 59 0") == "aaaaa"
+}
+
+test "a rival that dips or misses a report starts again" {
+  dip = each("59", "-")
+  expect play("50 0 0, 50 99 0, 50 99 0, 50 {dip} 0, 50 99 0, 50 99 0, 50 99 0") == "aaaaaab"
+}
+
+test "two rivals can't pool their leads" {
+  expect play("50 0 0, 50 90 0, 50 90 0, 50 0 90, 50 0 90, 50 90 0") == "aaaaaa"
+}
+
+test "the clearest rival with a full lead wins, and the others start again" {
+  expect play("50 0 0, 50 60 70, 50 60 70, 50 60 70") == "aaac"
+  expect play("50 0 0, 50 60 0, 50 60 90, 50 60 90, 50 60 90, 50 60 90, 50 60 90") == "aaabbbc"
+}
+
+test "when the selected site drops out, the best of the rest takes over at once" {
+  expect play("90 30 40, {each("19", "-")} 30 40") == "ac"
+}
+
+test "each selection has its reason" {
+  var voter = Voter(3, tuning)
+  expect voter.play("50 0 0, 50 60 0") == "aa" and voter.selection?.reason == :best
+  expect voter.play("50 60 0, 50 60 0") == "ab" and voter.selection?.reason == :better
+  expect voter.play("50 0 0") == "a" and voter.selection?.reason == :fallback
+}
