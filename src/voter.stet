@@ -22,6 +22,7 @@ pub type Voter {
   pub readonly tuning: Tuning,
   pub readonly receivers: List<Receiver>,
   pub readonly selection: Selection? = none,
+  history: ProofOnly<List<Readings>> = proof_only([]),  // Every frame so far, for the claims.
 }
   // Something is selected whenever a receiver has a usable signal,
   claim if @selection is none {
@@ -31,6 +32,35 @@ pub type Voter {
   claim if @selection is some(selected) {
     selected.site < @receivers.size and can_carry(@receivers[selected.site], @tuning)
   }
+  // No receiver is credited with a lead that it hasn't had.
+  claim every site, receiver in @receivers {
+    if @selection is some(selected) {
+      stayed_better(@history, site, selected.site, @tuning.margin, receiver.lead)
+    } else {
+      receiver.lead == 0
+    }
+  }
+
+spec fn is_better(readings: Readings, rival: Int, selected: Int, margin: Int) -> Bool {
+  0 <= rival < readings.size
+    and 0 <= selected < readings.size
+    and readings[rival] is some(high)
+    and readings[selected] is some(low)
+    and high >= low + margin
+}
+
+// Whether the rival was better by the margin in each of the latest `frames` frames.
+spec fn stayed_better(
+  history: [Readings],
+  rival: Int,
+  selected: Int,
+  margin: Int,
+  frames: Int,
+) -> Bool {
+  frames <= history.size and every frame in history.size - frames..history.size {
+    is_better(history[frame], rival, selected, margin)
+  }
+}
 
 spec fn can_carry(receiver: Receiver, tuning: Tuning) -> Bool {
   receiver.quality is some(quality) and quality >= tuning.usable_quality
@@ -51,24 +81,32 @@ pub fn Voter.vote(edit self, readings: Readings) {
     is_clearest(selected.site, @receivers, @tuning, 0)
   }
 
-  to_beat = if @selection is some(selected) { readings[selected.site] } else { none }
-  @settle(List.filled_by(readings.size, site => {
-    @receivers[site].after(readings[site], to_beat, @tuning)
-  }))
-}
-
-// Replaces the receivers, and chooses among them again.
-fn Voter.settle(edit self, take receivers: List<Receiver>) {
-  selection = choose(receivers, @selection, @tuning)
-
-  // A lead over one site says nothing about the next.
-  @receivers = if selection?.site == @selection?.site {
-    receivers
-  } else {
-    receivers.map(receiver => Receiver { ..receiver, lead: 0 })
+  // A site that can still carry the call loses it only to a rival that has stayed better.
+  claim @history == old @history + [readings]
+  claim if old @selection is some(was) and can_carry(@receivers[was.site], @tuning) {
+    @selection is some(now)
+      and (now.site == was.site
+        or stayed_better(@history, now.site, was.site, @tuning.margin, @tuning.hold_frames))
   }
 
-  @selection = selection
+  to_beat = if @selection is some(selected) { readings[selected.site] } else { none }
+  var receivers = List.filled_by(readings.size, site => {
+    @receivers[site].after(readings[site], to_beat, @tuning)
+  })
+
+  @selection = settle(edit receivers, @selection, @tuning)
+  @receivers = receivers
+  @history = proof_only(@history + [readings])
+}
+
+// Returns the new selection. If that's another site, the leads over the old one are forgotten.
+fn settle(edit receivers: List<Receiver>, current: Selection?, tuning: Tuning) -> Selection? {
+  selection = choose(receivers, current, tuning)
+  if selection?.site != current?.site {
+    receivers = receivers.map(receiver => Receiver { ..receiver, lead: 0 })
+  }
+
+  selection
 }
 
 fn choose(receivers: [Receiver], current: Selection?, tuning: Tuning) -> Selection? {
