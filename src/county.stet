@@ -1,5 +1,6 @@
 // The county's radio system, as the operator's file describes it.
 import json { Json }
+import ./signal { Quality }
 
 // A name is one word of a reply, so it can't hold a space or the punctuation that replies use.
 pub type Name = Text
@@ -26,10 +27,20 @@ pub type Points = Int where 1 <= it <= 100
 // A length of time in frames, of up to a day.
 pub type Period = Int where 1 <= it <= 864_000
 
+// Every signal is flat for one frame.
+pub type StuckPeriod = Period where it >= 2
+
 pub data Tuning {
   usable_quality: Points = 20,  // A signal of at least this quality is usable.
-  margin: Points = 10,          // A rival has to be better by at least this much,
-  hold_frames: Period = 5,      // for this many frames in a row.
+  margin: Points = 10,  // A rival has to be better by at least this much,
+  hold_frames: Period = 5,  // for this many frames in a row.
+  flat_band: Quality = 4,  // A receiver is stuck if its usable signal varies by no more than this,
+  stuck_frames: StuckPeriod = 300,  // for this many frames.
+}
+
+pub fn Tuning.usable(self, reading: Quality?) -> Quality? {
+  quality = try reading
+  if quality >= @usable_quality { quality } else { none }
 }
 
 pub data County is Json {

@@ -1,5 +1,6 @@
 // Chooses one receiver in each frame.
 import ./county { SiteId, Tuning }
+import ./flat_run { FlatRun }
 import ./signal { Quality }
 
 // What each site heard in one frame, or none if it didn't report in time.
@@ -13,8 +14,11 @@ pub type Reason =
 
 pub data Selection { site: SiteId, reason: Reason }
 
+pub type Health = ok | stuck
+
 pub data Receiver {
   quality: Quality? = none,
+  flat_run: FlatRun = FlatRun(),
   lead: Size = 0,  // For how many frames in a row it has beaten the selected site by the margin.
 }
 
@@ -24,7 +28,7 @@ pub type Voter {
   pub readonly selection: Selection? = none,
   history: ProofOnly<List<Readings>> = proof_only([]),  // Every frame so far, for the claims.
 }
-  // Something is selected whenever a receiver has a usable signal,
+  // Something is selected whenever a healthy receiver has a usable signal,
   claim if @selection is none {
     every receiver in @receivers { not can_carry(receiver, @tuning) }
   }
@@ -63,7 +67,9 @@ spec fn stayed_better(
 }
 
 spec fn can_carry(receiver: Receiver, tuning: Tuning) -> Bool {
-  receiver.quality is some(quality) and quality >= tuning.usable_quality
+  receiver.quality is some(quality)
+    and quality >= tuning.usable_quality
+    and receiver.flat_run.frames < tuning.stuck_frames
 }
 
 pub fn Voter.new(site_count: Size, tuning: Tuning) -> Voter {
@@ -165,14 +171,21 @@ spec fn is_clearest(site: SiteId, receivers: [Receiver], tuning: Tuning, min_lea
     }
 }
 
+pub fn Receiver.health(self, tuning: Tuning) -> Health {
+  if @flat_run.is_stuck(tuning) { :stuck } else { :ok }
+}
+
 // The quality with which it takes part in the vote, or none if it's out.
 fn Receiver.bid(self, tuning: Tuning) -> Quality? {
-  quality = try @quality
-  if quality >= tuning.usable_quality { quality } else { none }
+  if @health(tuning) is :ok { tuning.usable(@quality) } else { none }
 }
 
 // The receiver after one more frame, in which the selected site heard `to_beat`.
 fn Receiver.after(self, quality: Quality?, to_beat: Quality?, tuning: Tuning) -> Receiver {
   is_ahead = quality is some(own) and to_beat is some(other) and own - other >= tuning.margin
-  Receiver { quality, lead: if is_ahead { @lead + 1 } else { 0 } }
+  Receiver {
+    quality,
+    flat_run: @flat_run.after(quality, tuning),
+    lead: if is_ahead { @lead + 1 } else { 0 },
+  }
 }

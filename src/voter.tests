@@ -1,4 +1,10 @@
-const tuning = Tuning { usable_quality: 20, margin: 10, hold_frames: 3 }
+const tuning = Tuning {
+  usable_quality: 20,
+  margin: 10,
+  hold_frames: 3,
+  flat_band: 4,
+  stuck_frames: 8,
+}
 
 // Votes on frames such as "50 70 -, 50 65 0", where a dash is a missing report. Returns the site
 // that was selected in each, as a letter, or a dot if there was none.
@@ -53,4 +59,30 @@ test "each selection has its reason" {
   expect voter.play("50 0 0, 50 60 0") == "aa" and voter.selection?.reason == :best
   expect voter.play("50 60 0, 50 60 0") == "ab" and voter.selection?.reason == :better
   expect voter.play("50 0 0") == "a" and voter.selection?.reason == :fallback
+}
+
+fn times(count: Size, frames: Str) -> Text { List.filled(count, frames).join(",") }
+
+test "a flat carrier is sidelined, and the weaker call beneath it is heard" {
+  expect play(times(5, "90 30 0, 94 40 0")) == "aaaaaaabbb"
+}
+
+test "a lone carrier leaves nothing selected" { expect play(times(9, "90 0 0")) == "aaaaaaa.." }
+
+test "a long call that wanders is never sidelined" {
+  expect play(times(500, "90 0 0, 95 0 0")) == "a".repeat(1000)
+}
+
+test "a carrier that flickers or loses reports is sidelined all the same" {
+  expect play(times(9, "90 0 0, {each("0", "-")} 0 0")) == "a.a.a.a.a.a.a....."
+}
+
+test "a stuck receiver comes back as soon as its signal moves" {
+  expect play("{times(9, "50 0 0")}, 54 0 0, 55 0 0") == "aaaaaaa...a"
+}
+
+test "a stuck receiver comes back after a second of quiet" {
+  var voter = Voter(3, tuning)
+  expect voter.play("{times(8, "50 0 0")}, {times(9, "0 0 0")}, 50 0 0").ends_with(".")
+  expect voter.play("{times(10, "0 0 0")}, 50 0 0").ends_with("a")
 }
