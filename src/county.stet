@@ -30,7 +30,11 @@ pub type Period = Int where 1 <= it <= 864_000
 // Every signal is flat for one frame.
 pub type StuckPeriod = Period where it >= 2
 
+// A report may arrive this many frames after the end of the frame that it's about.
+pub type Delay = Int where 0 <= it <= 600
+
 pub data Tuning {
+  align_frames: Delay = 3,
   usable_quality: Points = 20,  // A signal of at least this quality is usable.
   margin: Points = 10,  // A rival has to be better by at least this much,
   hold_frames: Period = 5,  // for this many frames in a row.

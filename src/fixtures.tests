@@ -6,3 +6,6 @@ import ./county { County }
 pub const county_file: [u8] = embed "../county.json"
 
 pub fn sample_county() -> County { json.decode<County>(county_file) }
+
+pub const ridge = 0
+pub const lake = 3

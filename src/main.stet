@@ -9,7 +9,9 @@ import tasks
 import server/config
 import server/listener
 import ./access
+import ./controller { Controller }
 import ./county { County }
+import ./live { Live }
 import ./talk
 
 data Options is cli.Cli {
@@ -23,19 +25,24 @@ fn read_county(file: cli.File) -> County {
   county
 }
 
+fn serve(address: net.Address, roster: access.Roster) {
+  has_listened = listener.serve(
+    address.host,
+    address.port,
+    talk.options,
+    port => Console.line("listening on {address.line_with_port(port)}"),
+    connection => talk.handle_connection(edit connection, roster),
+    talk.send_goodbye,
+    background: live.keep_time,
+  )
+  if not has_listened { tasks.quit(1) }
+}
+
 // The exit code is 2 for a bad setting, and 1 for any other failure.
 fn main() {
   system.private_file_modes()  // so that this machine's other users can't read what it saves
   options = cli.read<Options>("voter")
   county = read_county(options.county)
   roster = access.read_roster(county)
-  has_listened = listener.serve(
-    options.listen.host,
-    options.listen.port,
-    talk.options,
-    port => Console.line("listening on {options.listen.line_with_port(port)}"),
-    connection => talk.handle_connection(edit connection, roster, county),
-    talk.send_goodbye,
-  )
-  if not has_listened { tasks.quit(1) }
+  with Live = live.new(Controller(county)) { serve(options.listen, roster) }
 }

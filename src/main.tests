@@ -1,5 +1,6 @@
 // These tests run the real main on a simulated network, disk and clock.
-import server/scenarios { checkpoint, close, send_sigterm, start, write_bytes }
+import tasks
+import server/scenarios { checkpoint, close, send_sigterm, start, wait, write_bytes }
 import ./fixtures { county_file }
 
 with scenarios
@@ -81,10 +82,10 @@ test "the sites are listed in the county's order" {
     sign_in(["ann"])
     expect send("ann", "SITES") == """
       OK 4
-      ridge transmitter=north
-      quarry transmitter=north
-      town transmitter=central
-      lake transmitter=south
+      ridge transmitter=north health=ok quality=- late=0
+      quarry transmitter=north health=ok quality=- late=0
+      town transmitter=central health=ok quality=- late=0
+      lake transmitter=south health=ok quality=- late=0
       """
   })
 }
@@ -96,5 +97,71 @@ test "a shutdown doesn't wait for an idle client" {
     send_sigterm()
     expect since.exit_codes() == [0]
     expect checkpoint().at - since.at < 1000
+  })
+}
+
+// ## Voting
+
+fn current_frame() -> Int {
+  send("ann", "TIME").trim_prefix("OK ").to_int() else panic("TIME didn't give a number")
+}
+
+// The value of one field of STATUS.
+fn status(field: Str) -> Text {
+  reply = send("ann", "STATUS")
+  reply.words().filter_map(word => word.strip_prefix("{field}=")).join("")
+}
+
+test "a scripted call moves to the site that becomes clearer" {
+  with_server(() => {
+    sign_in(["ann", "ridge", "lake"])
+    expect send("ridge", "REPORT now 80x20 40x20") == "OK accepted=40 late=0"
+    expect send("lake", "REPORT now 60x39") == "OK accepted=39 late=0"
+    wait(1s)
+    expect status("selected") == "ridge" and status("reason") == "best"
+    expect send("ann", "SITES").contains("lake transmitter=south health=ok quality=60 late=0")
+    wait(2s)
+    expect status("selected") == "lake" and status("reason") == "better"
+    wait(2s)
+    expect status("selected") == "-" and status("reason") == "-"
+  })
+}
+
+test "a clear site on a slow link wins the start of a call from a weak one on a fast link" {
+  with_server(() => {
+    sign_in(["ann", "ridge", "lake"])
+    first = current_frame() + 1
+    _ = tasks.all(
+      () => send("ridge", "REPORT {first} 55x30"),
+      () => {
+        wait(250ms)
+        send("lake", "REPORT {first} 60x30")
+      },
+    )
+    wait(1s)
+    expect status("selected") == "lake" and status("reason") == "best"
+  })
+}
+
+test "late reports are counted, and those from the far future are refused" {
+  with_server(() => {
+    sign_in(["ann", "ridge"])
+    wait(2s)
+    expect send("ridge", "REPORT 0 90x5") == "OK accepted=0 late=5"
+    expect send("ridge", "REPORT 72057594037927936 90x600") == "ERR early"
+    expect send("ann", "SITES").contains("ridge transmitter=north health=ok quality=- late=5")
+    expect send("ann", "REPORT now 90") == "ERR forbidden"
+  })
+}
+
+test "a dead carrier is sidelined after thirty seconds" {
+  with_server(() => {
+    sign_in(["ann", "town"])
+    expect send("town", "REPORT now 90x600") == "OK accepted=600 late=0"
+    wait(29s)
+    expect status("selected") == "town"
+    wait(2s)
+    expect status("selected") == "-"
+    expect send("ann", "SITES").contains("town transmitter=central health=stuck quality=90")
   })
 }

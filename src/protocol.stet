@@ -1,4 +1,6 @@
 // Parses the lines that clients send. README.md describes each request.
+import ./rejection { Rejection }
+import ./signal { Frame, Quality, max_script_frames }
 
 // A receiver site reports what it hears, and a dispatch console operates the voter.
 pub type Role = site | console
@@ -6,13 +8,12 @@ pub type Role = site | console
 pub data SignIn { role: Role, token: Text }
 
 // What any client may ask.
-pub type Query = sites
+pub type Query = time | status | sites
 
-pub type Request = query(Query)
+// A quality for each frame from `first` on. None stands for the frame in which the report arrives.
+pub data Report { first: Frame?, qualities: List<Quality> }
 
-pub type Unreadable =
-  | unknown  // It isn't a command.
-  | bad      // The command's arguments are wrong.
+pub type Request = query(Query) | report(Report)
 
 pub fn parse_sign_in(line: [u8]) -> SignIn? {
   match (try line.utf8()).words().list() {
@@ -23,10 +24,28 @@ pub fn parse_sign_in(line: [u8]) -> SignIn? {
 }
 
 pub fn parse(line: [u8]) -> Request {
-  text = line.utf8() else fail Unreadable.unknown
-  match text.words().list() {
+  text = line.utf8() else fail Rejection.unknown
+  words = text.words().list()
+  match words {
+    ["TIME"] => :query(:time)
+    ["STATUS"] => :query(:status)
     ["SITES"] => :query(:sites)
-    ["SITES", ..] => fail Unreadable.bad
-    else => fail Unreadable.unknown
+    ["REPORT", first, _, ..] => :report(parse_report(first, words[2..]) else fail Rejection.bad)
+    ["TIME" | "STATUS" | "SITES" | "REPORT", ..] => fail Rejection.bad
+    else => fail Rejection.unknown
   }
+}
+
+// A run is a quality such as "70", or "70x30" for thirty frames of it.
+fn parse_report(first: Str, runs: [Str]) -> Report? {
+  var qualities = List<Quality>()
+  for run in runs {
+    (quality, repeats) = run.cut('x')
+    count = try (repeats else "1").parse_digits(10)
+    if not 1 <= count <= max_script_frames - qualities.size { return none }
+    qualities.grow_by(count, try Quality.of(try quality.parse_digits(10)))
+  }
+
+  if first == "now" { return Report { first: none, qualities } }
+  Report { first: try Frame.of(try first.parse_digits(10)), qualities }
 }

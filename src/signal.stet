@@ -7,3 +7,6 @@ pub type Frame = Size
 
 // 0 is silence or pure noise, and 100 is perfectly clear.
 pub type Quality = Int where 0 <= it <= 100
+
+// A site can script its signal up to a minute ahead.
+pub const max_script_frames = 600

@@ -2,7 +2,7 @@
 import net
 import server/listener
 import ./access { Client, Roster }
-import ./county { County }
+import ./commands
 import ./protocol
 
 const max_line_size = 4_096
@@ -12,8 +12,8 @@ pub const options: listener.Options = listener.Options {
   shutdown_timeout: 4s,
 }
 
-pub fn handle_connection(edit connection: listener.Connection, roster: Roster, county: County) {
-  _ = sign_in(edit connection, roster) catch access.Refusal(reason) {
+pub fn handle_connection(edit connection: listener.Connection, roster: Roster) {
+  client = sign_in(edit connection, roster) catch access.Refusal(reason) {
     return connection.send("ERR {reason.name}\n")
   }
 
@@ -22,7 +22,7 @@ pub fn handle_connection(edit connection: listener.Connection, roster: Roster, c
   loop {
     connection.mark_idle()  // A shutdown doesn't wait for a connection that is between requests.
     line = connection.read_line(max_line_size)
-    reply = respond(county, line) catch reason { "ERR {reason.name}" }
+    reply = commands.respond(client, line) catch reason { "ERR {reason.name}" }
     connection.send("{reply}\n")
   }
 }
@@ -31,15 +31,6 @@ fn sign_in(edit connection: listener.Connection, roster: Roster) -> Client {
   connection.mark_idle()
   line = connection.read_line(max_line_size)
   roster.identify(connection.socket, protocol.parse_sign_in(line) else fail access.Refusal.denied)
-}
-
-fn respond(county: County, line: [u8]) -> Text {
-  match protocol.parse(line) {
-    :query(:sites) => {
-      lines = county.sites.map(site => "{site.name} transmitter={site.transmitter}")
-      "OK {lines.size}\n{lines.join("\n")}"
-    }
-  }
 }
 
 // The listener calls this whenever a connection ends, unless handle_connection returned normally.

@@ -1,0 +1,50 @@
+// All of the live equipment, as one plain value. Nothing here waits or reads a clock.
+import shared_state { Visitor }
+import ./aligner { Aligner }
+import ./county { County, SiteId }
+import ./rejection { Rejection }
+import ./signal { Frame, Quality, max_script_frames }
+import ./voter { Voter }
+
+pub type Controller {
+  pub readonly county: Frozen<County>,
+  pub readonly now: Frame = 0,
+  pub readonly voter: Voter,
+  pub readonly late_frames: List<Size>,  // How many of each site's reports have missed their vote.
+  aligner: Aligner,
+}
+
+pub fn Controller.new(county: County) -> Controller {
+  site_count = county.sites.size
+  Controller {
+    county: Frozen.of(county),
+    voter: Voter(site_count, county.tuning),
+    late_frames: List.filled(site_count, 0),
+    aligner: Aligner(site_count),
+  }
+}
+
+pub fn Controller.visit_tables(edit self, edit visitor: Visitor) {
+  @aligner.visit_tables(edit visitor)
+}
+
+// Moves to the start of the next frame, and votes on the one whose reports are now due.
+pub fn Controller.tick(edit self) {
+  @now += 1
+  if @aligner.next_frame + @county.tuning.align_frames < @now {
+    @voter.vote(@aligner.close_frame())
+  }
+}
+
+// Takes a site's qualities for the frames from `first` on, and returns how many came too late.
+pub fn Controller.report(edit self, site: SiteId, first: Frame, qualities: [Quality]) -> Size {
+  if first + qualities.size > @now + max_script_frames { fail Rejection.early }
+
+  var late = 0
+  for offset, quality in qualities {
+    if not @aligner.add(site, first + offset, quality) { late += 1 }
+  }
+
+  @late_frames[site] += late
+  late
+}

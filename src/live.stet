@@ -1,0 +1,47 @@
+// Shares the controller among the connections, and keeps it in step with the clock.
+import shared_state { SharedState }
+import tasks
+import ./controller { Controller }
+import ./signal { frame_length }
+
+pub shared port Live = SharedState<State>
+
+// Frames are counted on the steady clock, so setting the date doesn't move any deadline.
+pub type State { started: MonotonicTime, controller: Controller }
+
+fn State.visit_tables(edit self, edit visitor: shared_state.Visitor) {
+  @controller.visit_tables(edit visitor)
+}
+
+fn State.next_tick(self) -> MonotonicTime { @started + frame_length * (@controller.now + 1) }
+
+pub fn new(take controller: Controller) -> SharedState<State> {
+  shared_state.new(State { started: Clock.monotonic(), controller }, State.visit_tables)
+}
+
+// Every read and change catches up first, so none depends on `keep_time` having had its turn.
+pub fn read<R: Owned>(look: pure fn(Controller) -> R uses nothing) -> R {
+  catch_up()
+  shared_state.read(Live, state => look(state.controller))
+}
+
+// If `apply` fails or panics, its edits are discarded.
+pub fn change<R: Owned, E>(apply: pure fn(edit Controller) -> R fails E uses nothing) -> R fails E {
+  catch_up()
+  shared_state.change(Live, (state, _) => apply(edit state.controller))
+}
+
+// Ticks at the start of each frame, until it's canceled.
+pub fn keep_time() {
+  while tasks.sleep(until_next_tick()) is :woke { catch_up() }
+}
+
+fn until_next_tick() -> Duration {
+  shared_state.read(Live, state => state.next_tick()) - Clock.monotonic()
+}
+
+fn catch_up() {
+  while until_next_tick() <= 0s {
+    shared_state.change(Live, (state, _) => state.controller.tick())
+  }
+}

@@ -1,0 +1,6 @@
+// Why a request is refused. The client is sent `ERR` and the case's name, and nothing changes.
+pub type Rejection =
+  | unknown    // The line isn't a command.
+  | bad        // The command's arguments are wrong.
+  | forbidden  // The command is for the other kind of client.
+  | early      // A report reaches too far into the future.

@@ -1,0 +1,37 @@
+// Words the answers to polls. A dash stands for "none", and no name can be mistaken for it.
+import ./controller { Controller }
+import ./county { SiteId }
+
+pub fn status(controller: Controller) -> Text {
+  selection = controller.voter.selection
+  [
+    "OK frame={controller.now}",
+    "selected={site_name(controller, selection?.site)}",
+    "reason={selection?.reason.name else "-"}",
+  ].join(" ")
+}
+
+pub fn sites(controller: Controller) -> Text {
+  listing(List.filled_by(controller.county.sites.size, site => site_line(controller, site)))
+}
+
+fn site_line(controller: Controller, id: SiteId) -> Text {
+  site = controller.county.sites[id]
+  receiver = controller.voter.receivers[id]
+  [
+    "{site.name} transmitter={site.transmitter}",
+    "health={receiver.health(controller.voter.tuning).name}",
+    "quality={receiver.quality.map(quality => "{quality}") else "-"}",
+    "late={controller.late_frames[id]}",
+  ].join(" ")
+}
+
+fn site_name(controller: Controller, site: SiteId?) -> Text {
+  controller.county.sites[site else return "-"].name
+}
+
+fn listing(lines: [Text]) -> Text {
+  var reply = "OK {lines.size}"
+  for line in lines { reply.add("\n{line}") }
+  reply
+}
