@@ -1,7 +1,7 @@
 // Carries out a signed-in client's requests.
 import ./access { Client }
 import ./live
-import ./protocol { Query, Report }
+import ./protocol { Control, Query }
 import ./rejection { Rejection }
 import ./replies
 
@@ -17,6 +17,12 @@ pub fn respond(client: Client, line: [u8]) -> Text {
 
       "OK accepted={report.qualities.size - late} late={late}"
     }
+    :control(control) => {
+      :console(console) = client else fail Rejection.forbidden
+      set_control(control)
+      Log.line("{console} changed the controls: {control}")
+      "OK"
+    }
   }
 }
 
@@ -26,4 +32,13 @@ fn answer(query: Query) -> Text {
     :status => live.read(replies.status)
     :sites => live.read(replies.sites)
   }
+}
+
+fn set_control(control: Control) {
+  live.change(controller => match control {
+    :disable(site) => controller.set_disabled(site, true)
+    :enable(site) => controller.set_disabled(site, false)
+    :force(site) => controller.force(site)
+    :auto => controller.end_force()
+  })
 }

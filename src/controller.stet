@@ -48,3 +48,21 @@ pub fn Controller.report(edit self, site: SiteId, first: Frame, qualities: [Qual
   @late_frames[site] += late
   late
 }
+
+// ## The dispatchers' controls
+
+pub fn Controller.set_disabled(edit self, name: Str, is_disabled: Bool) {
+  @voter.set_disabled(@site_named(name), is_disabled)
+}
+
+pub fn Controller.force(edit self, name: Str) {
+  site = @site_named(name)
+  if @voter.receivers[site].is_disabled { fail Rejection.disabled }
+  @voter.force(site)
+}
+
+pub fn Controller.end_force(edit self) { @voter.force(none) }
+
+fn Controller.site_named(self, name: Str) -> SiteId {
+  @county.find_site(name) else fail Rejection.no_such_site
+}

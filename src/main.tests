@@ -165,3 +165,37 @@ test "a dead carrier is sidelined after thirty seconds" {
     expect send("ann", "SITES").contains("town transmitter=central health=stuck quality=90")
   })
 }
+
+// ## Controls
+
+// Scripts a site's signal from now on.
+fn script(site: Str, runs: Str) { expect send(site, "REPORT now {runs}").ends_with(" late=0") }
+
+test "a console disables a noisy site and forces another" {
+  with_server(() => {
+    sign_in(["ann", "bo", "ridge", "town", "lake"])
+    script("ridge", "90x200")
+    script("town", "60x200")
+    script("lake", "30x200")
+    wait(1s)
+    expect send("bo", "DISABLE ridge") == "OK" and status("selected") == "town"
+    expect send("ann", "SITES").contains("ridge transmitter=north health=disabled quality=90")
+    expect send("ann", "FORCE ridge") == "ERR disabled"
+    expect send("ann", "FORCE lake") == "OK" and send("bo", "ENABLE ridge") == "OK"
+    wait(1s)
+    expect status("selected") == "lake" and status("forced") == "lake"
+    expect send("ann", "AUTO") == "OK"
+    expect status("selected") == "ridge" and status("forced") == "-"
+  })
+}
+
+test "only a console has the controls, and only over sites that exist" {
+  with_server(() => {
+    sign_in(["ann", "ridge"])
+    for command in ["DISABLE", "ENABLE", "FORCE"] {
+      expect send("ridge", "{command} lake") == "ERR forbidden"
+      expect send("ann", "{command} pond") == "ERR no_such_site"
+      expect send("ann", command) == "ERR bad"
+    }
+  })
+}

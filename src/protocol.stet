@@ -13,7 +13,10 @@ pub type Query = time | status | sites
 // A quality for each frame from `first` on. None stands for the frame in which the report arrives.
 pub data Report { first: Frame?, qualities: List<Quality> }
 
-pub type Request = query(Query) | report(Report)
+// What only a console may ask.
+pub type Control = disable(site: Text) | enable(site: Text) | force(site: Text) | auto
+
+pub type Request = query(Query) | report(Report) | control(Control)
 
 pub fn parse_sign_in(line: [u8]) -> SignIn? {
   match (try line.utf8()).words().list() {
@@ -31,7 +34,12 @@ pub fn parse(line: [u8]) -> Request {
     ["STATUS"] => :query(:status)
     ["SITES"] => :query(:sites)
     ["REPORT", first, _, ..] => :report(parse_report(first, words[2..]) else fail Rejection.bad)
+    ["DISABLE", site] => :control(:disable(site))
+    ["ENABLE", site] => :control(:enable(site))
+    ["FORCE", site] => :control(:force(site))
+    ["AUTO"] => :control(:auto)
     ["TIME" | "STATUS" | "SITES" | "REPORT", ..] => fail Rejection.bad
+    ["DISABLE" | "ENABLE" | "FORCE" | "AUTO", ..] => fail Rejection.bad
     else => fail Rejection.unknown
   }
 }

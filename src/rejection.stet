@@ -4,3 +4,5 @@ pub type Rejection =
   | bad        // The command's arguments are wrong.
   | forbidden  // The command is for the other kind of client.
   | early      // A report reaches too far into the future.
+  | no_such_site
+  | disabled  // A disabled site can't be forced.

@@ -8,6 +8,7 @@ pub fn status(controller: Controller) -> Text {
     "OK frame={controller.now}",
     "selected={site_name(controller, selection?.site)}",
     "reason={selection?.reason.name else "-"}",
+    "forced={site_name(controller, controller.voter.forced)}",
   ].join(" ")
 }
 

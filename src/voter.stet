@@ -11,13 +11,15 @@ pub type Reason =
   | best      // Nothing was selected, and it had the best signal.
   | better    // It stayed better than the selected site by the margin.
   | fallback  // The selected site dropped out, and this was the best that remained.
+  | forced    // A dispatcher chose it.
 
 pub data Selection { site: SiteId, reason: Reason }
 
-pub type Health = ok | stuck
+pub type Health = ok | stuck | disabled
 
 pub data Receiver {
   quality: Quality? = none,
+  is_disabled: Bool = false,
   flat_run: FlatRun = FlatRun(),
   lead: Size = 0,  // For how many frames in a row it has beaten the selected site by the margin.
 }
@@ -26,6 +28,7 @@ pub type Voter {
   pub readonly tuning: Tuning,
   pub readonly receivers: List<Receiver>,
   pub readonly selection: Selection? = none,
+  pub readonly forced: SiteId? = none,
   history: ProofOnly<List<Readings>> = proof_only([]),  // Every frame so far, for the claims.
 }
   // Something is selected whenever a healthy receiver has a usable signal,
@@ -35,6 +38,11 @@ pub type Voter {
   // and it's such a receiver.
   claim if @selection is some(selected) {
     selected.site < @receivers.size and can_carry(@receivers[selected.site], @tuning)
+  }
+  // A forced site is selected whenever it can be.
+  claim if @forced is some(site) {
+    site < @receivers.size
+      and (@selection?.site == site or not can_carry(@receivers[site], @tuning))
   }
   // No receiver is credited with a lead that it hasn't had.
   claim every site, receiver in @receivers {
@@ -70,6 +78,7 @@ spec fn can_carry(receiver: Receiver, tuning: Tuning) -> Bool {
   receiver.quality is some(quality)
     and quality >= tuning.usable_quality
     and receiver.flat_run.frames < tuning.stuck_frames
+    and not receiver.is_disabled
 }
 
 pub fn Voter.new(site_count: Size, tuning: Tuning) -> Voter {
@@ -82,16 +91,24 @@ pub fn Voter.vote(edit self, readings: Readings) {
   claim @receivers.size == readings.size
   claim every site, reading in readings { @receivers[site].quality == reading }
 
-  // A call starts on the clearest site.
-  claim if old @selection is none and @selection is some(selected) {
-    is_clearest(selected.site, @receivers, @tuning, 0)
+  // Only a dispatcher changes the controls.
+  claim @forced == old @forced
+  claim every site, receiver in old @receivers {
+    @receivers[site].is_disabled == receiver.is_disabled
   }
 
-  // A site that can still carry the call loses it only to a rival that has stayed better.
+  // A call starts on the clearest site, unless another is forced.
+  claim if old @selection is none and @selection is some(selected) {
+    @forced == selected.site or is_clearest(selected.site, @receivers, @tuning, 0)
+  }
+
+  // A site that can still carry the call loses it only to the forced site, or to a rival that has
+  // stayed better.
   claim @history == old @history + [readings]
   claim if old @selection is some(was) and can_carry(@receivers[was.site], @tuning) {
     @selection is some(now)
       and (now.site == was.site
+        or @forced == now.site
         or stayed_better(@history, now.site, was.site, @tuning.margin, @tuning.hold_frames))
   }
 
@@ -100,14 +117,40 @@ pub fn Voter.vote(edit self, readings: Readings) {
     @receivers[site].after(readings[site], to_beat, @tuning)
   })
 
-  @selection = settle(edit receivers, @selection, @tuning)
+  @selection = settle(edit receivers, @selection, @forced, @tuning)
   @receivers = receivers
   @history = proof_only(@history + [readings])
 }
 
+// Takes effect at once, on the latest frame. Disabling the forced site also ends the force.
+pub fn Voter.set_disabled(edit self, site: SiteId, is_disabled: Bool) {
+  require site < @receivers.size
+  claim @receivers.size == old @receivers.size and @receivers[site].is_disabled == is_disabled
+
+  var receivers = copy @receivers
+  receivers[site].is_disabled = is_disabled
+  if is_disabled and @forced == site { @forced = none }
+  @selection = settle(edit receivers, @selection, @forced, @tuning)
+  @receivers = receivers
+}
+
+// Takes effect at once too. Forcing none goes back to the vote.
+pub fn Voter.force(edit self, site: SiteId?) {
+  require site is not some(id) or id < @receivers.size
+  claim @forced == site
+
+  @forced = site
+  @selection = settle(edit @receivers, @selection, @forced, @tuning)
+}
+
 // Returns the new selection. If that's another site, the leads over the old one are forgotten.
-fn settle(edit receivers: List<Receiver>, current: Selection?, tuning: Tuning) -> Selection? {
-  selection = choose(receivers, current, tuning)
+fn settle(
+  edit receivers: List<Receiver>,
+  current: Selection?,
+  forced: SiteId?,
+  tuning: Tuning,
+) -> Selection? {
+  selection = choose(receivers, current, forced, tuning)
   if selection?.site != current?.site {
     receivers = receivers.map(receiver => Receiver { ..receiver, lead: 0 })
   }
@@ -115,7 +158,16 @@ fn settle(edit receivers: List<Receiver>, current: Selection?, tuning: Tuning) -
   selection
 }
 
-fn choose(receivers: [Receiver], current: Selection?, tuning: Tuning) -> Selection? {
+fn choose(
+  receivers: [Receiver],
+  current: Selection?,
+  forced: SiteId?,
+  tuning: Tuning,
+) -> Selection? {
+  if forced is some(site) and receivers[site].bid(tuning) is not none {
+    return Selection { site, reason: :forced }
+  }
+
   best = try clearest(receivers, tuning, min_lead: 0)
   selected = current else return Selection { site: best, reason: :best }
   if receivers[selected.site].bid(tuning) is none {
@@ -172,7 +224,7 @@ spec fn is_clearest(site: SiteId, receivers: [Receiver], tuning: Tuning, min_lea
 }
 
 pub fn Receiver.health(self, tuning: Tuning) -> Health {
-  if @flat_run.is_stuck(tuning) { :stuck } else { :ok }
+  if @is_disabled { :disabled } else if @flat_run.is_stuck(tuning) { :stuck } else { :ok }
 }
 
 // The quality with which it takes part in the vote, or none if it's out.
@@ -184,6 +236,7 @@ fn Receiver.bid(self, tuning: Tuning) -> Quality? {
 fn Receiver.after(self, quality: Quality?, to_beat: Quality?, tuning: Tuning) -> Receiver {
   is_ahead = quality is some(own) and to_beat is some(other) and own - other >= tuning.margin
   Receiver {
+    ..self,
     quality,
     flat_run: @flat_run.after(quality, tuning),
     lead: if is_ahead { @lead + 1 } else { 0 },

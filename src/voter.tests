@@ -86,3 +86,37 @@ test "a stuck receiver comes back after a second of quiet" {
   expect voter.play("{times(8, "50 0 0")}, {times(9, "0 0 0")}, 50 0 0").ends_with(".")
   expect voter.play("{times(10, "0 0 0")}, 50 0 0").ends_with("a")
 }
+
+test "disabling the selected site moves the call at once, and enabling it doesn't move it back" {
+  var voter = Voter(3, tuning)
+  expect voter.play("90 30 40") == "a"
+  voter.set_disabled(0, true)
+  expect voter.selection == Selection { site: 2, reason: :fallback }
+  voter.set_disabled(0, false)
+  expect voter.play(times(3, "90 30 40")) == "cca"
+}
+
+test "a forced site wins while it hears anything usable, and never silences the others" {
+  var voter = Voter(3, tuning)
+  expect voter.play("90 30 0") == "a"
+  voter.force(1)
+  expect voter.selection == Selection { site: 1, reason: :forced }
+  expect voter.play("{times(4, "90 30 0")}, 80 19 0, 90 20 0") == "bbbbab"
+  voter.force(none)
+  expect voter.play(times(3, "90 30 0")) == "bba"
+}
+
+test "a forced site that sticks is sidelined like any other" {
+  var voter = Voter(3, tuning)
+  voter.force(1)
+  expect voter.play(times(5, "90 30 0, 80 30 0")) == "bbbbbbbaaa"
+}
+
+test "disabling the forced site ends the force" {
+  var voter = Voter(3, tuning)
+  voter.force(1)
+  voter.set_disabled(0, true)
+  expect voter.forced == 1
+  voter.set_disabled(1, true)
+  expect voter.forced is none
+}
