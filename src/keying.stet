@@ -1,0 +1,102 @@
+// The transmitters' interlock and time-out timer. Only this module can put a key on the air.
+import ./county { Name, Overlap, Period }
+import ./rejection { Rejection }
+import ./signal { Frame }
+
+pub type KeyId = Size
+
+// One press of a console's push-to-talk key.
+pub data Key { id: KeyId, console: Name, transmitter: Name, since: Frame }
+
+pub type Keying {
+  pub readonly overlaps: Frozen<List<Overlap>>,
+  pub readonly timeout: Period,
+  pub readonly now: Frame = 0,
+  pub readonly on_air: List<Key> = [],
+  pub readonly timed_out: List<Key> = [],  // These were cut off, and haven't been released yet.
+  next_id: KeyId = 0,
+}
+  // No two keys are on one transmitter, or on two whose coverage overlaps.
+  claim every i, first in @on_air {
+    every j, second in @on_air {
+      i == j or not interfere(@overlaps, first.transmitter, second.transmitter)
+    }
+  }
+  // No key is on the air once its time is up.
+  claim every key in @on_air { key.since <= @now < key.since + @timeout }
+
+spec fn interfere(overlaps: [Overlap], first: Name, second: Name) -> Bool {
+  first == second or overlaps.has((first, second)) or overlaps.has((second, first))
+}
+
+pub fn Keying.new(take overlaps: List<Overlap>, timeout: Period) -> Keying {
+  Keying { overlaps: Frozen.of(overlaps), timeout }
+}
+
+pub fn Keying.press(edit self, console: Name, transmitter: Name) -> Key {
+  // A console can key exactly when it has let go of its last key and nothing would interfere. So
+  // pressing again doesn't restart the timer or bring back a key that timed out.
+  spec has_let_go = every key in old @on_air + old @timed_out { key.console != console }
+  spec is_clear = every key in old @on_air {
+    not interfere(old @overlaps, key.transmitter, transmitter)
+  }
+
+  claim succeeds == (has_let_go and is_clear)
+  claim if succeeds {
+    @on_air == old @on_air + [result]
+      and result.console == console
+      and result.transmitter == transmitter
+      and result.since == @now
+  } else {
+    @on_air == old @on_air
+  }
+
+  claim @timed_out == old @timed_out
+
+  if @on_air.any(key => key.console == console) { fail Rejection.keyed }
+  if @timed_out.any(key => key.console == console) { fail Rejection.timed_out }
+  if @is_blocked(transmitter) { fail Rejection.busy }
+
+  key = Key { id: @next_id, console, transmitter, since: @now }
+  @next_id += 1
+  @on_air.push(key)
+  key
+}
+
+fn Keying.is_keyed(self, transmitter: Name) -> Bool {
+  @on_air.any(key => key.transmitter == transmitter)
+}
+
+fn Keying.is_blocked(self, transmitter: Name) -> Bool {
+  @is_keyed(transmitter) or @overlaps.any(((first, second)) => {
+    (first == transmitter and @is_keyed(second)) or (second == transmitter and @is_keyed(first))
+  })
+}
+
+// Lets go of the console's key, and returns it if it was on the air.
+pub fn Keying.release(edit self, console: Name) -> Key? {
+  claim @on_air == (old @on_air).filter(key => key.console != console)
+  claim @timed_out == (old @timed_out).filter(key => key.console != console)
+
+  released: Key? = @on_air.first_where(key => key.console == console)
+  @on_air.retain(key => key.console != console)
+  @timed_out.retain(key => key.console != console)
+  released
+}
+
+// Moves to the next frame, and returns the keys that this cuts off.
+pub fn Keying.tick(edit self) -> List<Key> {
+  claim @now == old @now + 1 and @timed_out == old @timed_out + result
+
+  // No dispatcher is cut off early, and no key that's cut off is forgotten.
+  claim every key in old @on_air {
+    if @now < key.since + @timeout { @on_air.has(key) } else { result.has(key) }
+  }
+
+  cutoff = @now + 1 - @timeout
+  expired = @on_air.filter(key => key.since <= cutoff)
+  @on_air.retain(key => key.since > cutoff)
+  @timed_out.extend(expired)
+  @now += 1
+  expired
+}

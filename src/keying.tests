@@ -1,0 +1,40 @@
+import ./fixtures { sample_county }
+
+fn sample_keying() -> Keying { Keying(sample_county().overlaps, timeout: 3) }
+
+test "two consoles can be on the air together only where coverage doesn't overlap" {
+  (first, second) = (each("north", "central", "south"), each("north", "central", "south"))
+  var keying = sample_keying()
+  _ = keying.press("ann", first)
+  if (first, second) is ("north", "south") | ("south", "north") {
+    expect keying.press("bo", second).transmitter == second
+  } else {
+    expect keying.press("bo", second) fails Rejection.busy
+  }
+}
+
+test "a transmitter is free once every key that blocks it is released" {
+  var keying = sample_keying()
+  north = keying.press("ann", "north")
+  south = keying.press("bo", "south")
+  expect keying.release("cy") is none
+  expect keying.release("ann") == north
+  expect keying.press("cy", "central") fails Rejection.busy
+  expect keying.release("bo") == south
+  expect keying.press("cy", "central").transmitter == "central"
+}
+
+test "a key that's pressed over and over times out, and stays off until it's released" {
+  var keying = sample_keying()
+  stuck = keying.press("ann", "north")
+  for _ in 0..2 {
+    expect keying.tick() == []
+    expect keying.press("ann", "south") fails Rejection.keyed
+  }
+
+  expect keying.tick() == [stuck] and keying.on_air == []
+  expect keying.press("ann", "south") fails Rejection.timed_out
+  expect keying.press("bo", "north").since == 3
+  expect keying.release("ann") is none
+  expect keying.press("ann", "south").id != stuck.id
+}
