@@ -1,9 +1,10 @@
 // All of the live equipment, as one plain value. Nothing here waits or reads a clock.
 import shared_state { Visitor }
 import ./aligner { Aligner }
-import ./county { County, SiteId }
+import ./county { County, Name, SiteId }
 import ./rejection { Rejection }
 import ./signal { Frame, Quality, max_script_frames }
+import ./steering { Steering }
 import ./voter { Voter }
 
 pub type Controller {
@@ -12,6 +13,7 @@ pub type Controller {
   pub readonly voter: Voter,
   pub readonly late_frames: List<Size>,  // How many of each site's reports have missed their vote.
   aligner: Aligner,
+  steering: Steering = Steering(),
 }
 
 pub fn Controller.new(county: County) -> Controller {
@@ -33,6 +35,7 @@ pub fn Controller.tick(edit self) {
   @now += 1
   if @aligner.next_frame + @county.tuning.align_frames < @now {
     @voter.vote(@aligner.close_frame())
+    @steering.follow(@voter)
   }
 }
 
@@ -53,16 +56,25 @@ pub fn Controller.report(edit self, site: SiteId, first: Frame, qualities: [Qual
 
 pub fn Controller.set_disabled(edit self, name: Str, is_disabled: Bool) {
   @voter.set_disabled(@site_named(name), is_disabled)
+  @steering.follow(@voter)
 }
 
 pub fn Controller.force(edit self, name: Str) {
   site = @site_named(name)
   if @voter.receivers[site].is_disabled { fail Rejection.disabled }
   @voter.force(site)
+  @steering.follow(@voter)
 }
 
-pub fn Controller.end_force(edit self) { @voter.force(none) }
+pub fn Controller.end_force(edit self) {
+  @voter.force(none)
+  @steering.follow(@voter)
+}
 
 fn Controller.site_named(self, name: Str) -> SiteId {
   @county.find_site(name) else fail Rejection.no_such_site
 }
+
+// ## Transmitting
+
+pub fn Controller.steered_transmitter(self) -> Name { @steering.transmitter(@county) }

@@ -24,3 +24,24 @@ test "a script can reach a minute ahead, and no further" {
   expect controller.report(ridge, 609, [50]) == 0
   expect controller.report(ridge, 609, [50, 50]) fails Rejection.early
 }
+
+test "the reply is steered to where the caller was last heard best" {
+  var controller = Controller(sample_county())
+  expect controller.steered_transmitter() == "central"
+  _ = controller.report(ridge, 0, [80, 80, 30, 30, 30, 30, 30, 30])
+  _ = controller.report(lake, 0, [60; 8])
+  controller.run_for(5)
+  expect controller.steered_transmitter() == "north"
+  controller.run_for(1_000)
+  expect controller.steered_transmitter() == "south"
+}
+
+test "once a noisy site is sidelined, the reply goes back to the real caller" {
+  var controller = Controller(sample_county())
+  _ = controller.report(ridge, 0, [80; 20])
+  _ = controller.report(lake, 0, [30; 600])
+  controller.run_for(50)
+  expect controller.steered_transmitter() == "south"
+  if each(true, false) { controller.set_disabled("lake", true) } else { controller.run_for(300) }
+  expect controller.steered_transmitter() == "north"
+}

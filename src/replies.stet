@@ -9,6 +9,7 @@ pub fn status(controller: Controller) -> Text {
     "selected={site_name(controller, selection?.site)}",
     "reason={selection?.reason.name else "-"}",
     "forced={site_name(controller, controller.voter.forced)}",
+    "steer={controller.steered_transmitter()}",
   ].join(" ")
 }
 
