@@ -2,6 +2,7 @@
 import shared_state { Visitor }
 import ./aligner { Aligner }
 import ./county { County, Name, SiteId }
+import ./keying { Key, Keying }
 import ./rejection { Rejection }
 import ./signal { Frame, Quality, max_script_frames }
 import ./steering { Steering }
@@ -11,16 +12,23 @@ pub type Controller {
   pub readonly county: Frozen<County>,
   pub readonly now: Frame = 0,
   pub readonly voter: Voter,
+  pub readonly keying: Keying,
   pub readonly late_frames: List<Size>,  // How many of each site's reports have missed their vote.
   aligner: Aligner,
   steering: Steering = Steering(),
 }
+  // The parts' own claims are about the county's settings, and the timer never misses a frame.
+  claim @keying.overlaps == @county.overlaps
+    and @keying.timeout == @county.tuning.key_timeout_frames
+    and @keying.now == @now
+    and @voter.tuning == @county.tuning
 
 pub fn Controller.new(county: County) -> Controller {
   site_count = county.sites.size
   Controller {
     county: Frozen.of(county),
     voter: Voter(site_count, county.tuning),
+    keying: Keying(county.overlaps, county.tuning.key_timeout_frames),
     late_frames: List.filled(site_count, 0),
     aligner: Aligner(site_count),
   }
@@ -33,6 +41,7 @@ pub fn Controller.visit_tables(edit self, edit visitor: Visitor) {
 // Moves to the start of the next frame, and votes on the one whose reports are now due.
 pub fn Controller.tick(edit self) {
   @now += 1
+  _ = @keying.tick()
   if @aligner.next_frame + @county.tuning.align_frames < @now {
     @voter.vote(@aligner.close_frame())
     @steering.follow(@voter)
@@ -78,3 +87,19 @@ fn Controller.site_named(self, name: Str) -> SiteId {
 // ## Transmitting
 
 pub fn Controller.steered_transmitter(self) -> Name { @steering.transmitter(@county) }
+
+// Keys the transmitter that's named, or else the one that replies are steered to.
+pub fn Controller.key(edit self, console: Name, named: Str?) -> Key {
+  name = named else return @keying.press(console, @steered_transmitter())
+  at = @county.transmitters.find_where(known => known == name)
+    else fail Rejection.no_such_transmitter
+  @keying.press(console, @county.transmitters[at])
+}
+
+pub fn Controller.unkey(edit self, console: Name) { _ = @keying.release(console) }
+
+// The connection that pressed this key has ended. One that timed out still has to be released, or a
+// stuck console could get back on the air by reconnecting.
+pub fn Controller.abandon(edit self, key: Key) {
+  if @keying.on_air.has(key) { _ = @keying.release(key.console) }
+}

@@ -2,7 +2,11 @@
 import shared_state { SharedState }
 import tasks
 import ./controller { Controller }
+import ./keying { Key }
 import ./signal { frame_length }
+
+// Wakes the connections that are waiting for `has_timed_out`.
+pub const key_timed_out = tasks.Notify.new()
 
 pub shared port Live = SharedState<State>
 
@@ -31,6 +35,10 @@ pub fn change<R: Owned, E>(apply: pure fn(edit Controller) -> R fails E uses not
   shared_state.change(Live, (state, _) => apply(edit state.controller))
 }
 
+pub fn has_timed_out(key: Key) -> Bool {
+  shared_state.read(Live, state => state.controller.keying.timed_out.has(key))
+}
+
 // Ticks at the start of each frame, until it's canceled.
 pub fn keep_time() {
   while tasks.sleep(until_next_tick()) is :woke { catch_up() }
@@ -42,6 +50,10 @@ fn until_next_tick() -> Duration {
 
 fn catch_up() {
   while until_next_tick() <= 0s {
-    shared_state.change(Live, (state, _) => state.controller.tick())
+    shared_state.change(Live, (state, tx) => {
+      keyed_before = state.controller.keying.on_air.size
+      state.controller.tick()
+      if state.controller.keying.on_air.size < keyed_before { tx.wake_all(key_timed_out) }
+    })
   }
 }

@@ -1,6 +1,6 @@
 // These tests run the real main on a simulated network, disk and clock.
 import tasks
-import server/scenarios { checkpoint, close, send_sigterm, start, wait, write_bytes }
+import server/scenarios { checkpoint, close, move_clock, send_sigterm, start, wait, write_bytes }
 import ./fixtures { county_file }
 
 with scenarios
@@ -197,5 +197,79 @@ test "only a console has the controls, and only over sites that exist" {
       expect send("ann", "{command} pond") == "ERR no_such_site"
       expect send("ann", command) == "ERR bad"
     }
+  })
+}
+
+// ## Transmitting
+
+fn receive(connection: Str) -> Text { write_bytes(connection, "", 100ms).bytes().utf8_lossy() }
+
+test "a reply goes out where the call came in, and blocks the transmitters that overlap" {
+  with_server(() => {
+    sign_in(["ann", "bo", "lake"])
+    script("lake", "70x10")
+    wait(3s)
+    expect send("ann", "KEY") == "OK south"
+    expect send("bo", "KEY") == "ERR busy" and send("bo", "KEY central") == "ERR busy"
+    expect send("bo", "KEY east") == "ERR no_such_transmitter"
+    expect send("lake", "KEY north") == "ERR forbidden" and send("lake", "UNKEY") == "ERR forbidden"
+    expect send("bo", "KEY north") == "OK north"
+    expect status("keyed") == "south:ann,north:bo"
+    expect send("ann", "UNKEY") == "OK" and status("keyed") == "north:bo"
+  })
+}
+
+test "a key stays on its transmitter when the steering moves" {
+  with_server(() => {
+    sign_in(["ann", "lake"])
+    expect send("ann", "KEY") == "OK central"
+    script("lake", "70x10")
+    wait(1s)
+    expect status("steer") == "south" and status("keyed") == "central:ann"
+  })
+}
+
+test "consoles that key at the same moment never overlap" {
+  with_server(() => {
+    sign_in(["ann", "bo", "cy"])
+    presses = [("ann", "north"), ("bo", "central"), ("cy", "south")]
+    replies = simulate(only: [], () => {
+      tasks.map(presses, ((console, transmitter)) => send(console, "KEY {transmitter}"))
+    })
+
+    expect replies == ["OK north", "ERR busy", "OK south"]
+      or replies == ["ERR busy", "OK central", "ERR busy"]
+  })
+}
+
+test "a stuck key times out after a minute, whatever the date does, and reconnecting doesn't help" {
+  with_server(() => {
+    sign_in(["ann", "bo"])
+    expect send("bo", "KEY") == "OK central"
+    move_clock(-1h)
+    wait(59s)
+    expect send("bo", "KEY") == "ERR keyed"
+    wait(1s)
+    expect receive("bo") == "TIMEOUT central\n"
+    expect status("keyed") == "-" and status("timed_out") == "central:bo"
+
+    close("bo")
+    sign_in(["bo"])
+    expect send("bo", "KEY") == "ERR timed_out"
+    expect send("bo", "UNKEY") == "OK" and send("bo", "KEY") == "OK central"
+  })
+}
+
+test "a key ends with the connection that pressed it, and not with the console's other ones" {
+  with_server(() => {
+    sign_in(["ann", "bo"])
+    expect send("bo", "KEY") == "OK central"
+    expect send("spare", "CONSOLE {token_of("bo")}\nUNKEY\nKEY") == "OK\nOK\nOK central"
+    close("bo")
+    wait(100ms)
+    expect status("keyed") == "central:bo"
+    close("spare")
+    wait(100ms)
+    expect status("keyed") == "-"
   })
 }

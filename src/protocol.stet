@@ -13,10 +13,15 @@ pub type Query = time | status | sites
 // A quality for each frame from `first` on. None stands for the frame in which the report arrives.
 pub data Report { first: Frame?, qualities: List<Quality> }
 
-// What only a console may ask.
+// A console's changes to the vote.
 pub type Control = disable(site: Text) | enable(site: Text) | force(site: Text) | auto
 
-pub type Request = query(Query) | report(Report) | control(Control)
+pub type Request =
+  | query(Query)
+  | report(Report)
+  | control(Control)
+  | key(transmitter: Text?)
+  | unkey
 
 pub fn parse_sign_in(line: [u8]) -> SignIn? {
   match (try line.utf8()).words().list() {
@@ -38,8 +43,11 @@ pub fn parse(line: [u8]) -> Request {
     ["ENABLE", site] => :control(:enable(site))
     ["FORCE", site] => :control(:force(site))
     ["AUTO"] => :control(:auto)
+    ["KEY"] => :key(none)
+    ["KEY", transmitter] => :key(transmitter)
+    ["UNKEY"] => :unkey
     ["TIME" | "STATUS" | "SITES" | "REPORT", ..] => fail Rejection.bad
-    ["DISABLE" | "ENABLE" | "FORCE" | "AUTO", ..] => fail Rejection.bad
+    ["DISABLE" | "ENABLE" | "FORCE" | "AUTO" | "KEY" | "UNKEY", ..] => fail Rejection.bad
     else => fail Rejection.unknown
   }
 }

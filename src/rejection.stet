@@ -5,6 +5,7 @@ pub type Rejection =
   | forbidden  // The command is for the other kind of client.
   | early      // A report reaches too far into the future.
   | no_such_site
+  | no_such_transmitter
   | disabled   // A disabled site can't be forced.
   | keyed      // The console is on the air already.
   | timed_out  // The console's key timed out, and it hasn't let go since.

@@ -1,6 +1,7 @@
 // Words the answers to polls. A dash stands for "none", and no name can be mistaken for it.
 import ./controller { Controller }
 import ./county { SiteId }
+import ./keying { Key }
 
 pub fn status(controller: Controller) -> Text {
   selection = controller.voter.selection
@@ -10,7 +11,14 @@ pub fn status(controller: Controller) -> Text {
     "reason={selection?.reason.name else "-"}",
     "forced={site_name(controller, controller.voter.forced)}",
     "steer={controller.steered_transmitter()}",
+    "keyed={key_list(controller.keying.on_air)}",
+    "timed_out={key_list(controller.keying.timed_out)}",
   ].join(" ")
+}
+
+fn key_list(keys: [Key]) -> Text {
+  if keys.is_empty() { return "-" }
+  keys.map(key => "{key.transmitter}:{key.console}").join(",")
 }
 
 pub fn sites(controller: Controller) -> Text {

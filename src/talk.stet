@@ -2,8 +2,9 @@
 import net
 import server/listener
 import ./access { Client, Roster }
-import ./commands
+import ./live
 import ./protocol
+import ./session { Session }
 
 const max_line_size = 4_096
 
@@ -19,10 +20,13 @@ pub fn handle_connection(edit connection: listener.Connection, roster: Roster) {
 
   connection.send("OK\n")
   connection.idle_timeout = forever  // A night can be quiet. TCP keepalive drops a dead client.
+  var session = Session(client)
   loop {
+    if session.take_notice() is some(notice) { connection.send("{notice}\n") }
     connection.mark_idle()  // A shutdown doesn't wait for a connection that is between requests.
-    line = connection.read_line(max_line_size)
-    reply = commands.respond(client, line) catch reason { "ERR {reason.name}" }
+    line = connection.read_line_or(max_line_size, live.key_timed_out, () => session.has_notice())
+      else continue
+    reply = session.respond(line) catch reason { "ERR {reason.name}" }
     connection.send("{reply}\n")
   }
 }

@@ -1,0 +1,81 @@
+// Carries out a signed-in client's requests.
+import ./access { Client }
+import ./county { Name }
+import ./keying { Key }
+import ./live
+import ./protocol { Control, Query }
+import ./rejection { Rejection }
+import ./replies
+
+// However a connection ends, even in a panic, this takes its key off the air.
+unique type HeldKey { key: Key } cleanup abandon(key)
+
+fn abandon(key: Key) { live.change(controller => controller.abandon(key)) }
+
+pub unique type Session { client: Client, held: HeldKey? = none }
+
+pub fn Session.new(take client: Client) -> Session { Session { client } }
+
+// Returns the reply.
+pub fn Session.respond(edit self, line: [u8]) -> Text {
+  match protocol.parse(line) {
+    :query(query) => answer(query)
+    :report(report) => {
+      :site(site) = @client else fail Rejection.forbidden
+      late = live.change(controller => {
+        controller.report(site, report.first else controller.now, report.qualities)
+      })
+
+      "OK accepted={report.qualities.size - late} late={late}"
+    }
+    :control(control) => {
+      console = @console()
+      set_control(control)
+      Log.line("{console} changed the controls: {control}")
+      "OK"
+    }
+    :key(transmitter) => {
+      console = @console()
+      key = live.change(controller => controller.key(console, transmitter))
+      @held = HeldKey { key }
+      "OK {key.transmitter}"
+    }
+    :unkey => {
+      console = @console()
+      live.change(controller => controller.unkey(console))
+      @held = none
+      "OK"
+    }
+  }
+}
+
+fn Session.console(self) -> Name {
+  :console(name) = @client else fail Rejection.forbidden
+  name
+}
+
+pub fn Session.has_notice(self) -> Bool { @held is some(held) and live.has_timed_out(held.key) }
+
+// A dispatcher is told at once of a time-out, so as not to go on talking to nobody.
+pub fn Session.take_notice(edit self) -> Text? {
+  if not @has_notice() { return none }
+  held = try @held.take()
+  "TIMEOUT {held.key.transmitter}"
+}
+
+fn answer(query: Query) -> Text {
+  match query {
+    :time => live.read(controller => "OK {controller.now}")
+    :status => live.read(replies.status)
+    :sites => live.read(replies.sites)
+  }
+}
+
+fn set_control(control: Control) {
+  live.change(controller => match control {
+    :disable(site) => controller.set_disabled(site, true)
+    :enable(site) => controller.set_disabled(site, false)
+    :force(site) => controller.force(site)
+    :auto => controller.end_force()
+  })
+}
