@@ -1,6 +1,7 @@
 // All of the live equipment, as one plain value. Nothing here waits or reads a clock.
-import shared_state { Visitor }
+import shared_state { Queue, Visitor }
 import ./aligner { Aligner }
+import ./calls { Call, Ending, Reception }
 import ./county { County, Name, SiteId }
 import ./keying { Key, Keying }
 import ./rejection { Rejection }
@@ -8,13 +9,19 @@ import ./signal { Frame, Quality, max_script_frames }
 import ./steering { Steering }
 import ./voter { Voter }
 
+// The radios have to go on working through a long disk failure, so memory can't fill with calls.
+const max_unsaved_calls = 10_000
+
 pub type Controller {
   pub readonly county: Frozen<County>,
   pub readonly now: Frame = 0,
   pub readonly voter: Voter,
   pub readonly keying: Keying,
   pub readonly late_frames: List<Size>,  // How many of each site's reports have missed their vote.
+  pub readonly unsaved_calls: Queue<Call> = Queue(),  // in the order that they ended
+  pub readonly lost_calls: Size = 0,  // These ended while `unsaved_calls` was full.
   aligner: Aligner,
+  reception: Reception,
   steering: Steering = Steering(),
 }
   // The parts' own claims are about the county's settings, and the timer never misses a frame.
@@ -31,21 +38,34 @@ pub fn Controller.new(county: County) -> Controller {
     keying: Keying(county.overlaps, county.tuning.key_timeout_frames),
     late_frames: List.filled(site_count, 0),
     aligner: Aligner(site_count),
+    reception: Reception(county.tuning.call_gap_frames),
   }
 }
 
 pub fn Controller.visit_tables(edit self, edit visitor: Visitor) {
   @aligner.visit_tables(edit visitor)
+  @unsaved_calls.visit(edit visitor)
 }
 
 // Moves to the start of the next frame, and votes on the one whose reports are now due.
 pub fn Controller.tick(edit self) {
   @now += 1
-  _ = @keying.tick()
-  if @aligner.next_frame + @county.tuning.align_frames < @now {
-    @voter.vote(@aligner.close_frame())
-    @steering.follow(@voter)
+  for key in @keying.tick() { @log(calls.sent(key, @now, :timed_out)) }
+  if @aligner.next_frame + @county.tuning.align_frames < @now { @vote() }
+}
+
+fn Controller.vote(edit self) {
+  frame = @aligner.next_frame
+  @voter.vote(@aligner.close_frame())
+  @steering.follow(@voter)
+
+  ended = if @voter.selection is some(selected) {
+    @reception.carried(frame, @county.sites[selected.site].name, selected.reason)
+  } else {
+    @reception.quiet(frame)
   }
+
+  if ended is some(call) { @log(call) }
 }
 
 // Takes a site's qualities for the frames from `first` on, and returns how many came too late.
@@ -96,10 +116,24 @@ pub fn Controller.key(edit self, console: Name, named: Str?) -> Key {
   @keying.press(console, @county.transmitters[at])
 }
 
-pub fn Controller.unkey(edit self, console: Name) { _ = @keying.release(console) }
+pub fn Controller.unkey(edit self, console: Name) { @release(console, :unkeyed) }
 
 // The connection that pressed this key has ended. One that timed out still has to be released, or a
 // stuck console could get back on the air by reconnecting.
 pub fn Controller.abandon(edit self, key: Key) {
-  if @keying.on_air.has(key) { _ = @keying.release(key.console) }
+  if @keying.on_air.has(key) { @release(key.console, :disconnected) }
+}
+
+fn Controller.release(edit self, console: Name, ending: Ending) {
+  if @keying.release(console) is some(key) { @log(calls.sent(key, @now, ending)) }
+}
+
+// ## The log
+
+fn Controller.log(edit self, take call: Call) {
+  if @unsaved_calls.size() < max_unsaved_calls {
+    @unsaved_calls.push_back(call)
+  } else {
+    @lost_calls += 1
+  }
 }

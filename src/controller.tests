@@ -45,3 +45,44 @@ test "once a noisy site is sidelined, the reply goes back to the real caller" {
   if each(true, false) { controller.set_disabled("lake", true) } else { controller.run_for(300) }
   expect controller.steered_transmitter() == "north"
 }
+
+fn Controller.logged(self) -> List<Call> {
+  var logged = List<Call>()
+  @unsaved_calls.each(call => logged.push(call))
+  logged
+}
+
+test "a call is logged in the frames in which it was heard, with each site that carried it" {
+  var controller = Controller(sample_county())
+  _ = controller.report(ridge, 7, [50; 20])
+  _ = controller.report(lake, 10, [60; 10])
+  controller.run_for(50)
+  legs: List<calls.Leg> = [
+    calls.Leg { site: "ridge", reason: :best, frames: 7 },
+    calls.Leg { site: "lake", reason: :better, frames: 6 },
+    calls.Leg { site: "ridge", reason: :fallback, frames: 7 },
+  ]
+  expect controller.logged() == [Call { first: 7, frames: 20, traffic: :received(legs) }]
+}
+
+test "each key is logged once, with how it ended" {
+  var controller = Controller(sample_county())
+  key = controller.key("ann", "north")
+  ending = each(Ending.all)
+  frames = if ending is :timed_out { 600 } else { 599 }
+  controller.run_for(frames)
+  if ending is :disconnected { controller.abandon(key) }
+  controller.unkey("ann")
+  controller.abandon(key)
+  expect controller.logged() == [Call { first: 0, frames, traffic: :sent("ann", "north", ending) }]
+}
+
+test "calls that can't be kept are counted" {
+  var controller = Controller(sample_county())
+  for _ in 0..10_002 {
+    _ = controller.key("ann", none)
+    controller.unkey("ann")
+  }
+
+  expect controller.unsaved_calls.size() == 10_000 and controller.lost_calls == 2
+}

@@ -40,6 +40,7 @@ pub data Tuning {
   hold_frames: Period = 5,  // for this many frames in a row.
   flat_band: Quality = 4,  // A receiver is stuck if its usable signal varies by no more than this,
   stuck_frames: StuckPeriod = 300,  // for this many frames.
+  call_gap_frames: Period = 10,  // A call ends once nothing has been selected for this long.
   key_timeout_frames: Period = 600,
 }
 
