@@ -137,3 +137,18 @@ fn Controller.log(edit self, take call: Call) {
     @lost_calls += 1
   }
 }
+
+// Logs the call that's being received, as far as it has got.
+pub fn Controller.end_reception(edit self) {
+  if @reception.finish() is some(call) { @log(call) }
+}
+
+pub fn Controller.calls_to_save(self) -> List<Call> {
+  var waiting = List<Call>()
+  @unsaved_calls.each(call => waiting.push(call))
+  waiting
+}
+
+pub fn Controller.forget_saved_calls(edit self, count: Size) {
+  for _ in 0..count { @unsaved_calls.pop_front() }
+}

@@ -46,12 +46,6 @@ test "once a noisy site is sidelined, the reply goes back to the real caller" {
   expect controller.steered_transmitter() == "north"
 }
 
-fn Controller.logged(self) -> List<Call> {
-  var logged = List<Call>()
-  @unsaved_calls.each(call => logged.push(call))
-  logged
-}
-
 test "a call is logged in the frames in which it was heard, with each site that carried it" {
   var controller = Controller(sample_county())
   _ = controller.report(ridge, 7, [50; 20])
@@ -62,7 +56,7 @@ test "a call is logged in the frames in which it was heard, with each site that 
     calls.Leg { site: "lake", reason: :better, frames: 6 },
     calls.Leg { site: "ridge", reason: :fallback, frames: 7 },
   ]
-  expect controller.logged() == [Call { first: 7, frames: 20, traffic: :received(legs) }]
+  expect controller.calls_to_save() == [Call { first: 7, frames: 20, traffic: :received(legs) }]
 }
 
 test "each key is logged once, with how it ended" {
@@ -74,7 +68,8 @@ test "each key is logged once, with how it ended" {
   if ending is :disconnected { controller.abandon(key) }
   controller.unkey("ann")
   controller.abandon(key)
-  expect controller.logged() == [Call { first: 0, frames, traffic: :sent("ann", "north", ending) }]
+  expect controller.calls_to_save()
+    == [Call { first: 0, frames, traffic: :sent("ann", "north", ending) }]
 }
 
 test "calls that can't be kept are counted" {

@@ -3,7 +3,7 @@ import shared_state { SharedState }
 import tasks
 import ./controller { Controller }
 import ./keying { Key }
-import ./signal { frame_length }
+import ./signal { Frame, frame_length }
 
 // Wakes the connections that are waiting for `has_timed_out`.
 pub const key_timed_out = tasks.Notify.new()
@@ -37,6 +37,12 @@ pub fn change<R: Owned, E>(apply: pure fn(edit Controller) -> R fails E uses not
 
 pub fn has_timed_out(key: Key) -> Bool {
   shared_state.read(Live, state => state.controller.keying.timed_out.has(key))
+}
+
+// The date and time at which a frame began.
+pub fn start_of(frame: Frame) -> Moment {
+  began = shared_state.read(Live, state => state.started) + frame_length * frame
+  Clock.now() - (Clock.monotonic() - began)
 }
 
 // Ticks at the start of each frame, until it's canceled.

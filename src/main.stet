@@ -1,4 +1,4 @@
-// voter --listen HOST:PORT --county FILE
+// voter --listen HOST:PORT --county FILE [--data DIR]
 //
 // A fire radio receiver voter. README.md describes the county's file and the protocol.
 import cli
@@ -8,15 +8,20 @@ import system
 import tasks
 import server/config
 import server/listener
+import server/saved_state
+import server/saved_state_disk
 import ./access
+import ./archive { database }
 import ./controller { Controller }
 import ./county { County }
 import ./live { Live }
+import ./recorder
 import ./talk
 
 data Options is cli.Cli {
   listen: net.Address,  // where sites and consoles connect
   county: cli.File,     // the JSON file that lists the sites and transmitters
+  data: cli.File?,      // the folder that holds the log of calls (data by default)
 }
 
 fn read_county(file: cli.File) -> County {
@@ -33,16 +38,22 @@ fn serve(address: net.Address, roster: access.Roster) {
     port => Console.line("listening on {address.line_with_port(port)}"),
     connection => talk.handle_connection(edit connection, roster),
     talk.send_goodbye,
-    background: live.keep_time,
+    background: () => { _ = tasks.all(live.keep_time, recorder.run) },
   )
   if not has_listened { tasks.quit(1) }
 }
 
-// The exit code is 2 for a bad setting, and 1 for any other failure.
+// The exit code is 2 for a bad setting, 3 if the data is in use, 4 if it's damaged, and 1 for any
+// other failure.
 fn main() {
   system.private_file_modes()  // so that this machine's other users can't read what it saves
   options = cli.read<Options>("voter")
   county = read_county(options.county)
   roster = access.read_roster(county)
-  with Live = live.new(Controller(county)) { serve(options.listen, roster) }
+  data: Path = options.data?.path() else "data"
+  with saved_state.Store = saved_state_disk.open_in(database, data) {
+    with Live = live.new(Controller(county)) {
+      database.upkeep().run(() => serve(options.listen, roster))
+    }
+  }
 }

@@ -1,6 +1,9 @@
 // These tests run the real main on a simulated network, disk and clock.
 import tasks
-import server/scenarios { checkpoint, close, move_clock, send_sigterm, start, wait, write_bytes }
+import time
+import server/scenarios {
+  checkpoint, close, move_clock, power_loss, send_sigterm, set_disk_fault, start, wait, write_bytes,
+}
 import ./fixtures { county_file }
 
 with scenarios
@@ -271,5 +274,118 @@ test "a key ends with the connection that pressed it, and not with the console's
     close("spare")
     wait(100ms)
     expect status("keyed") == "-"
+  })
+}
+
+// ## The log
+
+// The lines of a page of calls, without their times.
+fn calls(request: Str = "CALLS") -> List<Text> {
+  reply = send("ann", request)
+  lines = reply.lines()
+  expect lines[0] == "OK {lines.size - 1}"
+  lines[1..].map(line => {
+    words = line.words().list()
+    "{words[0]} {words[2..].join(" ")}"
+  })
+}
+
+fn start_again() {
+  start([])
+  close("ann")
+  sign_in(["ann"])
+}
+
+// Logs `count` transmissions that are shorter than a frame.
+fn tap_key(console: Str, count: Size = 1) {
+  _ = send(console, "KEY\nUNKEY\n".repeat(count).trim_end())
+}
+
+fn tap_entry(number: Int) -> Text {
+  "{number} TX frames=0 transmitter=central console=ann ended=unkeyed"
+}
+
+test "the log says which sites carried a call and when, and survives a power failure" {
+  with_server(() => {
+    sign_in(["ann", "ridge", "lake"])
+    first = current_frame() + 50
+    expected_start = Clock.now() + 5s
+    _ = send("ridge", "REPORT {first} 80x20 40x20")
+    _ = send("lake", "REPORT {first} 60x40")
+    wait(12s)
+    expect calls() == ["1 RX frames=40 sites=ridge:24:best,lake:16:better"]
+    shown = send("ann", "CALLS")
+    started = time.parse(shown.words().list()[3]) else panic("the call has no time")
+    expect (started - expected_start).abs() <= 200ms
+
+    power_loss()
+    start_again()
+    expect send("ann", "CALLS") == shown
+    tap_key("ann")
+    wait(1s)
+    expect calls("CALLS 1") == [tap_entry(2)]
+  })
+}
+
+test "the log is read fifty calls at a time" {
+  with_server(() => {
+    sign_in(["ann"])
+    expect calls() == []
+    tap_key("ann", 60)
+    wait(1s)
+    expect calls() == List.filled_by(50, i => tap_entry(11 + i))
+    expect calls("CALLS 0") == List.filled_by(50, i => tap_entry(1 + i))
+    expect calls("CALLS 59") == [tap_entry(60)] and calls("CALLS 99") == []
+    expect send("ann", "CALLS -1") == "ERR bad"
+  })
+}
+
+test "a shutdown logs the calls that it cuts short" {
+  with_server(() => {
+    sign_in(["ann", "lake"])
+    script("lake", "70x100")
+    wait(1s)
+    expect send("ann", "KEY") == "OK south"
+    send_sigterm()
+    start_again()
+    [reply, call] = calls() else panic("there should be two calls")
+    expect reply.ends_with("transmitter=south console=ann ended=disconnected")
+    expect call.contains("sites=lake:")
+  })
+}
+
+test "the radios work while the disk is full, and their calls are logged afterward" {
+  with_server(() => {
+    sign_in(["ann", "lake"])
+    set_disk_fault(:full)
+    tap_key("ann")
+    script("lake", "70x20")
+    wait(1s)
+    expect status("selected") == "lake"
+    wait(5s)
+    expect status("unsaved") == "2" and calls() == []
+
+    set_disk_fault(:ok)
+    wait(30s)
+    expect calls() == [tap_entry(1), "2 RX frames=20 sites=lake:20:best"]
+    expect status("unsaved") == "0" and status("lost") == "0"
+  })
+}
+
+// This runs many times, with a crash, a power loss or a disk failure at each write in turn.
+test "whatever fails, a call that was shown is kept, and none is logged twice" {
+  with_server(() => {
+    sign_in(["ann"])
+    shown = simulate(() => {
+      tap_key("ann")
+      wait(300ms)
+      send("ann", "CALLS")
+    })
+
+    wait(10s)
+    power_loss()
+    start_again()
+    expect calls().size <= 1
+    if shown.starts_with("OK 1") { expect send("ann", "CALLS") == shown }
   })
 }

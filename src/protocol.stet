@@ -8,7 +8,7 @@ pub type Role = site | console
 pub data SignIn { role: Role, token: Text }
 
 // What any client may ask.
-pub type Query = time | status | sites
+pub type Query = time | status | sites | calls(after: Size?)
 
 // A quality for each frame from `first` on. None stands for the frame in which the report arrives.
 pub data Report { first: Frame?, qualities: List<Quality> }
@@ -38,6 +38,8 @@ pub fn parse(line: [u8]) -> Request {
     ["TIME"] => :query(:time)
     ["STATUS"] => :query(:status)
     ["SITES"] => :query(:sites)
+    ["CALLS"] => :query(:calls(none))
+    ["CALLS", after] => :query(:calls(parse_size(after) else fail Rejection.bad))
     ["REPORT", first, _, ..] => :report(parse_report(first, words[2..]) else fail Rejection.bad)
     ["DISABLE", site] => :control(:disable(site))
     ["ENABLE", site] => :control(:enable(site))
@@ -46,7 +48,7 @@ pub fn parse(line: [u8]) -> Request {
     ["KEY"] => :key(none)
     ["KEY", transmitter] => :key(transmitter)
     ["UNKEY"] => :unkey
-    ["TIME" | "STATUS" | "SITES" | "REPORT", ..] => fail Rejection.bad
+    ["TIME" | "STATUS" | "SITES" | "CALLS" | "REPORT", ..] => fail Rejection.bad
     ["DISABLE" | "ENABLE" | "FORCE" | "AUTO" | "KEY" | "UNKEY", ..] => fail Rejection.bad
     else => fail Rejection.unknown
   }
@@ -63,5 +65,7 @@ fn parse_report(first: Str, runs: [Str]) -> Report? {
   }
 
   if first == "now" { return Report { first: none, qualities } }
-  Report { first: try Frame.of(try first.parse_digits(10)), qualities }
+  Report { first: try parse_size(first), qualities }
 }
+
+fn parse_size(word: Str) -> Size? { Size.of(try word.parse_digits(10)) }

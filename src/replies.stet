@@ -1,4 +1,5 @@
 // Words the answers to polls. A dash stands for "none", and no name can be mistaken for it.
+import ./archive { CallNumber, Entry }
 import ./controller { Controller }
 import ./county { SiteId }
 import ./keying { Key }
@@ -13,6 +14,8 @@ pub fn status(controller: Controller) -> Text {
     "steer={controller.steered_transmitter()}",
     "keyed={key_list(controller.keying.on_air)}",
     "timed_out={key_list(controller.keying.timed_out)}",
+    "unsaved={controller.unsaved_calls.size()}",
+    "lost={controller.lost_calls}",
   ].join(" ")
 }
 
@@ -34,6 +37,22 @@ fn site_line(controller: Controller, id: SiteId) -> Text {
     "quality={receiver.quality.map(quality => "{quality}") else "-"}",
     "late={controller.late_frames[id]}",
   ].join(" ")
+}
+
+pub fn calls(page: [(CallNumber, Entry)]) -> Text {
+  listing(page.map(((number, entry)) => "{number} {entry.started} {call_details(entry)}"))
+}
+
+fn call_details(entry: Entry) -> Text {
+  match entry.traffic {
+    :received(legs) => {
+      carriers = legs.map(leg => "{leg.site}:{leg.frames}:{leg.reason.name}")
+      "RX frames={entry.frames} sites={carriers.join(",")}"
+    }
+    :sent(console, transmitter, ending) => {
+      "TX frames={entry.frames} transmitter={transmitter} console={console} ended={ending.name}"
+    }
+  }
 }
 
 fn site_name(controller: Controller, site: SiteId?) -> Text {

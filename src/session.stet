@@ -1,5 +1,6 @@
 // Carries out a signed-in client's requests.
 import ./access { Client }
+import ./archive
 import ./county { Name }
 import ./keying { Key }
 import ./live
@@ -68,6 +69,14 @@ fn answer(query: Query) -> Text {
     :time => live.read(controller => "OK {controller.now}")
     :status => live.read(replies.status)
     :sites => live.read(replies.sites)
+    :calls(after) => {
+      page = archive.read_calls(after) catch e {
+        Log.line("can't read the calls: {e}")
+        fail Rejection.down
+      }
+
+      replies.calls(page)
+    }
   }
 }
 

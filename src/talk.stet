@@ -11,6 +11,7 @@ const max_line_size = 4_096
 pub const options: listener.Options = listener.Options {
   request_read_timeout: 30s,
   shutdown_timeout: 4s,
+  memory_per_connection: 1 << 20,  // This allows for a page of the longest calls.
 }
 
 pub fn handle_connection(edit connection: listener.Connection, roster: Roster) {

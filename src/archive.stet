@@ -1,0 +1,43 @@
+// What's kept on disk.
+import server/saved_state
+import server/store
+import ./calls { Traffic }
+
+const page_size = 50
+
+// Calls are numbered from 1, in the order that they ended.
+pub type CallNumber = Size
+
+pub data Entry { started: Moment, frames: Size, traffic: Traffic }
+
+pub type Archive { calls: store.Table<CallNumber, Entry, store.OnDisk> = store.Table() }
+
+pub Archive is store.Tables
+
+pub const database = saved_state.Database<Archive>.new()
+
+pub Archive is saved_state.Stored {
+  fn rules(before: Archive, after: Archive, edit tx: saved_state.Tx) {
+    calls_are_fixed = after.calls.all_old_rows(before.calls, _ => false)
+    tx.guard_rule("a logged call is never changed or removed", calls_are_fixed)
+  }
+}
+
+pub fn Archive.call_count(self) -> Size { @calls.size() }
+
+// Adds the calls that follow number `last`. It's safe to repeat, since a save that seemed to fail
+// may have worked.
+pub fn Archive.add_calls(edit self, last: CallNumber, entries: [Entry]) {
+  for offset, entry in entries {
+    number = last + 1 + offset
+    if number > @calls.size() { @calls.insert(number, entry) }
+  }
+}
+
+// The page of calls that follows a number, or else the latest page.
+pub fn read_calls(after: CallNumber?) -> List<(CallNumber, Entry)> {
+  store.read_state(database.state(), archive => {
+    skipped = after else max(archive.calls.size() - page_size, 0)
+    archive.calls.all().after(skipped).limit(page_size).to_list()
+  })
+}

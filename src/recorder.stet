@@ -1,0 +1,42 @@
+// Saves in the background, so that voting and keying never wait for the disk.
+import tasks
+import server/rules
+import ./archive { CallNumber, Entry, database }
+import ./live
+import ./signal { frame_length }
+
+const retry_delay = 5s
+const last_save_timeout = 2s
+
+// What's known to be on disk.
+type Recorder { last_call: CallNumber }
+
+// Runs until it's canceled, and then saves what's left.
+pub fn run() {
+  var recorder = Recorder { last_call: database.state().call_count() }, delay = frame_length
+  while tasks.sleep(delay) is :woke {
+    delay = if recorder.save() { frame_length } else { retry_delay }
+  }
+
+  live.change(controller => controller.end_reception())
+  _ = tasks.uncanceled(last_save_timeout, () => recorder.save())
+}
+
+// Returns false if it has to be tried again.
+fn Recorder.save(edit self) -> Bool {
+  calls = live.read(controller => controller.calls_to_save())
+  if calls.is_empty() { return true }
+
+  entries = calls.map(call => {
+    Entry { started: live.start_of(call.first), frames: call.frames, traffic: call.traffic }
+  })
+
+  database.change(rules.no_caller(), (saved, _) => saved.add_calls(@last_call, entries)) catch e {
+    Log.line("can't save, with {calls.size} calls waiting: {e}")
+    return false
+  }
+
+  @last_call += calls.size
+  live.change(controller => controller.forget_saved_calls(calls.size))
+  true
+}
