@@ -2,6 +2,7 @@
 import server/saved_state
 import server/store
 import ./calls { Traffic }
+import ./controller { Controls }
 
 const page_size = 50
 
@@ -10,7 +11,10 @@ pub type CallNumber = Size
 
 pub data Entry { started: Moment, frames: Size, traffic: Traffic }
 
-pub type Archive { calls: store.Table<CallNumber, Entry, store.OnDisk> = store.Table() }
+pub type Archive {
+  pub controls: Controls = Controls {},
+  calls: store.Table<CallNumber, Entry, store.OnDisk> = store.Table(),
+}
 
 pub Archive is store.Tables
 

@@ -83,6 +83,27 @@ pub fn Controller.report(edit self, site: SiteId, first: Frame, qualities: [Qual
 
 // ## The dispatchers' controls
 
+// These outlast a restart, and go by name since the county's list of sites may change.
+pub data Controls { disabled: List<Name> = [], forced: Name? = none }
+
+pub fn Controller.controls(self) -> Controls {
+  var controls = Controls {}
+  for id, site in @county.sites {
+    if @voter.receivers[id].is_disabled { controls.disabled.push(site.name) }
+    if @voter.forced == id { controls.forced = site.name }
+  }
+
+  controls
+}
+
+pub fn Controller.restore(edit self, controls: Controls) {
+  for name in controls.disabled {
+    if @county.find_site(name) is some(site) { @voter.set_disabled(site, true) }
+  }
+
+  if controls.forced is some(name) { @voter.force(@county.find_site(name)) }
+}
+
 pub fn Controller.set_disabled(edit self, name: Str, is_disabled: Bool) {
   @voter.set_disabled(@site_named(name), is_disabled)
   @steering.follow(@voter)

@@ -81,3 +81,9 @@ test "calls that can't be kept are counted" {
 
   expect controller.unsaved_calls.size() == 10_000 and controller.lost_calls == 2
 }
+
+test "saved controls for a site that has left the county are dropped" {
+  var controller = Controller(sample_county())
+  controller.restore(Controls { disabled: ["pond", "lake"], forced: "tower" })
+  expect controller.controls() == Controls { disabled: ["lake"] }
+}

@@ -21,7 +21,7 @@ import ./talk
 data Options is cli.Cli {
   listen: net.Address,  // where sites and consoles connect
   county: cli.File,     // the JSON file that lists the sites and transmitters
-  data: cli.File?,      // the folder that holds the log of calls (data by default)
+  data: cli.File?,      // the folder that holds the log and the controls (data by default)
 }
 
 fn read_county(file: cli.File) -> County {
@@ -52,8 +52,8 @@ fn main() {
   roster = access.read_roster(county)
   data: Path = options.data?.path() else "data"
   with saved_state.Store = saved_state_disk.open_in(database, data) {
-    with Live = live.new(Controller(county)) {
-      database.upkeep().run(() => serve(options.listen, roster))
-    }
+    var controller = Controller(county)
+    controller.restore(database.state().controls)
+    with Live = live.new(controller) { database.upkeep().run(() => serve(options.listen, roster)) }
   }
 }

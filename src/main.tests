@@ -203,6 +203,23 @@ test "only a console has the controls, and only over sites that exist" {
   })
 }
 
+test "a restart keeps the controls, and keys nothing" {
+  with_server(() => {
+    sign_in(["ann"])
+    for command in ["DISABLE ridge", "DISABLE town", "ENABLE town", "FORCE lake"] {
+      expect send("ann", command) == "OK"
+    }
+
+    expect send("ann", "KEY") == "OK central"
+    wait(200ms)
+    power_loss()
+    start_again()
+    disabled = send("ann", "SITES").lines().filter(line => line.contains("disabled")).join("")
+    expect disabled == "ridge transmitter=north health=disabled quality=- late=0"
+    expect status("forced") == "lake" and status("keyed") == "-"
+  })
+}
+
 // ## Transmitting
 
 fn receive(connection: Str) -> Text { write_bytes(connection, "", 100ms).bytes().utf8_lossy() }

@@ -2,6 +2,7 @@
 import tasks
 import server/rules
 import ./archive { CallNumber, Entry, database }
+import ./controller { Controls }
 import ./live
 import ./signal { frame_length }
 
@@ -9,11 +10,19 @@ const retry_delay = 5s
 const last_save_timeout = 2s
 
 // What's known to be on disk.
-type Recorder { last_call: CallNumber }
+type Recorder {
+  last_call: CallNumber,
+  controls: Controls?,  // none after a failed save, which may have worked
+}
 
 // Runs until it's canceled, and then saves what's left.
 pub fn run() {
-  var recorder = Recorder { last_call: database.state().call_count() }, delay = frame_length
+  var recorder = Recorder {
+    last_call: database.state().call_count(),
+    controls: database.state().controls,
+  }
+
+  var delay = frame_length
   while tasks.sleep(delay) is :woke {
     delay = if recorder.save() { frame_length } else { retry_delay }
   }
@@ -24,19 +33,24 @@ pub fn run() {
 
 // Returns false if it has to be tried again.
 fn Recorder.save(edit self) -> Bool {
-  calls = live.read(controller => controller.calls_to_save())
-  if calls.is_empty() { return true }
+  (calls, controls) = live.read(controller => (controller.calls_to_save(), controller.controls()))
+  if calls.is_empty() and @controls == controls { return true }
 
   entries = calls.map(call => {
     Entry { started: live.start_of(call.first), frames: call.frames, traffic: call.traffic }
   })
 
-  database.change(rules.no_caller(), (saved, _) => saved.add_calls(@last_call, entries)) catch e {
+  database.change(rules.no_caller(), (saved, _) => {
+    saved.add_calls(@last_call, entries)
+    saved.controls = controls
+  }) catch e {
+    @controls = none
     Log.line("can't save, with {calls.size} calls waiting: {e}")
     return false
   }
 
   @last_call += calls.size
+  @controls = controls
   live.change(controller => controller.forget_saved_calls(calls.size))
   true
 }
