@@ -21,6 +21,14 @@ pub fn FlatRun.is_stuck(self, tuning: Tuning) -> Bool { @frames >= tuning.stuck_
 
 // The run after one more frame.
 pub fn FlatRun.after(self, reading: Quality?, tuning: Tuning) -> FlatRun {
+  // A frame counts toward being stuck at most once, and every frame of a flat signal does.
+  claim result.frames <= @frames + 1
+  claim if reading is some(quality)
+      and quality >= tuning.usable_quality
+      and max(@high, quality) - min(@low, quality) <= tuning.flat_band {
+    result.frames == @frames + 1
+  }
+
   // A signal that moves is never sidelined, so a mayday over a dead carrier is back in the vote.
   claim if reading is some(quality)
       and quality >= tuning.usable_quality

@@ -3,6 +3,7 @@ import tasks
 import time
 import server/scenarios {
   checkpoint, close, move_clock, power_loss, send_sigterm, set_disk_fault, start, wait, write_bytes,
+  write_file,
 }
 import ./fixtures { county_file }
 
@@ -76,6 +77,21 @@ test "the server won't start with tokens that don't fit the county" {
         "CONSOLE_TOKENS=ann:the-test-token-of-ridge",
       ),
     ])
+    expect since.exit_codes() == [2]
+  })
+}
+
+test "the server won't start with a mistake in the county's file" {
+  with_server(() => {
+    send_sigterm()
+    (right, wrong) = each(
+      (`["central", "south"]`, `["central", "suoth"]`),
+      (`"overlaps": [["north", "central"], ["central", "south"]],`, ""),
+      (`"sites"`, `"tuning": { "margin": 0 }, "sites"`),
+    )
+    write_file("county.json", county_file.replace(right, wrong))
+    since = checkpoint()
+    start([])
     expect since.exit_codes() == [2]
   })
 }
@@ -277,6 +293,19 @@ test "a stuck key times out after a minute, whatever the date does, and reconnec
     sign_in(["bo"])
     expect send("bo", "KEY") == "ERR timed_out"
     expect send("bo", "UNKEY") == "OK" and send("bo", "KEY") == "OK central"
+  })
+}
+
+test "a key times out even if its console has stopped reading" {
+  with_server(() => {
+    sign_in(["ann", "bo"])
+    expect send("bo", "KEY") == "OK central"
+    wait(30s)
+    _ = write_bytes("bo", "SITES\n".repeat(2_000), 0s)
+    wait(29s)
+    expect status("keyed") == "central:bo"
+    wait(1s)
+    expect status("timed_out") == "central:bo" and send("ann", "KEY") == "OK central"
   })
 }
 

@@ -52,6 +52,18 @@ pub type Voter {
       receiver.lead == 0
     }
   }
+  // A site that can still carry the call loses it only to the forced site, or to a rival that has
+  // stayed better.
+  claim every method {
+    if old @selection is some(was)
+        and @receivers.get(was.site) is some(receiver)
+        and can_carry(receiver, @tuning) {
+      @selection is some(now)
+        and (now.site == was.site
+          or @forced == now.site
+          or stayed_better(@history, now.site, was.site, @tuning.margin, @tuning.hold_frames))
+    }
+  }
 
 spec fn is_better(readings: Readings, rival: Int, selected: Int, margin: Int) -> Bool {
   0 <= rival < readings.size
@@ -88,7 +100,7 @@ pub fn Voter.new(site_count: Size, tuning: Tuning) -> Voter {
 // Votes on the next frame.
 pub fn Voter.vote(edit self, readings: Readings) {
   require readings.size == @receivers.size
-  claim @receivers.size == readings.size
+  claim @receivers.size == readings.size and @history == old @history + [readings]
   claim every site, reading in readings { @receivers[site].quality == reading }
 
   // Only a dispatcher changes the controls.
@@ -100,16 +112,6 @@ pub fn Voter.vote(edit self, readings: Readings) {
   // A call starts on the clearest site, unless another is forced.
   claim if old @selection is none and @selection is some(selected) {
     @forced == selected.site or is_clearest(selected.site, @receivers, @tuning, 0)
-  }
-
-  // A site that can still carry the call loses it only to the forced site, or to a rival that has
-  // stayed better.
-  claim @history == old @history + [readings]
-  claim if old @selection is some(was) and can_carry(@receivers[was.site], @tuning) {
-    @selection is some(now)
-      and (now.site == was.site
-        or @forced == now.site
-        or stayed_better(@history, now.site, was.site, @tuning.margin, @tuning.hold_frames))
   }
 
   to_beat = if @selection is some(selected) { readings[selected.site] } else { none }

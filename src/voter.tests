@@ -120,3 +120,90 @@ test "disabling the forced site ends the force" {
   voter.set_disabled(1, true)
   expect voter.forced is none
 }
+
+// ## A plain model, which keeps no counts and looks back over all of the frames
+
+// A missing report is -1.
+type Model {
+  frames: List<List<Int>> = [],
+  disabled: List<Int> = [],
+  forced: Int? = none,
+  selected: Int? = none,
+  selected_at: Size = 0,
+}
+
+fn Model.is_stuck(self, site: Int) -> Bool {
+  var flat = List<Int>(), last_heard = 0
+  for at, frame in @frames {
+    if frame[site] < 20 { continue }
+    if at - last_heard > 10 or flat.any(earlier => (earlier - frame[site]).abs() > 4) {
+      flat.clear()
+    }
+
+    flat.push(frame[site])
+    last_heard = at
+  }
+
+  flat.size >= 8
+}
+
+fn Model.choice(self) -> Int? {
+  latest = try @frames.last()
+  able = [0, 1, 2]
+    .filter(site => latest[site] >= 20 and not @disabled.has(site) and not @is_stuck(site))
+    .sorted_by(site => -latest[site])
+  if @forced is some(site) and able.has(site) { return site }
+  current = @selected else return able.first()
+  if not able.has(current) { return able.first() }
+
+  recent = @frames[@selected_at..].last_items(3)
+  able.first_where(site => {
+    recent.count(frame => frame[site] >= frame[current] + 10) == 3
+  }) else current
+}
+
+fn Model.choose(edit self) {
+  choice = @choice()
+  if choice != @selected { @selected_at = @frames.size }
+  @selected = choice
+}
+
+type Few = Int where 0 <= it < 3
+
+table Level | quality: Int {
+  missing   | -1
+  noise     | 19
+  weak      | 20
+  fair      | 24
+  good      | 30
+  clear     | 40
+}
+
+type Step = hear([Level; 3], repeats: Few) | set_disabled(Few, Bool) | force(Few?)
+
+test "the voter agrees with the model" (steps: List<Step>) {
+  var voter = Voter(3, tuning), model = Model {}
+  for step in steps + steps + steps {  // so that a receiver has time to stick
+    match step {
+      :hear(levels, repeats) => for _ in 0..=repeats {
+        voter.vote(levels.map(level => Quality.of(level.quality)))
+        model.frames.push(levels.map(level => level.quality))
+        model.choose()
+      }
+      :set_disabled(site, is_disabled) => {
+        voter.set_disabled(site, is_disabled)
+        model.disabled.retain(other => other != site)
+        if is_disabled { model.disabled.push(site) }
+        if is_disabled and model.forced == site { model.forced = none }
+        model.choose()
+      }
+      :force(site) => {
+        voter.force(site)
+        model.forced = site
+        model.choose()
+      }
+    }
+
+    expect voter.selection?.site == model.selected
+  }
+}
