@@ -1,0 +1,100 @@
+// Runs the built server for a very large county, on real sockets and the real clock. Every site
+// scripts as far ahead as it may, while two consoles fight over transmitters that overlap.
+import exec
+import io
+import net
+import settings
+import tasks
+import server/listener { Connection }
+
+const site_count = 200
+const presses = 10_000
+
+fn token_of(name: Str) -> Text { "the-load-test-token-of-{name}" }
+fn token_list(names: [Text]) -> Text { names.map(name => "{name}:{token_of(name)}").join(",") }
+
+fn write_county(sites: [Text]) {
+  entries = sites.map(name => `{"name": "` + name + `", "transmitter": "east"}`)
+  io.save("county.json", concat([
+    `{"transmitters": ["east", "west"], "overlaps": [["east", "west"]], "sites": [`,
+    entries.join(","),
+    `], "tuning": {"key_timeout_frames": 50}}`,
+  ]))
+}
+
+fn ask(edit connection: Connection, request: Str) -> Text {
+  connection.send("{request}\n")
+  connection.read_line(4_096).utf8_lossy()
+}
+
+fn ensure(reply: Str, wanted: Str) {
+  if not reply.contains(wanted) { panic("wanted {wanted}, and got {reply}") }
+}
+
+fn as_client(
+  port: net.Port,
+  role: Str,
+  name: Str,
+  talk: fn(edit Connection) fails listener.EndReason,
+) {
+  socket = net.connect("127.0.0.1", port)
+  var connection = listener.wrap_outgoing(socket.id(), 30s)
+  ensure(ask(edit connection, "{role} {token_of(name)}"), "OK")
+  talk(edit connection)
+}
+
+fn await_status(edit connection: Connection, wanted: Str) {
+  for _ in 0..200 {
+    if ask(edit connection, "STATUS").contains(wanted) { return }
+    _ = tasks.sleep(100ms)
+  }
+
+  ensure(ask(edit connection, "STATUS"), wanted)
+}
+
+// The console has its transmitter's name. Whenever it gets on the air, it has to be alone there.
+fn fight(edit connection: Connection, name: Str) {
+  for _ in 0..presses {
+    if ask(edit connection, "KEY {name}") == "ERR busy" { continue }
+    ensure(ask(edit connection, "STATUS"), " keyed={name}:{name} ")
+    ensure(ask(edit connection, "UNKEY"), "OK")
+  }
+}
+
+fn main() {
+  program = Env.get("PROGRAM") else panic("PROGRAM isn't set")
+  port = settings.port("PORT") else panic("PORT isn't set")
+  sites = List.filled_by(site_count, i => "hill-{i}")
+  consoles: List<Text> = ["east", "west"]
+  write_county(sites)
+
+  command = exec.any_program("env", [
+    "SITE_TOKENS={token_list(sites)}",
+    "CONSOLE_TOKENS={token_list(consoles)}",
+    copy Str(program),
+    "--listen=127.0.0.1:{port}",
+    "--county=county.json",
+  ])
+  :started(server) = exec.start(command, exec.Start { output: :pipe, error: :inherit })
+    else panic("the server didn't start")
+  if Exec.stream(server, :output)?.next() is none { panic("the server didn't start") }
+
+  _ = tasks.map(sites, name => as_client(port, "SITE", name, connection => {
+    runs = if name == "hill-150" { " 100 90" } else { " 60 50" }
+    ensure(ask(edit connection, "REPORT now{runs.repeat(300)}"), "OK accepted=600 late=0")
+  }))
+
+  _ = tasks.map(
+    consoles,
+    name => as_client(port, "CONSOLE", name, connection => fight(edit connection, name)),
+  )
+
+  as_client(port, "CONSOLE", "west", connection => {
+    await_status(edit connection, " selected=hill-150 ")
+    ensure(ask(edit connection, "KEY"), "OK east")
+    ensure(connection.read_line(4_096).utf8_lossy(), "TIMEOUT east")
+    await_status(edit connection, " keyed=- timed_out=east:west unsaved=0 lost=0")
+  })
+
+  if exec.stop(server, :term, 10s) is not :exited(0) { panic("the server didn't stop cleanly") }
+}
