@@ -22,6 +22,7 @@ pub type Controller {
   pub readonly lost_calls: Size = 0,  // These ended while `unsaved_calls` was full.
   aligner: Aligner,
   reception: Reception,
+  released_this_frame: List<Call> = [],
   steering: Steering = Steering(),
 }
   // The parts' own claims are about the county's settings, and the timer never misses a frame.
@@ -50,6 +51,7 @@ pub fn Controller.visit_tables(edit self, edit visitor: Visitor) {
 // Moves to the start of the next frame, and votes on the one whose reports are now due.
 pub fn Controller.tick(edit self) {
   @now += 1
+  @released_this_frame.clear()
   for key in @keying.tick() { @log(calls.sent(key, @now, :timed_out)) }
   if @aligner.next_frame + @county.tuning.align_frames < @now { @vote() }
 }
@@ -146,7 +148,13 @@ pub fn Controller.abandon(edit self, key: Key) {
 }
 
 fn Controller.release(edit self, console: Name, ending: Ending) {
-  if @keying.release(console) is some(key) { @log(calls.sent(key, @now, ending)) }
+  key = @keying.release(console) else return
+  call = calls.sent(key, @now, ending)
+
+  // A chattering key could otherwise crowd real calls out of the queue before the next save.
+  if @released_this_frame.has(call) { return }
+  @released_this_frame.push(call)
+  @log(call)
 }
 
 // ## The log

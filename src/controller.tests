@@ -77,6 +77,7 @@ test "calls that can't be kept are counted" {
   for _ in 0..10_002 {
     _ = controller.key("ann", none)
     controller.unkey("ann")
+    controller.tick()
   }
 
   expect controller.unsaved_calls.size() == 10_000 and controller.lost_calls == 2
@@ -86,4 +87,16 @@ test "saved controls for a site that has left the county are dropped" {
   var controller = Controller(sample_county())
   controller.restore(Controls { disabled: ["pond", "lake"], forced: "tower" })
   expect controller.controls() == Controls { disabled: ["lake"] }
+}
+
+test "a key that chatters within a frame is logged once, and crowds out nothing" {
+  var controller = Controller(sample_county())
+  for _ in 0..10_002 {
+    for console in ["ann", "bo"] {
+      _ = controller.key(console, none)
+      controller.unkey(console)
+    }
+  }
+
+  expect controller.unsaved_calls.size() == 2 and controller.lost_calls == 0
 }

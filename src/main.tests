@@ -342,10 +342,8 @@ fn start_again() {
   sign_in(["ann"])
 }
 
-// Logs `count` transmissions that are shorter than a frame.
-fn tap_key(console: Str, count: Size = 1) {
-  _ = send(console, "KEY\nUNKEY\n".repeat(count).trim_end())
-}
+// Logs a transmission that's shorter than a frame.
+fn tap_key(console: Str) { _ = send(console, "KEY\nUNKEY") }
 
 fn tap_entry(number: Int) -> Text {
   "{number} TX frames=0 transmitter=central console=ann ended=unkeyed"
@@ -377,12 +375,27 @@ test "the log is read fifty calls at a time" {
   with_server(() => {
     sign_in(["ann"])
     expect calls() == []
-    tap_key("ann", 60)
+    for _ in 0..60 { tap_key("ann") }
     wait(1s)
     expect calls() == List.filled_by(50, i => tap_entry(11 + i))
     expect calls("CALLS 0") == List.filled_by(50, i => tap_entry(1 + i))
     expect calls("CALLS 59") == [tap_entry(60)] and calls("CALLS 99") == []
     expect send("ann", "CALLS -1") == "ERR bad"
+  })
+}
+
+test "a full page of the longest calls can be read" {
+  with_server(() => {
+    sign_in(["ann", "ridge", "lake"])
+    first = current_frame() + 10
+    for part in 0..8 {
+      _ = send("ridge", "REPORT {first + 400 * part}{" 90 0 80 0".repeat(100)}")
+      _ = send("lake", "REPORT {first + 400 * part}{" 0 90 0 80".repeat(100)}")
+      wait(39s)
+    }
+
+    wait(10s)
+    expect calls().map(call => call.split(',').count()) == List.filled(50, 64)
   })
 }
 
