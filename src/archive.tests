@@ -1,0 +1,19 @@
+fn entry(frames: Size) -> Entry {
+  Entry { started: Moment.epoch(), frames, traffic: :sent("ann", "north", :unkeyed) }
+}
+
+test "a save that's tried again adds only the calls that are new" {
+  var archive = Archive {}
+  archive.add_calls(0, [entry(10)])
+  archive.add_calls(0, [entry(10), entry(20)])
+  expect archive.calls.all().to_list() == [(1, entry(10)), (2, entry(20))]
+}
+
+test "a logged call can't be changed or removed" {
+  var before = Archive {}
+  before.add_calls(0, [entry(10)])
+  var after = copy before, tx = saved_state.fake_tx("", Moment.epoch())
+  if each(true, false) { after.calls.put(1, entry(11)) } else { after.calls.remove(1) }
+  saved_state.run_rules(before, after, edit tx)
+  expect tx.broken_rule is not none
+}
