@@ -2,3 +2,98 @@
 
 A TCP server that picks the clearest of a county's hilltop receivers moment by moment, and steers
 the dispatcher's reply through the right transmitter. Scripted signal quality stands in for audio.
+
+## Running it
+    stet build
+    ./demo.sh tmp/main
+
+The demo starts a server, and plays a call and its reply in about ten seconds. To run your own, give
+each site and console a token. Outside a trial, make each from 16 random bytes.
+
+    export SITE_TOKENS=ridge:trial-token-of-ridge,lake:trial-token-of-lake
+    export CONSOLE_TOKENS=ann:trial-token-of-ann
+    tmp/main --listen 127.0.0.1:7400 --county county.json --data data
+
+Then, from bash in another terminal:
+
+    exec 3<>/dev/tcp/127.0.0.1/7400 4<>/dev/tcp/127.0.0.1/7400
+    printf 'SITE trial-token-of-lake\nREPORT now 80x10 60x10\n' >&3
+    sleep 4
+    printf 'CONSOLE trial-token-of-ann\nCALLS\nKEY\nUNKEY\n' >&4
+    timeout 1 cat <&4
+
+Connections aren't encrypted, so keep the server on a private network.
+
+## The county's file
+[county.json](county.json) lists the transmitters, the pairs of them whose coverage overlaps, and the
+receiver sites, each with the transmitter that answers it. Time is counted in *frames* of 100 ms, and
+signal *quality* runs from 0 to 100. An optional `"tuning"` object changes any of these:
+
+| Setting | Default | Meaning |
+|-|-|-|
+| `align_frames` | 3 | How long after a frame ends the voter waits for its reports |
+| `usable_quality` | 20 | The lowest quality that's usable |
+| `margin`, `hold_frames` | 10, 5 | A rival takes over after being at least this much better, for this many frames in a row |
+| `flat_band`, `stuck_frames` | 4, 300 | A receiver is stuck once its usable signal has varied by no more than this, for this many frames |
+| `call_gap_frames` | 10 | The silence that ends a call |
+| `key_timeout_frames` | 600 | The longest that a key stays on the air |
+
+## The protocol
+A request is one line of up to 4,096 bytes. The first is `SITE token` or `CONSOLE token`, and if that
+isn't answered with `OK`, the connection closes. A reply is `OK …` or `ERR word`
+([the words](src/rejection.stet)), and a listing is `OK n` followed by n lines. A dash means "none".
+
+| Who | Request | What it does |
+|-|-|-|
+| anyone | `TIME` | Gives the current frame, by which sites stamp their reports. It's 0 at each start |
+| anyone | `STATUS` | Gives the selected site and why, the steering and the keys |
+| anyone | `SITES` | Lists each site's health (`ok`, `stuck` or `disabled`), quality and count of late frames |
+| anyone | `CALLS [n]` | Lists the latest 50 calls, or the 50 after number n |
+| site | `REPORT frame quality…` | Reports one quality for each frame from that one on, up to a minute ahead. The frame may be `now`, and `70x30` is thirty frames of 70 |
+| console | `DISABLE site`, `ENABLE site` | Takes a site out of the vote, or puts it back |
+| console | `FORCE site`, `AUTO` | Selects a site whenever it's healthy and usable, or goes back to the vote |
+| console | `KEY [transmitter]`, `UNKEY` | Keys the steered or the named transmitter, or lets go |
+
+    REPORT 5 85x10 75x10 60x10 40x10 25x10
+    OK accepted=50 late=0
+
+    STATUS
+    OK frame=50 selected=lake reason=better forced=- steer=south keyed=- timed_out=- unsaved=0 lost=0
+
+    CALLS
+    OK 2
+    1 2027-01-08T01:59:39.905468Z RX frames=50 sites=ridge:34:best,lake:16:better
+    2 2027-01-08T01:59:46.905468Z TX frames=10 transmitter=south console=ann ended=unkeyed
+
+A received call lists each site that carried it, for how many frames, and why: it was the `best` when
+nothing was selected, it stayed `better`, it was the `fallback` when another dropped out, or it was
+`forced`.
+
+One line comes unasked. When a key times out, the connection that pressed it is sent
+`TIMEOUT transmitter` between replies, and that console can't key again until it has sent `UNKEY`.
+
+## What's proved, and what's tested
+Proved, for any county and any order of reports and commands:
+- Exactly one receiver is selected whenever any that isn't disabled or found stuck has a usable
+  signal, and it's one of those. Otherwise none is. A forced site is selected whenever it's one of
+  those, and apart from that a call that a vote starts goes to the clearest.
+- While the selected receiver is healthy and usable, only the forced site, or a rival that was better
+  by the margin in each of the last `hold_frames` frames, can take over.
+- A report that's in time is kept for the site and the frame that it's stamped with, and changes no
+  other. Passing each frame to the vote at the right time is only tested.
+- Transmitters that the county's file says overlap are never keyed together, and nor is one keyed
+  twice. The interlock refuses a key only for that reason, or if the console hasn't let go of its last.
+- No key is on the air for more than `key_timeout_frames`, and the timer cuts none off sooner. That
+  frames keep pace with the clock is only tested.
+
+Checked on every save: a logged call is never changed or removed.
+
+Only tested: that a deserving rival does take over, and that stuck receivers are found (both against
+a plain model too); steering; sign-in; parsing and the wording of replies; what the log says; and
+that it survives crashes, power failures and a full disk. A script runs the built server with 200
+sites and two competing consoles.
+
+## The code
+`aligner`, `flat_run`, `voter`, `steering`, `keying` and `calls` are the rules, and `controller` joins
+them in one value that never waits. `live` ticks it by the clock, and `recorder` saves from it to
+`archive` in the background. `talk`, `access`, `protocol`, `session` and `replies` serve a connection.
