@@ -93,6 +93,9 @@ pub fn Keying.tick(edit self) -> List<Key> {
     if @now < key.since + @timeout { @on_air.has(key) } else { result.has(key) }
   }
 
+  // Nor is any key given a fresh start.
+  claim every key in @on_air { (old @on_air).has(key) }
+
   cutoff = @now + 1 - @timeout
   expired = @on_air.filter(key => key.since <= cutoff)
   @on_air.retain(key => key.since > cutoff)
