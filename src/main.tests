@@ -323,6 +323,38 @@ test "a key ends with the connection that pressed it, and not with the console's
   })
 }
 
+// ## Steering
+
+// Signs in the dispatcher and these sites. Each reports its runs from so many frames after a common
+// first one, which is a little ahead.
+fn report(scripts: [(Str, Int, Str)]) {
+  sign_in(["ann"])
+  first = current_frame() + 5
+  for (site, offset, runs) in scripts {
+    sign_in([site])
+    expect send(site, "REPORT {first + offset} {runs}").ends_with(" late=0")
+  }
+}
+
+const lake_call: (Str, Int, Str) = ("lake", 0, "90x10 80x10")
+
+test "a receiver that closes a frame late doesn't take the reply" {
+  with_server(() => {
+    report([lake_call, ("ridge", 0, "22x21")])
+    wait(5s)
+    expect calls() == ["1 RX frames=21 sites=lake:20:best,ridge:1:fallback"]
+    expect send("ann", "KEY") == "OK south"
+  })
+}
+
+test "a frame of noise after the call doesn't take the reply" {
+  with_server(() => {
+    report([lake_call, ("ridge", 32, "21")])
+    wait(5s)
+    expect send("ann", "KEY") == "OK south"
+  })
+}
+
 // ## The log
 
 // The lines of a page of calls, without their times.
