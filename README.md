@@ -72,6 +72,20 @@ nothing was selected, it stayed `better`, it was the `fallback` when another dro
 One line comes unasked. When a key times out, the connection that pressed it is sent
 `TIMEOUT transmitter` between replies, and that console can't key again until it has sent `UNKEY`.
 
+## Where the reply goes
+Steering takes the latest ten voted frames in which a site was selected, however long ago and across
+calls, or all of them if there are fewer. It picks the transmitter whose sites carried the most of
+those, and a tie goes to the tied transmitter whose site carried a frame last.
+- When a site is disabled or found stuck, all the frames that it has carried are forgotten for good,
+  and older frames of other sites count in their place. With no frames, the reply goes to the
+  county's first transmitter.
+- While the forced site is selected, the reply goes to its transmitter at once. Its frames count like
+  any others.
+
+Signal quality can't say for certain where the caller is. A very short call may not move the
+steering, and enough noise will: five frames can be enough after a call that one site carried. A
+dispatcher who knows better can name a transmitter in `KEY`.
+
 ## What's proved, and what's tested
 Proved, for any county and any order of reports and commands:
 - Exactly one receiver is selected whenever any that isn't disabled or found stuck has a usable

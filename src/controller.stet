@@ -59,9 +59,10 @@ pub fn Controller.tick(edit self) {
 fn Controller.vote(edit self) {
   frame = @aligner.next_frame
   @voter.vote(@aligner.close_frame())
-  @steering.follow(@voter)
+  @steering.forget_sidelined(@voter)
 
   ended = if @voter.selection is some(selected) {
+    @steering.count_frame(selected.site)
     @reception.carried(frame, @county.sites[selected.site].name, selected.reason)
   } else {
     @reception.quiet(frame)
@@ -108,20 +109,16 @@ pub fn Controller.restore(edit self, controls: Controls) {
 
 pub fn Controller.set_disabled(edit self, name: Str, is_disabled: Bool) {
   @voter.set_disabled(@site_named(name), is_disabled)
-  @steering.follow(@voter)
+  @steering.forget_sidelined(@voter)
 }
 
 pub fn Controller.force(edit self, name: Str) {
   site = @site_named(name)
   if @voter.receivers[site].is_disabled { fail Rejection.disabled }
   @voter.force(site)
-  @steering.follow(@voter)
 }
 
-pub fn Controller.end_force(edit self) {
-  @voter.force(none)
-  @steering.follow(@voter)
-}
+pub fn Controller.end_force(edit self) { @voter.force(none) }
 
 fn Controller.site_named(self, name: Str) -> SiteId {
   @county.find_site(name) else fail Rejection.no_such_site
@@ -129,7 +126,7 @@ fn Controller.site_named(self, name: Str) -> SiteId {
 
 // ## Transmitting
 
-pub fn Controller.steered_transmitter(self) -> Name { @steering.transmitter(@county) }
+pub fn Controller.steered_transmitter(self) -> Name { @steering.transmitter(@county, @voter) }
 
 // Keys the transmitter that's named, or else the one that replies are steered to.
 pub fn Controller.key(edit self, console: Name, named: Str?) -> Key {

@@ -25,15 +25,16 @@ test "a script can reach a minute ahead, and no further" {
   expect controller.report(ridge, 609, [50, 50]) fails Rejection.early
 }
 
-test "the reply is steered to where the caller was last heard best" {
+test "the reply is steered to where most of the last second was heard, however long ago" {
   var controller = Controller(sample_county())
   expect controller.steered_transmitter() == "central"
-  _ = controller.report(ridge, 0, [80, 80, 30, 30, 30, 30, 30, 30])
-  _ = controller.report(lake, 0, [60; 8])
+  (frames, steered) = each((8, "north"), (11, "south"))  // The lake takes over after six frames.
+  _ = controller.report(ridge, 0, List.filled_by(frames, frame => if frame < 2 { 80 } else { 30 }))
+  _ = controller.report(lake, 0, List.filled(frames, 60))
   controller.run_for(5)
   expect controller.steered_transmitter() == "north"
   controller.run_for(1_000)
-  expect controller.steered_transmitter() == "south"
+  expect controller.steered_transmitter() == steered
 }
 
 test "once a noisy site is sidelined, the reply goes back to the real caller" {

@@ -355,6 +355,73 @@ test "a frame of noise after the call doesn't take the reply" {
   })
 }
 
+test "half a second of noise takes the reply by the tie, and less doesn't" {
+  with_server(() => {
+    (noise, steered) = each(("60x4", "south"), ("60x5", "north"))
+    report([lake_call, ("ridge", 40, noise)])
+    wait(6s)
+    expect status("steer") == steered
+  })
+}
+
+test "the reply goes to where a moving caller ended up" {
+  with_server(() => {
+    report([
+      ("ridge", 0, "85x10 75x10 60x10 40x10 25x10"),
+      ("lake", 0, "10x10 45x10 65x10 75x10 90x10"),
+    ])
+    wait(8s)
+    expect calls() == ["1 RX frames=50 sites=ridge:34:best,lake:16:better"]
+    expect send("ann", "KEY") == "OK south"
+  })
+}
+
+test "sites that share a transmitter count together" {
+  with_server(() => {
+    report([("ridge", 0, "60x3"), ("quarry", 3, "60x3"), ("lake", 6, "60x4")])
+    wait(3s)
+    expect send("ann", "KEY") == "OK north"
+  })
+}
+
+test "a disabled site's frames are forgotten for good, and older ones count in their place" {
+  with_server(() => {
+    report([lake_call, ("ridge", 40, "50x20")])
+    wait(8s)
+    expect status("steer") == "north"
+    expect send("ann", "DISABLE ridge") == "OK" and status("steer") == "south"
+    expect send("ann", "ENABLE ridge") == "OK" and status("steer") == "south"
+  })
+}
+
+test "a stuck site's frames are forgotten with no command" {
+  with_server(() => {
+    report([lake_call, ("ridge", 40, "50x300")])
+    wait(30s)
+    expect status("steer") == "north"
+    wait(10s)
+    expect status("steer") == "south"
+  })
+}
+
+test "one frame steers the reply if there are no others" {
+  with_server(() => {
+    report([("lake", 0, "60")])
+    wait(2s)
+    expect send("ann", "KEY") == "OK south"
+  })
+}
+
+test "forcing a site steers to it at once" {
+  with_server(() => {
+    report([("ridge", 0, "80x40"), ("lake", 0, "40x40")])
+    wait(2.5s)
+    expect status("steer") == "north"
+    expect send("ann", "FORCE lake") == "OK"
+    expect status("selected") == "lake" and status("steer") == "south"
+  })
+}
+
 // ## The log
 
 // The lines of a page of calls, without their times.

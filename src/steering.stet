@@ -2,22 +2,38 @@
 import ./county { County, Name, SiteId }
 import ./voter { Voter }
 
-// The sites that have been selected, with the latest last. A site is forgotten when it's sidelined,
-// since what it carried was probably noise, and the reply should go to the caller before that.
-pub type Steering { recent_sites: List<SiteId> = [] }
+// The reply goes to the transmitter whose sites carried the most of this many of the latest frames.
+const window_frames = 10
+
+// The site that carried each frame, with the latest last. Every site keeps a window's worth, since
+// those count again if the sites that came after it are sidelined.
+pub type Steering { carriers: List<SiteId> = [] }
 
 pub fn Steering.new() -> Steering { Steering {} }
 
-// Call this after each change to the voter.
-pub fn Steering.follow(edit self, voter: Voter) {
-  @recent_sites.retain(site => {
-    site != voter.selection?.site and voter.receivers[site].health(voter.tuning) is :ok
-  })
+// Call this once for each voted frame in which a site was selected.
+pub fn Steering.count_frame(edit self, site: SiteId) {
+  if @carriers.count(other => other == site) >= window_frames
+      and @carriers.find(site) is some(oldest) {
+    _ = @carriers.remove(oldest)
+  }
 
-  if voter.selection is some(selected) { @recent_sites.push(selected.site) }
+  @carriers.push(site)
 }
 
-pub fn Steering.transmitter(self, county: County) -> Name {
-  site = @recent_sites.last() else return county.transmitters[0]
-  county.sites[site].transmitter
+// Call this whenever a site may have been disabled or found stuck. What it carried was probably
+// noise, and the reply should go to the caller before that.
+pub fn Steering.forget_sidelined(edit self, voter: Voter) {
+  @carriers.retain(site => voter.receivers[site].health(voter.tuning) is :ok)
+}
+
+pub fn Steering.transmitter(self, county: County, voter: Voter) -> Name {
+  if voter.forced is some(site) and voter.selection?.site == site {
+    return county.sites[site].transmitter
+  }
+
+  // The latest comes first, so that it wins a tie.
+  window =
+    @carriers.last_items(window_frames).reversed().map(site => county.sites[site].transmitter)
+  window.max_by(name => window.count(other => other == name)) else county.transmitters[0]
 }
