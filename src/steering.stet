@@ -7,24 +7,28 @@ const window_frames = 10
 
 // The site that carried each frame, with the latest last. Every site keeps a window's worth, since
 // those count again if the sites that came after it are sidelined.
-pub type Steering { carriers: List<SiteId> = [] }
+pub type Steering {
+  carriers: Frozen<List<SiteId>> = Frozen.of([]),  // Frozen, or every report and key would copy it.
+}
 
 pub fn Steering.new() -> Steering { Steering {} }
 
 // Call this once for each voted frame in which a site was selected.
 pub fn Steering.count_frame(edit self, site: SiteId) {
-  if @carriers.count(other => other == site) >= window_frames
-      and @carriers.find(site) is some(oldest) {
-    _ = @carriers.remove(oldest)
+  var carriers = copy @carriers.value
+  if carriers.count(other => other == site) >= window_frames
+      and carriers.find(site) is some(oldest) {
+    _ = carriers.remove(oldest)
   }
 
-  @carriers.push(site)
+  carriers.push(site)
+  @carriers = Frozen.of(carriers)
 }
 
 // Call this whenever a site may have been disabled or found stuck. What it carried was probably
 // noise, and the reply should go to the caller before that.
 pub fn Steering.forget_sidelined(edit self, voter: Voter) {
-  @carriers.retain(site => voter.receivers[site].health(voter.tuning) is :ok)
+  @carriers = Frozen.of(@carriers.filter(site => voter.receivers[site].health(voter.tuning) is :ok))
 }
 
 pub fn Steering.transmitter(self, county: County, voter: Voter) -> Name {
