@@ -95,6 +95,9 @@ Proved, for any county and any order of reports and commands:
   by the margin in each of the last `hold_frames` frames, can take over.
 - A report that's in time is kept for the site and the frame that it's stamped with, and changes no
   other. Passing each frame to the vote at the right time is only tested.
+- Steering never counts a frame of a site that's disabled or found stuck. Unless the forced site is
+  selected, a site that has six of the latest ten frames that it counts gets the reply. That it
+  counts each voted frame once, and forgets no others that matter, is only tested.
 - Transmitters that the county's file says overlap are never keyed together, and nor is one keyed
   twice. The interlock refuses a key only for that reason, or if the console hasn't let go of its last.
 - No key is on the air for more than `key_timeout_frames`, and the timer cuts none off sooner. That
@@ -102,10 +105,10 @@ Proved, for any county and any order of reports and commands:
 
 Checked on every save: a logged call is never changed or removed.
 
-Only tested: that a deserving rival does take over, and that stuck receivers are found (both against
-a plain model too); steering; sign-in; parsing and the wording of replies; what the log says; and
-that it survives crashes, power failures and a full disk. A script runs the built server with 200
-sites and two competing consoles.
+Only tested: that a deserving rival does take over, that stuck receivers are found, and the rest of
+the steering rule (all against a plain model too); sign-in; parsing and the wording of replies; what
+the log says; and that it survives crashes, power failures and a full disk. A script runs the built
+server with 200 sites and two competing consoles.
 
 ## The code
 `aligner`, `flat_run`, `voter`, `steering`, `keying` and `calls` are the rules, and `controller` joins

@@ -30,6 +30,12 @@ pub type Controller {
     and @keying.timeout == @county.tuning.key_timeout_frames
     and @keying.now == @now
     and @voter.tuning == @county.tuning
+  // No frame that steers a reply is from a site that's disabled or stuck.
+  claim every site in @steering.carriers.value {
+    site < @voter.receivers.size
+      and not @voter.receivers[site].is_disabled
+      and @voter.receivers[site].flat_run.frames < @county.tuning.stuck_frames
+  }
 
 pub fn Controller.new(county: County) -> Controller {
   site_count = county.sites.size
@@ -104,6 +110,7 @@ pub fn Controller.restore(edit self, controls: Controls) {
     if @county.find_site(name) is some(site) { @voter.set_disabled(site, true) }
   }
 
+  @steering.forget_sidelined(@voter)
   if controls.forced is some(name) { @voter.force(@county.find_site(name)) }
 }
 

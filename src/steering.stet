@@ -8,13 +8,17 @@ const window_frames = 10
 // The site that carried each frame, with the latest last. Every site keeps a window's worth, since
 // those count again if the sites that came after it are sidelined.
 pub type Steering {
-  carriers: Frozen<List<SiteId>> = Frozen.of([]),  // Frozen, or every report and key would copy it.
+  // This is frozen, or every report and key would copy it.
+  pub readonly carriers: Frozen<List<SiteId>> = Frozen.of([]),
 }
 
 pub fn Steering.new() -> Steering { Steering {} }
 
 // Call this once for each voted frame in which a site was selected.
 pub fn Steering.count_frame(edit self, site: SiteId) {
+  // The frame joins the window, and only the oldest leaves it.
+  claim @carriers.last_items(10) == (old @carriers.value + [site]).last_items(10)
+
   var carriers = copy @carriers.value
   if carriers.count(other => other == site) >= window_frames
       and carriers.find(site) is some(oldest) {
@@ -32,12 +36,45 @@ pub fn Steering.forget_sidelined(edit self, voter: Voter) {
 }
 
 pub fn Steering.transmitter(self, county: County, voter: Voter) -> Name {
+  // Four frames elsewhere can't take the reply from a site that carried the other six.
+  claim every id, site in county.sites {
+    if @carriers.last_items(10).count(carrier => carrier == id) >= 6
+        and (voter.forced is none or voter.forced != voter.selection?.site) {
+      result == site.transmitter
+    }
+  }
+
   if voter.forced is some(site) and voter.selection?.site == site {
     return county.sites[site].transmitter
   }
 
-  // The latest comes first, so that it wins a tie.
-  window =
-    @carriers.last_items(window_frames).reversed().map(site => county.sites[site].transmitter)
-  window.max_by(name => window.count(other => other == name)) else county.transmitters[0]
+  window = @carriers.last_items(window_frames)
+  names = window.map(site => county.sites[site].transmitter)
+  prove every id, site in county.sites {
+    window.count(carrier => carrier == id) <= names.count(name => name == site.transmitter)
+  } by {
+    counts_for_transmitter(window, names, id, site.transmitter)
+  }
+
+  commonest(names) else county.transmitters[0]
+}
+
+// A tie goes to the name that comes last.
+fn commonest(names: [Name]) -> Name? {
+  claim every name in names {
+    if 2 * names.count(other => other == name) > names.size { result == name }
+  }
+
+  names.reversed().max_by(name => names.count(other => other == name))
+}
+
+// Each of a site's frames is one of its transmitter's.
+proof fn counts_for_transmitter(window: [SiteId], names: [Name], id: Int, transmitter: Name) {
+  require names.size == window.size
+  require every at, site in window { site != id or names[at] == transmitter }
+  claim window.count(carrier => carrier == id) <= names.count(name => name == transmitter)
+
+  if window.size > 0 {
+    counts_for_transmitter(window[1..], names[1..], id, transmitter)
+  }
 }
