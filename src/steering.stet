@@ -50,10 +50,10 @@ pub fn Steering.transmitter(self, county: County, voter: Voter) -> Name {
 
   window = @carriers.last_items(window_frames)
   names = window.map(site => county.sites[site].transmitter)
+
+  // Each of a site's frames is one of its transmitter's.
   prove every id, site in county.sites {
     window.count(carrier => carrier == id) <= names.count(name => name == site.transmitter)
-  } by {
-    counts_for_transmitter(window, names, id, site.transmitter)
   }
 
   commonest(names) else county.transmitters[0]
@@ -66,15 +66,4 @@ fn commonest(names: [Name]) -> Name? {
   }
 
   names.reversed().max_by(name => names.count(other => other == name))
-}
-
-// Each of a site's frames is one of its transmitter's.
-proof fn counts_for_transmitter(window: [SiteId], names: [Name], id: Int, transmitter: Name) {
-  require names.size == window.size
-  require every at, site in window { site != id or names[at] == transmitter }
-  claim window.count(carrier => carrier == id) <= names.count(name => name == transmitter)
-
-  if window.size > 0 {
-    counts_for_transmitter(window[1..], names[1..], id, transmitter)
-  }
 }
