@@ -96,8 +96,8 @@ Proved, for any county and any order of reports and commands:
 - A report that's in time is kept for the site and the frame that it's stamped with, and changes no
   other. Passing each frame to the vote at the right time is only tested.
 - Steering never counts a frame of a site that's disabled or found stuck. Unless the forced site is
-  selected, a site that has six of the latest ten frames that it counts gets the reply. That it
-  counts each voted frame once, and forgets no others that matter, is only tested.
+  selected, it picks the transmitter of a site that has at least six of the ten frames that it
+  counts. That those are the right ten, and that `KEY` uses its pick, is only tested.
 - Transmitters that the county's file says overlap are never keyed together, and nor is one keyed
   twice. The interlock refuses a key only for that reason, or if the console hasn't let go of its last.
 - No key is on the air for more than `key_timeout_frames`, and the timer cuts none off sooner. That
