@@ -33,7 +33,8 @@ The owner has decided these, which SPEC.md leaves open:
 The program also keeps to these:
 - A site that doesn't report a frame in time has no signal in it. A second report for a frame
   replaces the first, and a script plays on after its site disconnects.
-- A tie goes to the site that's listed first. After any change of site, every rival starts again.
+- A tie in the vote goes to the site that's listed first. After any change of site, every rival
+  starts again.
 - A stuck receiver comes back as soon as its usable signal leaves the flat band, or after a second
   with no usable signal. It then takes the full time to be sidelined again, and until it is, its
   carrier is voted on and logged like any call.
