@@ -36,6 +36,19 @@ pub type Controller {
       and not @voter.receivers[site].is_disabled
       and @voter.receivers[site].flat_run.frames < @county.tuning.stuck_frames
   }
+  // Only a tick moves the clock, and nothing changes the county.
+  claim every method except [tick] { @now == old @now }
+  claim every method { @county == old @county }
+  // Reports and controls leave the keys alone.
+  claim every pub method except [tick, key, unkey, abandon] { @keying == old @keying }
+  // A key that timed out stays that way until its console lets go, even if it reconnects.
+  claim every pub method except [unkey] {
+    every key in old @keying.timed_out { @keying.timed_out.has(key) }
+  }
+  // Only a press puts a key on the air or starts its timer.
+  claim every pub method except [key] {
+    every key in @keying.on_air { (old @keying.on_air).has(key) }
+  }
 
 pub fn Controller.new(county: County) -> Controller {
   site_count = county.sites.size
@@ -56,6 +69,17 @@ pub fn Controller.visit_tables(edit self, edit visitor: Visitor) {
 
 // Moves to the start of the next frame, and votes on the one whose reports are now due.
 pub fn Controller.tick(edit self) {
+  claim @now == old @now + 1
+
+  // A key stays on the air for its full time, and is then locked out.
+  claim every key in old @keying.on_air {
+    if @now < key.since + @county.tuning.key_timeout_frames {
+      @keying.on_air.has(key)
+    } else {
+      @keying.timed_out.has(key)
+    }
+  }
+
   @now += 1
   @released_this_frame.clear()
   for key in @keying.tick() { @log(calls.sent(key, @now, :timed_out)) }
@@ -143,7 +167,13 @@ pub fn Controller.key(edit self, console: Name, named: Str?) -> Key {
   @keying.press(console, @county.transmitters[at])
 }
 
-pub fn Controller.unkey(edit self, console: Name) { @release(console, :unkeyed) }
+pub fn Controller.unkey(edit self, console: Name) {
+  // A console lets go of its own key, and of no other.
+  claim @keying.on_air == (old @keying.on_air).filter(key => key.console != console)
+  claim @keying.timed_out == (old @keying.timed_out).filter(key => key.console != console)
+
+  @release(console, :unkeyed)
+}
 
 // The connection that pressed this key has ended. One that timed out still has to be released, or a
 // stuck console could get back on the air by reconnecting.

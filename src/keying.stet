@@ -24,6 +24,17 @@ pub type Keying {
   }
   // No key is on the air once its time is up.
   claim every key in @on_air { key.since <= @now < key.since + @timeout }
+  // A console whose key was cut off has none on the air.
+  claim every stuck in @timed_out {
+    every key in @on_air { key.console != stuck.console }
+  }
+  // No console has two keys on the air.
+  claim every first in @on_air {
+    every second in @on_air { first.console != second.console or first == second }
+  }
+  // Only a tick moves the timer's clock, and nothing changes the settings.
+  claim every method except [tick] { @now == old @now }
+  claim every method { @timeout == old @timeout and @overlaps == old @overlaps }
 
 spec fn interfere(overlaps: [Overlap], first: Name, second: Name) -> Bool {
   first == second or overlaps.has((first, second)) or overlaps.has((second, first))
@@ -77,6 +88,7 @@ fn Keying.is_blocked(self, transmitter: Name) -> Bool {
 pub fn Keying.release(edit self, console: Name) -> Key? {
   claim @on_air == (old @on_air).filter(key => key.console != console)
   claim @timed_out == (old @timed_out).filter(key => key.console != console)
+  claim result == (old @on_air).first_where(key => key.console == console)
 
   released: Key? = @on_air.first_where(key => key.console == console)
   @on_air.retain(key => key.console != console)
@@ -95,6 +107,9 @@ pub fn Keying.tick(edit self) -> List<Key> {
 
   // Nor is any key given a fresh start.
   claim every key in @on_air { (old @on_air).has(key) }
+
+  // No console is locked out unless its time was up.
+  claim every key in result { (old @on_air).has(key) and @now == key.since + @timeout }
 
   cutoff = @now + 1 - @timeout
   expired = @on_air.filter(key => key.since <= cutoff)
