@@ -30,6 +30,7 @@ pub type Voter {
   pub readonly selection: Selection? = none,
   pub readonly forced: SiteId? = none,
   history: ProofOnly<List<Readings>> = proof_only([]),  // Every frame so far, for the claims.
+  tenure: ProofOnly<List<Readings>> = proof_only([]),   // Those since the last change of site.
 }
   // Something is selected whenever a healthy receiver has a usable signal,
   claim if @selection is none {
@@ -63,6 +64,51 @@ pub type Voter {
           or @forced == now.site
           or stayed_better(@history, now.site, was.site, @tuning.margin, @tuning.hold_frames))
     }
+  }
+  // No lead is forgotten while the selected site stays the same.
+  claim if @selection is some(selected) {
+    every site, receiver in @receivers {
+      receiver.lead <= @tenure.size
+        and not stayed_better(@tenure, site, selected.site, @tuning.margin, receiver.lead + 1)
+    }
+  }
+  // So unless it's forced, a site never keeps the call from a healthy rival that has stayed better.
+  claim if @selection is some(selected) and @forced != selected.site {
+    every site, receiver in @receivers {
+      not can_carry(receiver, @tuning)
+        or not stayed_better(@tenure, site, selected.site, @tuning.margin, @tuning.hold_frames)
+    }
+  }
+  // Unless a site is forced, a call starts on the clearest, and falls back to the clearest that
+  // remains. The reason that's given for a change of site is the true one.
+  claim every method {
+    if @selection is some(now) and old @selection?.site != now.site {
+      if @forced == now.site {
+        now.reason is :forced
+      } else if old @selection is some(was) {
+        if can_carry(@receivers[was.site], @tuning) {
+          now.reason is :better
+        } else {
+          now.reason is :fallback and is_clearest(now.site, @receivers, @tuning, 0)
+        }
+      } else {
+        now.reason is :best and is_clearest(now.site, @receivers, @tuning, 0)
+      }
+    }
+  }
+  // A control changes nothing that was heard, so it can't make up a lead or free a stuck receiver.
+  claim every method {
+    @tuning == old @tuning and @receivers.size == old @receivers.size
+  }
+  claim every method except [vote] {
+    @history == old @history and every site, receiver in old @receivers {
+      @receivers[site].quality == receiver.quality
+        and @receivers[site].flat_run == receiver.flat_run
+    }
+  }
+  // Nor does it make the rivals start again, unless it changes the site.
+  claim every method except [vote] {
+    @tenure == if @selection?.site == old @selection?.site { old @tenure } else { [] }
   }
 
 spec fn is_better(readings: Readings, rival: Int, selected: Int, margin: Int) -> Bool {
@@ -101,7 +147,14 @@ pub fn Voter.new(site_count: Size, tuning: Tuning) -> Voter {
 pub fn Voter.vote(edit self, readings: Readings) {
   require readings.size == @receivers.size
   claim @receivers.size == readings.size and @history == old @history + [readings]
+  claim @tenure
+    == if @selection?.site == old @selection?.site { old @tenure + [readings] } else { [] }
   claim every site, reading in readings { @receivers[site].quality == reading }
+
+  // Every receiver is watched for a dead carrier, whether it's selected, forced or disabled.
+  claim every site, receiver in old @receivers {
+    @receivers[site].flat_run == receiver.flat_run.after(readings[site], @tuning)
+  }
 
   // Only a dispatcher changes the controls.
   claim @forced == old @forced
@@ -109,17 +162,13 @@ pub fn Voter.vote(edit self, readings: Readings) {
     @receivers[site].is_disabled == receiver.is_disabled
   }
 
-  // A call starts on the clearest site, unless another is forced.
-  claim if old @selection is none and @selection is some(selected) {
-    @forced == selected.site or is_clearest(selected.site, @receivers, @tuning, 0)
-  }
-
   to_beat = if @selection is some(selected) { readings[selected.site] } else { none }
   var receivers = List.filled_by(readings.size, site => {
     @receivers[site].after(readings[site], to_beat, @tuning)
   })
 
-  @selection = settle(edit receivers, @selection, @forced, @tuning)
+  @tenure = proof_only(@tenure + [readings])
+  @selection = settle(edit receivers, edit @tenure, @selection, @forced, @tuning)
   @receivers = receivers
   @history = proof_only(@history + [readings])
 }
@@ -128,11 +177,16 @@ pub fn Voter.vote(edit self, readings: Readings) {
 pub fn Voter.set_disabled(edit self, site: SiteId, is_disabled: Bool) {
   require site < @receivers.size
   claim @receivers.size == old @receivers.size and @receivers[site].is_disabled == is_disabled
+  claim every other, receiver in old @receivers {
+    other == site or @receivers[other].is_disabled == receiver.is_disabled
+  }
+
+  claim @forced == if is_disabled and old @forced == site { none } else { old @forced }
 
   var receivers = copy @receivers
   receivers[site].is_disabled = is_disabled
   if is_disabled and @forced == site { @forced = none }
-  @selection = settle(edit receivers, @selection, @forced, @tuning)
+  @selection = settle(edit receivers, edit @tenure, @selection, @forced, @tuning)
   @receivers = receivers
 }
 
@@ -140,14 +194,16 @@ pub fn Voter.set_disabled(edit self, site: SiteId, is_disabled: Bool) {
 pub fn Voter.force(edit self, site: SiteId?) {
   require site is not some(id) or id < @receivers.size
   claim @forced == site
+  claim every id, receiver in old @receivers { @receivers[id].is_disabled == receiver.is_disabled }
 
   @forced = site
-  @selection = settle(edit @receivers, @selection, @forced, @tuning)
+  @selection = settle(edit @receivers, edit @tenure, @selection, @forced, @tuning)
 }
 
 // Returns the new selection. If that's another site, the leads over the old one are forgotten.
 fn settle(
   edit receivers: List<Receiver>,
+  edit tenure: ProofOnly<List<Readings>>,
   current: Selection?,
   forced: SiteId?,
   tuning: Tuning,
@@ -155,6 +211,7 @@ fn settle(
   selection = choose(receivers, current, forced, tuning)
   if selection?.site != current?.site {
     receivers = receivers.map(receiver => Receiver { ..receiver, lead: 0 })
+    tenure = proof_only([])
   }
 
   selection
