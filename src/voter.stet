@@ -1,6 +1,6 @@
 // Chooses one receiver in each frame.
 import ./county { SiteId, Tuning }
-import ./flat_run { FlatRun }
+import ./flat_run { FlatRun, stayed_flat }
 import ./signal { Quality }
 
 // What each site heard in one frame, or none if it didn't report in time.
@@ -26,7 +26,7 @@ pub data Receiver {
 
 pub type Voter {
   pub readonly tuning: Tuning,
-  pub readonly receivers: List<Receiver>,
+  pub readonly receivers: Frozen<List<Receiver>>,  // Otherwise each report and key would copy them.
   pub readonly selection: Selection? = none,
   pub readonly forced: SiteId? = none,
   history: ProofOnly<List<Readings>> = proof_only([]),  // Every frame so far, for the claims.
@@ -44,6 +44,12 @@ pub type Voter {
   claim if @forced is some(site) {
     site < @receivers.size
       and (@selection?.site == site or not can_carry(@receivers[site], @tuning))
+  }
+  // A receiver is stuck exactly when its signal has stayed flat for the set time.
+  claim every receiver in @receivers {
+    receiver.flat_run.is_exact(@tuning)
+      and receiver.flat_run.is_stuck(@tuning)
+        == stayed_flat(receiver.flat_run.signal, @tuning.stuck_frames, @tuning)
   }
   // No receiver is credited with a lead that it hasn't had.
   claim every site, receiver in @receivers {
@@ -140,7 +146,7 @@ spec fn can_carry(receiver: Receiver, tuning: Tuning) -> Bool {
 }
 
 pub fn Voter.new(site_count: Size, tuning: Tuning) -> Voter {
-  Voter { tuning, receivers: List.filled(site_count, Receiver {}) }
+  Voter { tuning, receivers: Frozen.of(List.filled(site_count, Receiver {})) }
 }
 
 // Votes on the next frame.
@@ -163,13 +169,12 @@ pub fn Voter.vote(edit self, readings: Readings) {
   }
 
   to_beat = if @selection is some(selected) { readings[selected.site] } else { none }
-  var receivers = List.filled_by(readings.size, site => {
+  @receivers = Frozen.of(List.filled_by(readings.size, site => {
     @receivers[site].after(readings[site], to_beat, @tuning)
-  })
+  }))
 
   @tenure = proof_only(@tenure + [readings])
-  @selection = settle(edit receivers, edit @tenure, @selection, @forced, @tuning)
-  @receivers = receivers
+  @selection = settle(edit @receivers, edit @tenure, @selection, @forced, @tuning)
   @history = proof_only(@history + [readings])
 }
 
@@ -183,11 +188,11 @@ pub fn Voter.set_disabled(edit self, site: SiteId, is_disabled: Bool) {
 
   claim @forced == if is_disabled and old @forced == site { none } else { old @forced }
 
-  var receivers = copy @receivers
+  var receivers = copy @receivers.value
   receivers[site].is_disabled = is_disabled
+  @receivers = Frozen.of(receivers)
   if is_disabled and @forced == site { @forced = none }
-  @selection = settle(edit receivers, edit @tenure, @selection, @forced, @tuning)
-  @receivers = receivers
+  @selection = settle(edit @receivers, edit @tenure, @selection, @forced, @tuning)
 }
 
 // Takes effect at once too. Forcing none goes back to the vote.
@@ -202,7 +207,7 @@ pub fn Voter.force(edit self, site: SiteId?) {
 
 // Returns the new selection. If that's another site, the leads over the old one are forgotten.
 fn settle(
-  edit receivers: List<Receiver>,
+  edit receivers: Frozen<List<Receiver>>,
   edit tenure: ProofOnly<List<Readings>>,
   current: Selection?,
   forced: SiteId?,
@@ -210,7 +215,7 @@ fn settle(
 ) -> Selection? {
   selection = choose(receivers, current, forced, tuning)
   if selection?.site != current?.site {
-    receivers = receivers.map(receiver => Receiver { ..receiver, lead: 0 })
+    receivers = Frozen.of(receivers.map(receiver => Receiver { ..receiver, lead: 0 }))
     tenure = proof_only([])
   }
 
@@ -293,6 +298,8 @@ fn Receiver.bid(self, tuning: Tuning) -> Quality? {
 
 // The receiver after one more frame, in which the selected site heard `to_beat`.
 fn Receiver.after(self, quality: Quality?, to_beat: Quality?, tuning: Tuning) -> Receiver {
+  proved require @flat_run.is_exact(tuning)
+
   is_ahead = quality is some(own) and to_beat is some(other) and own - other >= tuning.margin
   Receiver {
     ..self,

@@ -69,6 +69,10 @@ test "a flat carrier is sidelined, and the weaker call beneath it is heard" {
 
 test "a lone carrier leaves nothing selected" { expect play(times(9, "90 0 0")) == "aaaaaaa.." }
 
+test "what was heard just before a carrier doesn't buy it more time" {
+  expect play("86 0 0, {times(6, "90 0 0")}, {times(3, "91 0 0")}") == "aaaaaaaa.."
+}
+
 test "a long call that wanders is never sidelined" {
   expect play(times(500, "90 0 0, 95 0 0")) == "a".repeat(1000)
 }
@@ -79,6 +83,10 @@ test "a carrier that flickers or loses reports is sidelined all the same" {
 
 test "a stuck receiver comes back as soon as its signal moves" {
   expect play("{times(9, "50 0 0")}, 54 0 0, 55 0 0") == "aaaaaaa...a"
+}
+
+test "a receiver that has come back takes the full time to be sidelined again" {
+  expect play("50 0 0, {times(9, "54 0 0")}, {times(8, "55 0 0")}") == "aaaaaaa...aaaaaaa."
 }
 
 test "a stuck receiver comes back after a second of quiet" {
@@ -136,8 +144,9 @@ fn Model.is_stuck(self, site: Int) -> Bool {
   var flat = List<Int>(), last_heard = 0
   for at, frame in @frames {
     if frame[site] < 20 { continue }
-    if at - last_heard > 10 or flat.any(earlier => (earlier - frame[site]).abs() > 4) {
-      flat.clear()
+    if at - last_heard > 10 { flat.clear() }
+    while flat.any(earlier => (earlier - frame[site]).abs() > 4) {
+      if flat.size >= 8 { flat.clear() } else { _ = flat.remove(0) }
     }
 
     flat.push(frame[site])
@@ -175,6 +184,7 @@ table Level | quality: Int {
   noise     | 19
   weak      | 20
   fair      | 24
+  middling  | 27  // This shares one flat band with fair, and another with good.
   good      | 30
   clear     | 40
 }
