@@ -12,6 +12,11 @@ pub type Aligner {
 
 pub fn Aligner.new(site_count: Size) -> Aligner { Aligner { site_count } }
 
+// What the site has reported for a frame that still takes reports.
+pub spec fn Aligner.reported(self, site: SiteId, frame: Frame) -> Quality? {
+  @waiting.get((frame, site))
+}
+
 pub fn Aligner.visit_tables(edit self, edit visitor: Visitor) { @waiting.visit(edit visitor) }
 
 // Returns false if the report is too late. It replaces any that the site sent for that frame.

@@ -30,6 +30,24 @@ pub type Controller {
     and @keying.timeout == @county.tuning.key_timeout_frames
     and @keying.now == @now
     and @voter.tuning == @county.tuning
+  claim @voter.receivers.size == @county.sites.size and @aligner.site_count == @county.sites.size
+  // Each frame is voted on once, just when `align_frames` more have ended.
+  claim @aligner.next_frame == max(@now - @county.tuning.align_frames, 0)
+    and @voter.history.size == @aligner.next_frame
+  // Until then, only a report changes what's reported for it.
+  claim every pub method except [report] {
+    every site: SiteId {
+      every frame: Frame {
+        frame < @aligner.next_frame
+          or @aligner.reported(site, frame) == old @aligner.reported(site, frame)
+      }
+    }
+  }
+  // Reports and keys leave the vote alone, and controls leave what was heard alone.
+  claim every pub method except [tick, restore, set_disabled, force, end_force] {
+    identical(@voter, old @voter)
+  }
+  claim every pub method except [tick] { @voter.history == old @voter.history }
   // No frame that steers a reply is from a site that's disabled or stuck.
   claim every site in @steering.carriers.value {
     site < @voter.receivers.size
@@ -51,6 +69,11 @@ pub type Controller {
   }
 
 pub fn Controller.new(county: County) -> Controller {
+  claim result.county.value == county and result.now == 0
+  claim every site: SiteId {
+    every frame: Frame { result.aligner.reported(site, frame) is none }
+  }
+
   site_count = county.sites.size
   Controller {
     county: Frozen.of(county),
@@ -71,6 +94,19 @@ pub fn Controller.visit_tables(edit self, edit visitor: Visitor) {
 pub fn Controller.tick(edit self) {
   claim @now == old @now + 1
 
+  // The vote compares what each site reported for one and the same frame.
+  claim if @now > @county.tuning.align_frames {
+    @voter.history.last() is some(readings)
+      and @voter.history == old @voter.history + [readings]
+      and readings.size == @county.sites.size
+      and every site, reading in readings {
+        reading == old @aligner.reported(site, @aligner.next_frame)
+          and @voter.receivers[site].quality == reading
+      }
+  } else {
+    identical(@voter, old @voter)
+  }
+
   // A key stays on the air for its full time, and is then locked out.
   claim every key in old @keying.on_air {
     if @now < key.since + @county.tuning.key_timeout_frames {
@@ -82,27 +118,57 @@ pub fn Controller.tick(edit self) {
 
   @now += 1
   @released_this_frame.clear()
-  for key in @keying.tick() { @log(calls.sent(key, @now, :timed_out)) }
-  if @aligner.next_frame + @county.tuning.align_frames < @now { @vote() }
-}
-
-fn Controller.vote(edit self) {
-  frame = @aligner.next_frame
-  @voter.vote(@aligner.close_frame())
-  @steering.forget_sidelined(@voter)
-
-  ended = if @voter.selection is some(selected) {
-    @steering.count_frame(selected.site)
-    @reception.carried(frame, @county.sites[selected.site].name, selected.reason)
+  cut_off = @keying.tick()
+  ended = if @aligner.next_frame + @county.tuning.align_frames < @now {
+    vote(edit @aligner, edit @voter, edit @steering, edit @reception, @county)
   } else {
-    @reception.quiet(frame)
+    none
   }
 
+  for key in cut_off { @log(calls.sent(key, @now, :timed_out)) }
   if ended is some(call) { @log(call) }
+}
+
+// Votes on the aligner's next frame, and returns the call that this ends. It takes the parts, since
+// the controller's claims don't hold partway through a tick.
+fn vote(
+  edit aligner: Aligner,
+  edit voter: Voter,
+  edit steering: Steering,
+  edit reception: Reception,
+  county: County,
+) -> Call? {
+  frame = aligner.next_frame
+  voter.vote(aligner.close_frame())
+  steering.forget_sidelined(voter)
+
+  selected = voter.selection else return reception.quiet(frame)
+  steering.count_frame(selected.site)
+  reception.carried(frame, county.sites[selected.site].name, selected.reason)
 }
 
 // Takes a site's qualities for the frames from `first` on, and returns how many came too late.
 pub fn Controller.report(edit self, site: SiteId, first: Frame, qualities: [Quality]) -> Size {
+  // A report is refused only if it reaches more than a minute ahead.
+  claim fails == (first + qualities.size > @now + 600)
+
+  // Each quality that's in time counts for its own site and frame, and the rest are late.
+  claim if succeeds {
+    result == (@aligner.next_frame - first).clamp(0, qualities.size)
+  }
+
+  claim every other: SiteId {
+    every frame: Frame {
+      if succeeds
+          and other == site
+          and max(first, @aligner.next_frame) <= frame < first + qualities.size {
+        @aligner.reported(other, frame) == qualities[frame - first]
+      } else {
+        @aligner.reported(other, frame) == old @aligner.reported(other, frame)
+      }
+    }
+  }
+
   if first + qualities.size > @now + max_script_frames { fail Rejection.early }
 
   var late = 0

@@ -29,8 +29,9 @@ pub type Voter {
   pub readonly receivers: Frozen<List<Receiver>>,  // Otherwise each report and key would copy them.
   pub readonly selection: Selection? = none,
   pub readonly forced: SiteId? = none,
-  history: ProofOnly<List<Readings>> = proof_only([]),  // Every frame so far, for the claims.
-  tenure: ProofOnly<List<Readings>> = proof_only([]),   // Those since the last change of site.
+  // For the claims, every frame so far, and those since the last change of site.
+  pub readonly history: ProofOnly<List<Readings>> = proof_only([]),
+  tenure: ProofOnly<List<Readings>> = proof_only([]),
 }
   // Something is selected whenever a healthy receiver has a usable signal,
   claim if @selection is none {
