@@ -54,6 +54,11 @@ pub type Controller {
       and not @voter.receivers[site].is_disabled
       and @voter.receivers[site].flat_run.frames < @county.tuning.stuck_frames
   }
+  claim every site in @steering.history { @voter.is_healthy(site) }
+  // Only a vote gives the steering a frame, and a healthy site never loses one.
+  claim every pub method except [tick] {
+    @steering.history == (old @steering.history).filter(site => @voter.is_healthy(site))
+  }
   // Only a tick moves the clock, and nothing changes the county.
   claim every method except [tick] { @now == old @now }
   claim every method { @county == old @county }
@@ -106,6 +111,15 @@ pub fn Controller.tick(edit self) {
   } else {
     identical(@voter, old @voter)
   }
+
+  // It counts one frame for the site that it selects, and forgets those of any that it sidelines.
+  claim @steering.history
+    == (old @steering.history).filter(site => @voter.is_healthy(site))
+      + if @now > @county.tuning.align_frames and @voter.selection is some(selected) {
+        [selected.site]
+      } else {
+        []
+      }
 
   // A key stays on the air for its full time, and is then locked out.
   claim every key in old @keying.on_air {
@@ -200,8 +214,8 @@ pub fn Controller.restore(edit self, controls: Controls) {
     if @county.find_site(name) is some(site) { @voter.set_disabled(site, true) }
   }
 
-  @steering.forget_sidelined(@voter)
   if controls.forced is some(name) { @voter.force(@county.find_site(name)) }
+  @steering.forget_sidelined(@voter)
 }
 
 pub fn Controller.set_disabled(edit self, name: Str, is_disabled: Bool) {

@@ -1,4 +1,6 @@
 // Chooses the transmitter for a dispatcher's reply.
+part proofs/steering
+
 import ./county { County, Name, SiteId }
 import ./voter { Voter }
 
@@ -10,6 +12,23 @@ const window_frames = 10
 pub type Steering {
   // This is frozen, or every report and key would copy it.
   pub readonly carriers: Frozen<List<SiteId>> = Frozen.of([]),
+  // For the claims, every frame that has been counted and not forgotten, however old.
+  pub readonly history: ProofOnly<List<SiteId>> = proof_only([]),
+}
+  // Only frames that can never count again are dropped,
+  claim @carriers.value == latest_of_each(@history)
+  // so the window is always the latest ten of them all.
+  claim @carriers.last_items(10) == @history.last_items(10)
+
+// The latest ten frames of each site.
+spec fn latest_of_each(frames: [SiteId]) -> [SiteId] {
+  oldest = frames.first() else return []
+  later = frames[1..]
+  if later.count(site => site == oldest) < 10 {
+    [oldest] + latest_of_each(later)
+  } else {
+    latest_of_each(later)
+  }
 }
 
 pub fn Steering.new() -> Steering { Steering {} }
@@ -18,6 +37,8 @@ pub fn Steering.new() -> Steering { Steering {} }
 pub fn Steering.count_frame(edit self, site: SiteId) {
   // The frame joins the window, and only the oldest leaves it.
   claim @carriers.last_items(10) == (old @carriers.value + [site]).last_items(10)
+  claim @history == old @history + [site]
+  claim every carrier in @carriers.value { carrier == site or (old @carriers.value).has(carrier) }
 
   var carriers = copy @carriers.value
   if carriers.count(other => other == site) >= window_frames
@@ -27,18 +48,27 @@ pub fn Steering.count_frame(edit self, site: SiteId) {
 
   carriers.push(site)
   @carriers = Frozen.of(carriers)
+  proof adding_keeps_latest(@history, site)
+  @history = proof_only(@history + [site])
+  proof window_is_kept(@history)
 }
 
 // Call this whenever a site may have been disabled or found stuck. What it carried was probably
 // noise, and the reply should go to the caller before that.
 pub fn Steering.forget_sidelined(edit self, voter: Voter) {
+  claim @history == (old @history).filter(site => voter.is_healthy(site))
+  claim every site in @carriers.value { voter.is_healthy(site) }
+
   @carriers = Frozen.of(@carriers.filter(site => voter.receivers[site].health(voter.tuning) is :ok))
+  proof forgetting_keeps_latest(@history, voter)
+  @history = proof_only(@history.filter(site => voter.is_healthy(site)))
+  proof window_is_kept(@history)
 }
 
 pub fn Steering.transmitter(self, county: County, voter: Voter) -> Name {
   // Four frames elsewhere can't take the reply from a site that carried the other six.
   claim every id, site in county.sites {
-    if @carriers.last_items(10).count(carrier => carrier == id) >= 6
+    if @history.last_items(10).count(carrier => carrier == id) >= 6
         and (voter.forced is none or voter.forced != voter.selection?.site) {
       result == site.transmitter
     }

@@ -146,6 +146,12 @@ spec fn can_carry(receiver: Receiver, tuning: Tuning) -> Bool {
     and not receiver.is_disabled
 }
 
+pub spec fn Voter.is_healthy(self, site: SiteId) -> Bool {
+  site < @receivers.size
+    and not @receivers[site].is_disabled
+    and @receivers[site].flat_run.frames < @tuning.stuck_frames
+}
+
 pub fn Voter.new(site_count: Size, tuning: Tuning) -> Voter {
   Voter { tuning, receivers: Frozen.of(List.filled(site_count, Receiver {})) }
 }
