@@ -237,10 +237,32 @@ fn Controller.site_named(self, name: Str) -> SiteId {
 
 // ## Transmitting
 
-pub fn Controller.steered_transmitter(self) -> Name { @steering.transmitter(@county, @voter) }
+pub fn Controller.steered_transmitter(self) -> Name {
+  claim @steering.steers_to(@county, @voter, result)
+
+  @steering.transmitter(@county, @voter)
+}
 
 // Keys the transmitter that's named, or else the one that replies are steered to.
 pub fn Controller.key(edit self, console: Name, named: Str?) -> Key {
+  claim if succeeds {
+    @keying.on_air == old @keying.on_air + [result]
+      and result.console == console
+      and result.since == @now
+      and if named is some(name) {
+        result.transmitter == name and @county.transmitters.has(result.transmitter)
+      } else {
+        @steering.steers_to(@county, @voter, result.transmitter)
+      }
+  } else {
+    @keying.on_air == old @keying.on_air
+  }
+
+  // If the county has the transmitter, only the interlock can refuse.
+  claim if named is not some(name) or @county.transmitters.any(known => known == name) {
+    succeeds or Keying.press failed _
+  }
+
   name = named else return @keying.press(console, @steered_transmitter())
   at = @county.transmitters.find_where(known => known == name)
     else fail Rejection.no_such_transmitter

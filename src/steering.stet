@@ -65,7 +65,32 @@ pub fn Steering.forget_sidelined(edit self, voter: Voter) {
   proof window_is_kept(@history)
 }
 
+// Whether this is where README.md's rule sends the reply.
+pub spec fn Steering.steers_to(self, county: County, voter: Voter, transmitter: Name) -> Bool {
+  if voter.selection is some(selected) and voter.forced == selected.site {
+    county.sites.get(selected.site)?.transmitter == transmitter
+  } else if @history.is_empty() {
+    county.transmitters.first() == transmitter
+  } else {
+    window = @history.last_items(10)
+    window.all(site => site < county.sites.size)
+      and is_commonest(transmitter, window.map(site => county.sites[site].transmitter))
+  }
+}
+
+// No name is commoner than the winner, and none that ties with it comes after its last place.
+spec fn is_commonest(winner: Name, names: [Name]) -> Bool {
+  any place in 0..names.size {
+    names[place] == winner and every at, name in names {
+      lead = names.count(other => other == winner) - names.count(other => other == name)
+      lead > 0 or (lead == 0 and at <= place)
+    }
+  }
+}
+
 pub fn Steering.transmitter(self, county: County, voter: Voter) -> Name {
+  claim @steers_to(county, voter, result)
+
   // Four frames elsewhere can't take the reply from a site that carried the other six.
   claim every id, site in county.sites {
     if @history.last_items(10).count(carrier => carrier == id) >= 6
@@ -91,6 +116,7 @@ pub fn Steering.transmitter(self, county: County, voter: Voter) -> Name {
 
 // A tie goes to the name that comes last.
 fn commonest(names: [Name]) -> Name? {
+  claim if result is some(winner) { is_commonest(winner, names) } else { names.is_empty() }
   claim every name in names {
     if 2 * names.count(other => other == name) > names.size { result == name }
   }
