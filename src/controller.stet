@@ -24,16 +24,19 @@ pub type Controller {
   reception: Reception,
   released_this_frame: List<Call> = [],
   steering: Steering = Steering(),
+  logged: ProofOnly<List<Call>> = proof_only([]),  // The received calls that `log` has been given.
 }
   // The parts' own claims are about the county's settings, and the timer never misses a frame.
   claim @keying.overlaps == @county.overlaps
     and @keying.timeout == @county.tuning.key_timeout_frames
     and @keying.now == @now
     and @voter.tuning == @county.tuning
+    and @reception.gap_frames == @county.tuning.call_gap_frames
   claim @voter.receivers.size == @county.sites.size and @aligner.site_count == @county.sites.size
   // Each frame is voted on once, just when `align_frames` more have ended.
   claim @aligner.next_frame == max(@now - @county.tuning.align_frames, 0)
     and @voter.history.size == @aligner.next_frame
+    and @reception.history.size == @aligner.next_frame
   // Until then, only a report changes what's reported for it.
   claim every pub method except [report] {
     every site: SiteId {
@@ -47,7 +50,9 @@ pub type Controller {
   claim every pub method except [tick, restore, set_disabled, force, end_force] {
     identical(@voter, old @voter)
   }
-  claim every pub method except [tick] { @voter.history == old @voter.history }
+  claim every pub method except [tick] {
+    @voter.history == old @voter.history and @reception.history == old @reception.history
+  }
   // No frame that steers a reply is from a site that's disabled or stuck.
   claim every site in @steering.carriers.value {
     site < @voter.receivers.size
@@ -58,6 +63,11 @@ pub type Controller {
   // Only a vote gives the steering a frame, and a healthy site never loses one.
   claim every pub method except [tick] {
     @steering.history == (old @steering.history).filter(site => @voter.is_healthy(site))
+  }
+  // The received calls that are logged are those that end, once each and in order. That's so at
+  // the start, and between any two commands.
+  claim every pub method {
+    if old @logged == old @reception.ended { @logged == @reception.ended }
   }
   // Only a tick moves the clock, and nothing changes the county.
   claim every method except [tick] { @now == old @now }
@@ -74,7 +84,9 @@ pub type Controller {
   }
 
 pub fn Controller.new(county: County) -> Controller {
-  claim result.county.value == county and result.now == 0
+  claim result.county.value == county
+    and result.now == 0
+    and result.logged == result.reception.ended
   claim every site: SiteId {
     every frame: Frame { result.aligner.reported(site, frame) is none }
   }
@@ -121,6 +133,15 @@ pub fn Controller.tick(edit self) {
         []
       }
 
+  // The same site is the one that the calls are told of.
+  claim @reception.history
+    == old @reception.history
+      + if @now > @county.tuning.align_frames {
+        [@voter.selection.map(selected => @county.sites[selected.site].name)]
+      } else {
+        []
+      }
+
   // A key stays on the air for its full time, and is then locked out.
   claim every key in old @keying.on_air {
     if @now < key.since + @county.tuning.key_timeout_frames {
@@ -152,6 +173,8 @@ fn vote(
   edit reception: Reception,
   county: County,
 ) -> Call? {
+  proved require reception.history.size == aligner.next_frame
+
   frame = aligner.next_frame
   voter.vote(aligner.close_frame())
   steering.forget_sidelined(voter)
@@ -295,7 +318,9 @@ fn Controller.release(edit self, console: Name, ending: Ending) {
 
 // ## The log
 
+// The proofs about the log stop here, since a Queue has no claims about what it holds.
 fn Controller.log(edit self, take call: Call) {
+  if call.traffic is :received(_) { @logged = proof_only(@logged + [call]) }
   if @unsaved_calls.size() < max_unsaved_calls {
     @unsaved_calls.push_back(call)
   } else {
