@@ -53,6 +53,16 @@ pub type Controller {
   claim every pub method except [tick] {
     @voter.history == old @voter.history and @reception.history == old @reception.history
   }
+  // The margin lets off a forced site, so nothing but a dispatcher's choice may force one.
+  claim every pub method except [force, restore] {
+    @voter.forced is none or @voter.forced == old @voter.forced
+  }
+  // Nor may anything else disable or enable one.
+  claim every pub method except [set_disabled, restore] {
+    every site, receiver in old @voter.receivers {
+      @voter.receivers[site].is_disabled == receiver.is_disabled
+    }
+  }
   // No frame that steers a reply is from a site that's disabled or stuck.
   claim every site in @steering.carriers.value {
     site < @voter.receivers.size
@@ -242,11 +252,23 @@ pub fn Controller.restore(edit self, controls: Controls) {
 }
 
 pub fn Controller.set_disabled(edit self, name: Str, is_disabled: Bool) {
+  claim succeeds == @county.sites.any(site => site.name == name)
+  claim every site, receiver in old @voter.receivers {
+    @voter.receivers[site].is_disabled
+      == if @county.find_site(name) == site { is_disabled } else { receiver.is_disabled }
+  }
+
   @voter.set_disabled(@site_named(name), is_disabled)
   @steering.forget_sidelined(@voter)
 }
 
 pub fn Controller.force(edit self, name: Str) {
+  claim if @county.find_site(name) is some(site) and not @voter.receivers[site].is_disabled {
+    succeeds and @voter.forced == site
+  } else {
+    fails and @voter.forced == old @voter.forced
+  }
+
   site = @site_named(name)
   if @voter.receivers[site].is_disabled { fail Rejection.disabled }
   @voter.force(site)

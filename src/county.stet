@@ -56,7 +56,15 @@ pub data County is Json {
   tuning: Tuning = Tuning {},
 }
 
-pub fn County.find_site(self, name: Str) -> SiteId? { @sites.find_where(site => site.name == name) }
+pub fn County.find_site(self, name: Str) -> SiteId? {
+  claim if result is some(id) {
+    id < @sites.size and @sites[id].name == name
+  } else {
+    every site in @sites { site.name != name }
+  }
+
+  @sites.find_where(site => site.name == name)
+}
 
 pub type Mistake =
   | no_sites

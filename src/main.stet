@@ -16,7 +16,15 @@ import ./controller { Controller }
 import ./county { County }
 import ./live { Live }
 import ./recorder
+import ./session { Session }
 import ./talk
+
+// Only the clock moves the frames on.
+claim never uses Controller.tick except [live.catch_up]
+
+// Only a client's request presses a key, or ends a time-out.
+claim never uses Controller.key except [Session.respond]
+claim never uses Controller.unkey except [Session.respond]
 
 data Options is cli.Cli {
   listen: net.Address,  // where sites and consoles connect

@@ -1,6 +1,7 @@
 // Carries out a signed-in client's requests.
 import ./access { Client }
 import ./archive
+import ./controller { Controller }
 import ./county { Name }
 import ./keying { Key }
 import ./live
@@ -14,11 +15,22 @@ unique type HeldKey { key: Key } cleanup abandon(key)
 fn abandon(key: Key) { live.change(controller => controller.abandon(key)) }
 
 pub unique type Session { client: Client, held: HeldKey? = none }
+  claim every method { @client == old @client }
 
 pub fn Session.new(take client: Client) -> Session { Session { client } }
 
 // Returns the reply.
 pub fn Session.respond(edit self, line: [u8]) -> Text {
+  // A site reports only for itself, and a console presses and releases only its own key.
+  claim before Controller.report(_, site, _, _) { old @client == :site(site) }
+  claim before Controller.key(_, console, _) { old @client == :console(console) }
+  claim before Controller.unkey(_, console) { old @client == :console(console) }
+
+  // Only a console has the controls.
+  claim before Controller.set_disabled(_, _, _) { old @client is :console(_) }
+  claim before Controller.force(_, _) { old @client is :console(_) }
+  claim before Controller.end_force(_) { old @client is :console(_) }
+
   match protocol.parse(line) {
     :query(query) => answer(query)
     :report(report) => {
