@@ -90,6 +90,16 @@ test "saved controls for a site that has left the county are dropped" {
   expect controller.controls() == Controls { disabled: ["lake"] }
 }
 
+test "a new controller takes up all of the saved controls" (is_disabled: [Bool; 4]) {
+  county = sample_county()
+  var before = Controller(county), after = Controller(county)
+  before.force(each("ridge", "lake"))
+  for id, site in county.sites { before.set_disabled(site.name, is_disabled[id]) }
+  after.restore(before.controls())
+  expect after.voter.receivers.map(receiver => receiver.is_disabled) == is_disabled
+  expect after.voter.forced == before.voter.forced
+}
+
 test "a key that chatters within a frame is logged once, and crowds out nothing" {
   var controller = Controller(sample_county())
   for _ in 0..10_002 {

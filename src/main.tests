@@ -2,8 +2,8 @@
 import tasks
 import time
 import server/scenarios {
-  checkpoint, close, move_clock, power_loss, send_sigterm, set_disk_fault, start, wait, write_bytes,
-  write_file,
+  DiskFault, checkpoint, close, move_clock, power_loss, send_sigterm, set_disk_fault, start, wait,
+  write_bytes, write_file,
 }
 import ./fixtures { county_file }
 
@@ -527,6 +527,57 @@ test "the radios work while the disk is full, and their calls are logged afterwa
     wait(30s)
     expect calls() == [tap_entry(1), "2 RX frames=20 sites=lake:20:best"]
     expect status("unsaved") == "0" and status("lost") == "0"
+  })
+}
+
+test "calls that end while a save is slow or failing are logged once each, with their own times" {
+  with_server(() => {
+    sign_in(["ann", "lake"])
+    set_disk_fault(each(DiskFault.slow(5s), :slow(45s), :error, :full))
+    script("lake", "70x1 0x19 70x2 0x18 70x3 0x17 70x4 0x16 70x5")
+    wait(40s)
+    set_disk_fault(:ok)
+    wait(60s)
+    script("lake", "70x6")
+    wait(3s)
+    expect calls() == [1, 2, 3, 4, 5, 6].map(n => "{n} RX frames={n} sites=lake:{n}:best")
+    expect status("unsaved") == "0" and status("lost") == "0"
+
+    // Each time comes from two clocks, which are read some microseconds apart.
+    starts = send("ann", "CALLS").words().filter_map(word => time.parse(word))
+    for call in 1..5 { expect (starts[call] - starts[call - 1] - 2s).abs() < 1ms }
+  })
+}
+
+// A shutdown makes the save in progress fail though it works, and then saves once more.
+test "a save that only seemed to fail doesn't log its call twice" {
+  with_server(() => {
+    sign_in(["ann"])
+    set_disk_fault(:slow(800ms))
+    tap_key("ann")
+    wait(100ms)
+    since = checkpoint()
+    send_sigterm()
+    expect since.was_logged("can't save, with 1 calls waiting")
+    set_disk_fault(:ok)
+    start_again()
+    expect calls() == [tap_entry(1)]
+  })
+}
+
+test "a save that only seemed to fail doesn't bring back a control that was undone" {
+  with_server(() => {
+    sign_in(["ann"])
+    set_disk_fault(:slow(800ms))
+    expect send("ann", "DISABLE lake") == "OK"
+    wait(100ms)
+    expect send("ann", "ENABLE lake") == "OK"
+    since = checkpoint()
+    send_sigterm()
+    expect since.was_logged("can't save, with 0 calls waiting")
+    set_disk_fault(:ok)
+    start_again()
+    expect send("ann", "SITES").contains("lake transmitter=south health=ok")
   })
 }
 
