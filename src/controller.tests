@@ -73,6 +73,28 @@ test "each key is logged once, with how it ended" {
     == [Call { first: 0, frames, traffic: :sent("ann", "north", ending) }]
 }
 
+test "keys that time out together are both logged" {
+  var controller = Controller(sample_county())
+  _ = controller.key("ann", "north")
+  _ = controller.key("bo", "south")
+  controller.run_for(600)
+  expect controller.calls_to_save() == [
+    Call { first: 0, frames: 600, traffic: :sent("ann", "north", :timed_out) },
+    Call { first: 0, frames: 600, traffic: :sent("bo", "south", :timed_out) },
+  ]
+}
+
+test "a tap just after a transmission isn't taken for the same one" {
+  var controller = Controller(sample_county())
+  for frames in [5, 0] {
+    _ = controller.key("ann", none)
+    controller.run_for(frames)
+    controller.unkey("ann")
+  }
+
+  expect controller.calls_to_save().map(call => (call.first, call.frames)) == [(0, 5), (5, 0)]
+}
+
 test "calls that can't be kept are counted" {
   var controller = Controller(sample_county())
   for _ in 0..10_002 {

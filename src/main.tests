@@ -309,6 +309,53 @@ test "a key times out even if its console has stopped reading" {
   })
 }
 
+test "each console is told of its own time-out, while another is on the air" {
+  with_server(() => {
+    sign_in(["ann", "bo", "cy"])
+    expect send("bo", "KEY north") == "OK north"
+    wait(10s)
+    expect send("cy", "KEY south") == "OK south"
+    wait(50s)
+    expect receive("bo") == "TIMEOUT north\n" and receive("cy") == ""
+    wait(10s)
+    expect receive("cy") == "TIMEOUT south\n" and receive("bo") == ""
+    expect send("bo", "UNKEY") == "OK" and status("timed_out") == "south:cy"
+  })
+}
+
+test "a key times out on time while a save hangs" {
+  with_server(() => {
+    sign_in(["ann", "bo"])
+    expect send("bo", "KEY") == "OK central"
+    wait(55s)
+    set_disk_fault(:slow(20s))
+    expect send("ann", "DISABLE town") == "OK"
+    wait(5s)
+    expect receive("bo") == "TIMEOUT central\n"
+  })
+}
+
+test "a server that was frozen for a while doesn't give a key longer" {
+  with_server(() => {
+    sign_in(["bo"])
+    expect send("bo", "KEY") == "OK central"
+    scenarios.main_host().pause(50s)
+    wait(59s)
+    expect receive("bo") == ""
+    wait(1s)
+    expect receive("bo") == "TIMEOUT central\n"
+  })
+}
+
+test "a line that's too long ends the connection, and takes its key off the air" {
+  with_server(() => {
+    sign_in(["ann", "bo"])
+    expect send("bo", "KEY".pad_end(4_096)) == "OK central"
+    expect send("bo", "TIME".pad_end(4_097)) == "ERR too_long"
+    expect status("keyed") == "-"
+  })
+}
+
 test "a key ends with the connection that pressed it, and not with the console's other ones" {
   with_server(() => {
     sign_in(["ann", "bo"])
