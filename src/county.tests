@@ -27,6 +27,25 @@ test "a county whose names don't add up is refused" {
   ) fails Mistake.overlaps_itself("north")
 }
 
+test "an overlap whose first name is misspelled is refused too" {
+  expect validate_after(
+    county => county.overlaps.push(("nroth", "south"))
+  ) fails Mistake.unknown_transmitter("nroth")
+}
+
+test "a county with no tuning gets the defaults that README.md gives" {
+  expect sample_county().tuning == Tuning {
+    align_frames: 3,
+    usable_quality: 20,
+    margin: 10,
+    hold_frames: 5,
+    flat_band: 4,
+    stuck_frames: 300,
+    call_gap_frames: 10,
+    key_timeout_frames: 600,
+  }
+}
+
 test "a name is one short word" {
   expect is_name(each("a", "Hill-2"))
   expect not is_name(each("", "-", "2nd", "big hill", "a=b", "a,b", "é"))

@@ -173,6 +173,26 @@ test "late reports are counted, and those from the far future are refused" {
   })
 }
 
+test "each site's late frames add up" {
+  with_server(() => {
+    sign_in(["ann", "town", "lake"])
+    wait(2s)
+    for site in ["lake", "town", "lake"] { expect send(site, "REPORT 0 90x5").ends_with("late=5") }
+    counts = send("ann", "SITES").words().filter_map(word => word.strip_prefix("late=")).join(" ")
+    expect counts == "0 0 5 10"
+  })
+}
+
+test "a report for now is for the frame that TIME gives" {
+  with_server(() => {
+    sign_in(["ann", "ridge", "lake"])
+    reply = send("ridge", "TIME\nREPORT now 60x5")
+    _ = send("lake", "REPORT {reply.words().list()[1]} 50x5")
+    wait(3s)
+    expect calls() == ["1 RX frames=5 sites=ridge:5:best"]
+  })
+}
+
 test "a dead carrier is sidelined after thirty seconds" {
   with_server(() => {
     sign_in(["ann", "town"])
@@ -514,6 +534,44 @@ test "the log says which sites carried a call and when, and survives a power fai
     tap_key("ann")
     wait(1s)
     expect calls("CALLS 1") == [tap_entry(2)]
+  })
+}
+
+type SampleSite = Int where 0 <= it < 4
+type FewFrames = Int where 1 <= it <= 12
+
+// One site hears the caller for some frames, and then none does for some more.
+data Turn { site: SampleSite, frames: FewFrames, fade: FewFrames }
+
+// The lines that the log should have, worked out from the turns alone.
+fn modeled_calls(turns: [Turn]) -> List<Text> {
+  var lines = List<Text>(), carriers = List<SampleSite>(), frames = 0
+  for at, turn in turns {
+    carriers.grow_by(turn.frames, turn.site)
+    frames += turn.frames + turn.fade
+    if turn.fade < 10 and at + 1 < turns.size { continue }
+
+    legs = carriers.chunks_by(site => site).map(leg => "{site_names[leg[0]]}:{leg.size}:best")
+    lines.push("{lines.size + 1} RX frames={frames - turn.fade} sites={legs.join(",")}")
+    carriers.clear()
+    frames = 0
+  }
+
+  lines
+}
+
+test "the log agrees with a model when all the sites report at once" (turns: [Turn; 8]) {
+  with_server(() => {
+    sign_in(["ann", "ridge", "quarry", "town", "lake"])
+    first = current_frame() + 5
+    _ = tasks.map_index(4, site => {
+      runs =
+        turns.map(turn => "{if turn.site == site { 20 } else { 19 }}x{turn.frames} 0x{turn.fade}")
+      send(site_names[site], "REPORT {first} {runs.join(" ")}")
+    })
+
+    wait(22s)
+    expect calls() == modeled_calls(turns)
   })
 }
 
