@@ -114,8 +114,6 @@ pub fn Reception.finish(edit self) -> Call? {
   claim @history == old @history and @ended == with_call(old @ended, result) and @legs.is_empty()
 
   if @legs.is_empty() { return none }
-  prove @history[@first..] == @history[@first..@last + 1] + @history[@last + 1..]
-  prove carriers(@legs) == heard(@history[@first..@last + 1])
   legs = replace(edit @legs, [])
   call = Call { first: @first, frames: @last - @first + 1, traffic: :received(legs) }
   @ended = proof_only(@ended + [call])

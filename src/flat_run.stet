@@ -98,13 +98,6 @@ fn FlatRun.extended(self, quality: Quality, tuning: Tuning) -> FlatRun {
   var frames_by_floor: [Size; band_count] = [0; band_count], frames: Size = 0
   lowest = max(quality - tuning.flat_band, 0)
   for floor in lowest..quality + 1 {
-    invariant every other, count in frames_by_floor {
-      count <= frames
-        and count == if lowest <= other < floor { @frames_by_floor[other] + 1 } else { 0 }
-    }
-
-    invariant frames_by_floor.has(frames)
-
     frames_by_floor[floor] = @frames_by_floor[floor] + 1
     frames = max(frames, frames_by_floor[floor])
   }

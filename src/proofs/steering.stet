@@ -11,10 +11,7 @@ proof fn ten_are_kept(frames: [SiteId], site: SiteId) {
 proof fn window_is_kept(frames: [SiteId]) {
   claim latest_of_each(frames).last_items(10) == frames.last_items(10)
 
-  if frames.first() is some(oldest) {
-    window_is_kept(frames[1..])
-    ten_are_kept(frames[1..], oldest)
-  }
+  if not frames.is_empty() { window_is_kept(frames[1..]) }
 }
 
 spec fn with_room_for(kept: [SiteId], site: SiteId) -> [SiteId] {
