@@ -48,7 +48,7 @@ pub type Reception {
       and carriers(@legs) == heard(@history[@first..])
       and heard(@history[@last + 1..]).is_empty()
   }
-  claim @legs.size <= 64
+  claim @legs.size <= 64 and every leg in @legs { leg.frames > 0 }
 
 // The site of each of the legs' frames.
 spec fn carriers(legs: [Leg]) -> [Name?] {
@@ -69,6 +69,7 @@ spec fn tells_truth(call: Call, history: [Name?]) -> Bool {
     and history[call.first] is not none
     and history[end - 1] is not none
     and carriers(call.legs()) == heard(history[call.first..end])
+    and every leg in call.legs() { leg.frames > 0 }
 }
 
 spec fn with_call(calls: [Call], ended: Call?) -> [Call] {

@@ -96,6 +96,7 @@ pub type Controller {
 pub fn Controller.new(county: County) -> Controller {
   claim result.county.value == county
     and result.now == 0
+    and result.steering.history.is_empty()
     and result.logged == result.reception.ended
   claim every site: SiteId {
     every frame: Frame { result.aligner.reported(site, frame) is none }
@@ -119,7 +120,7 @@ pub fn Controller.visit_tables(edit self, edit visitor: Visitor) {
 
 // Moves to the start of the next frame, and votes on the one whose reports are now due.
 pub fn Controller.tick(edit self) {
-  claim @now == old @now + 1
+  claim @now == old @now + 1 and @voter.forced == old @voter.forced
 
   // The vote compares what each site reported for one and the same frame.
   claim if @now > @county.tuning.align_frames {
