@@ -35,6 +35,8 @@ The program also keeps to these:
   replaces the first, and a script plays on after its site disconnects.
 - A tie in the vote goes to the site that's listed first. After any change of site, every rival
   starts again.
+- Only usable frames count toward being stuck, even at a disabled site. A gap of under a second
+  doesn't start the count again.
 - A stuck receiver comes back as soon as its usable signal leaves the flat band, or after a second
   with no usable signal. It then takes the full time to be sidelined again, and until it is, its
   carrier is voted on and logged like any call.

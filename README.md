@@ -87,30 +87,54 @@ steering, and enough noise will: five frames can be enough after a call that one
 dispatcher who knows better can name a transmitter in `KEY`.
 
 ## What's proved, and what's tested
-Proved, for any county and any order of reports and commands:
-- Exactly one receiver is selected whenever any that isn't disabled or found stuck has a usable
-  signal, and it's one of those. Otherwise none is. A forced site is selected whenever it's one of
-  those, and apart from that a call that a vote starts goes to the clearest.
+The proofs hold for any county and any order of reports and commands. They count time in frames, and
+are about calls that return, so they don't rule out a panic. A *healthy* receiver is one that's
+neither disabled nor stuck.
+
+**The vote**
+- Exactly one receiver is selected whenever any healthy one has a usable signal, and it's one of
+  those. Otherwise none is. A forced site is selected whenever it's one of those. Apart from that, a
+  call starts on the clearest, and falls back to the clearest that remains.
 - While the selected receiver is healthy and usable, only the forced site, or a rival that was better
-  by the margin in each of the last `hold_frames` frames, can take over.
-- A report that's in time is kept for the site and the frame that it's stamped with, and changes no
-  other. Passing each frame to the vote at the right time is only tested.
-- Steering never counts a frame of a site that's disabled or found stuck. Unless the forced site is
-  selected, it picks the transmitter of a site that has at least six of the ten frames that it
-  counts. That those are the right ten, and that `KEY` uses its pick, is only tested.
+  by the margin in each of the last `hold_frames` frames, can take over. No command can change what
+  was heard in those frames.
+- Unless it's forced, a site does lose the call once a healthy, usable rival has stayed better for
+  that long since the last change of site.
+- Each frame is voted on once, just when `align_frames` more have ended. The vote compares the latest
+  report that each site sent in time for that frame.
+- A receiver is stuck exactly when its latest `stuck_frames` usable frames vary by no more than
+  `flat_band`. That leaves out the frames from before it last came back, or had a second of silence.
+- Only tested: who wins a tie, and which of several deserving rivals takes over.
+
+**The reply**
+- Steering follows the whole rule in [Where the reply goes](#where-the-reply-goes), including which
+  ten frames count. A key goes on the transmitter that it names, or else on the steered one.
 - Transmitters that the county's file says overlap are never keyed together, and nor is one keyed
   twice. The interlock refuses a key only for that reason, or if the console hasn't let go of its last.
-- No key is on the air for more than `key_timeout_frames`, and the timer cuts none off sooner. That
-  frames keep pace with the clock is only tested.
+- No key is on the air for more than `key_timeout_frames`, the timer cuts none off sooner, and no
+  command moves the timer's clock. A console that was cut off stays off the air until it unkeys.
+- Only tested: that frames keep pace with the clock, even if a save hangs or the server was frozen;
+  the `TIMEOUT` line; and that closing a connection releases its key.
 
-Checked on every save: a logged call is never changed or removed.
+**The log**
+- Each frame in which a site was selected is in just one received call, under that site's name, and
+  a call names no other site. Each such call is passed to the log once, when it ends.
+- The proof stops there. Only tested: the queue of unsaved calls, saving and listing them, their
+  times and reasons, the entries for keys, and the controls that a restart keeps. The tests include
+  crashes, power failures, and a disk that's slow, failing or full.
+- Checked on every save: a logged call is never changed or removed.
 
-Only tested: that a deserving rival does take over, that stuck receivers are found, and the rest of
-the steering rule (all against a plain model too); sign-in; parsing and the wording of replies; what
-the log says; and that it survives crashes, power failures and a full disk. A script runs the built
+**Clients**
+- A client that signed in as a site can report only for that site. Only a console has the controls,
+  and its requests key and unkey only in its own name.
+- Only tested: sign-in, checking the county's file, parsing requests and passing on their arguments,
+  and the wording of replies.
+
+The vote, the steering and the log are also tested against plain models. A script runs the built
 server with 200 sites and two competing consoles.
 
 ## The code
 `aligner`, `flat_run`, `voter`, `steering`, `keying` and `calls` are the rules, and `controller` joins
 them in one value that never waits. `live` ticks it by the clock, and `recorder` saves from it to
 `archive` in the background. `talk`, `access`, `protocol`, `session` and `replies` serve a connection.
+The steering's lemmas are in `proofs/steering`.
