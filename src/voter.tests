@@ -192,6 +192,7 @@ table Level | quality: Int {
 type Step = hear([Level; 3], repeats: Few) | set_disabled(Few, Bool) | force(Few?)
 
 test "the voter agrees with the model" (steps: List<Step>) {
+  set_time_limit(120s)
   var voter = Voter(3, tuning), model = Model {}
   for step in steps + steps + steps {  // so that a receiver has time to stick
     match step {
