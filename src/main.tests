@@ -205,6 +205,15 @@ test "a dead carrier is sidelined after thirty seconds" {
   })
 }
 
+test "a dead carrier that stays flat stays sidelined, whatever was heard just before it" {
+  with_server(() => {
+    report([("town", 0, "86 90x320 91x200"), ("lake", 310, "50 60 ".repeat(50))])
+    wait(36s)
+    expect status("selected") == "lake" and status("steer") == "south"
+    expect send("ann", "SITES").contains("town transmitter=central health=stuck quality=91")
+  })
+}
+
 // ## Controls
 
 // Scripts a site's signal from now on.
