@@ -55,15 +55,18 @@ pub fn FlatRun.after(self, reading: Quality?, tuning: Tuning) -> FlatRun {
   // A receiver is stuck exactly when its signal has stayed flat for the set time.
   claim result.is_stuck(tuning) == stayed_flat(result.signal, tuning.stuck_frames, tuning)
 
-  // A frame counts toward being stuck at most once, and every frame of a flat signal does. A signal
-  // that moves is never sidelined, so a mayday over a dead carrier is back in the vote.
-  claim result.frames <= @frames + 1
+  // A usable frame is judged with those just before it, and by no older ones. So a carrier that's
+  // still flat never comes back, and a mayday that moves the signal is back in the vote at once.
   claim if reading is some(quality) and quality >= tuning.usable_quality {
-    if stayed_flat(@signal + [quality], @frames + 1, tuning) {
-      result.frames == @frames + 1
-    } else {
-      not result.is_stuck(tuning)
-    }
+    result.is_stuck(tuning) == stayed_flat(@signal + [quality], tuning.stuck_frames, tuning)
+  }
+
+  // A frame counts toward being stuck at most once, and every frame of a flat signal does.
+  claim result.frames <= @frames + 1
+  claim if reading is some(quality)
+      and quality >= tuning.usable_quality
+      and stayed_flat(@signal + [quality], @frames + 1, tuning) {
+    result.frames == @frames + 1
   }
 
   // Only coming back, or a whole second with nothing usable, starts the signal again.

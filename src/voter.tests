@@ -86,7 +86,8 @@ test "a stuck receiver comes back as soon as its signal moves" {
 }
 
 test "a receiver that has come back takes the full time to be sidelined again" {
-  expect play("50 0 0, {times(9, "54 0 0")}, {times(8, "55 0 0")}") == "aaaaaaa...aaaaaaa."
+  carrier = "{times(7, "50 0 0")}, {times(3, "54 0 0")}"
+  expect play("{carrier}, {times(8, "55 0 0")}") == "aaaaaaa...aaaaaaa."
 }
 
 test "a stuck receiver comes back after a second of quiet" {
@@ -145,7 +146,7 @@ fn Model.is_stuck(self, site: Int) -> Bool {
   for at, frame in @frames {
     if frame[site] < 20 { continue }
     if at - last_heard > 10 { flat.clear() }
-    while flat.any(earlier => (earlier - frame[site]).abs() > 4) {
+    while flat.last_items(7).any(earlier => (earlier - frame[site]).abs() > 4) {
       if flat.size >= 8 { flat.clear() } else { _ = flat.remove(0) }
     }
 
