@@ -37,9 +37,9 @@ The program also keeps to these:
   starts again.
 - Only usable frames count toward being stuck, even at a disabled site. A gap of under a second
   doesn't start the count again.
-- A stuck receiver comes back as soon as its usable signal leaves the flat band, or after a second
-  with no usable signal. It then takes the full time to be sidelined again, and until it is, its
-  carrier is voted on and logged like any call.
+- A stuck receiver comes back as soon as its latest `stuck_frames` usable frames vary by more than
+  the flat band, or after a second with no usable signal. It then takes the full time to be sidelined
+  again, and until it is, its carrier is voted on and logged like any call.
 - A disabled site can't be forced, and disabling the forced site ends the force.
 - A command can change the selected site between two votes. Steering, like the log, counts a frame
   only for the site that was selected when it was voted on.

@@ -103,7 +103,8 @@ neither disabled nor stuck.
 - Each frame is voted on once, just when `align_frames` more have ended. The vote compares the latest
   report that each site sent in time for that frame.
 - A receiver is stuck exactly when its latest `stuck_frames` usable frames vary by no more than
-  `flat_band`. That leaves out the frames from before it last came back, or had a second of silence.
+  `flat_band`. The count starts again only when a stuck receiver's latest frames vary by more, or
+  after a second of silence.
 - Only tested: who wins a tie, and which of several deserving rivals takes over.
 
 **The reply**

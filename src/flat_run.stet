@@ -89,7 +89,7 @@ pub fn FlatRun.after(self, reading: Quality?, tuning: Tuning) -> FlatRun {
   }
 
   run = @extended(quality, tuning)
-  has_come_back = @is_stuck(tuning) and run.frames <= @frames
+  has_come_back = @is_stuck(tuning) and not run.is_stuck(tuning)
   if has_come_back { FlatRun().extended(quality, tuning) } else { run }
 }
 
