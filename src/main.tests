@@ -376,6 +376,30 @@ test "a server that was frozen for a while doesn't give a key longer" {
   })
 }
 
+test "a console is told of a time-out that its UNKEY only just missed" {
+  with_server(() => {
+    sign_in(["bo"])
+    expect send("bo", "KEY") == "OK central"
+    wait(59s)
+    scenarios.main_host().pause(2s)
+    _ = send("bo", "UNKEY")
+    wait(2s)
+    expect receive("bo") == "TIMEOUT central\nOK\n"
+  })
+}
+
+test "a slow connection is told of its time-out, though another has unkeyed since" {
+  with_server(() => {
+    sign_in(["bo"])
+    expect send("bo", "KEY") == "OK central"
+    wait(30s)
+    _ = write_bytes("bo", "SITES\n".repeat(2_000), 0s)
+    wait(31s)
+    expect send("spare", "CONSOLE {token_of("bo")}\nUNKEY") == "OK\nOK"
+    expect receive("bo").count("TIMEOUT central\n") == 1
+  })
+}
+
 test "a line that's too long ends the connection, and takes its key off the air" {
   with_server(() => {
     sign_in(["ann", "bo"])
