@@ -17,6 +17,8 @@ pub type Controller {
   pub readonly now: Frame = 0,
   pub readonly voter: Voter,
   pub readonly keying: Keying,
+  // Keys that timed out, even if they've been released, until their connections have been told.
+  pub readonly untold: List<Key> = [],
   pub readonly late_frames: List<Size>,  // How many of each site's reports have missed their vote.
   pub readonly unsaved_calls: Queue<Call> = Queue(),  // in the order that they ended
   pub readonly lost_calls: Size = 0,  // These ended while `unsaved_calls` was full.
@@ -88,6 +90,10 @@ pub type Controller {
   claim every pub method except [unkey] {
     every key in old @keying.timed_out { @keying.timed_out.has(key) }
   }
+  // Only the connection that pressed it is ever done with the news of that.
+  claim every pub method except [abandon] {
+    every key in old @untold { @untold.has(key) }
+  }
   // Only a press puts a key on the air or starts its timer.
   claim every pub method except [key] {
     every key in @keying.on_air { (old @keying.on_air).has(key) }
@@ -158,13 +164,14 @@ pub fn Controller.tick(edit self) {
     if @now < key.since + @county.tuning.key_timeout_frames {
       @keying.on_air.has(key)
     } else {
-      @keying.timed_out.has(key)
+      @keying.timed_out.has(key) and @untold.has(key)
     }
   }
 
   @now += 1
   @released_this_frame.clear()
   cut_off = @keying.tick()
+  @untold.extend(cut_off)
   ended = if @aligner.next_frame + @county.tuning.align_frames < @now {
     vote(edit @aligner, edit @voter, edit @steering, edit @reception, @county)
   } else {
@@ -323,9 +330,10 @@ pub fn Controller.unkey(edit self, console: Name) {
   @release(console, :unkeyed)
 }
 
-// The connection that pressed this key has ended. One that timed out still has to be released, or a
-// stuck console could get back on the air by reconnecting.
+// The connection that pressed this key has ended, or is done with it. One that timed out still has
+// to be released, or a stuck console could get back on the air by reconnecting.
 pub fn Controller.abandon(edit self, key: Key) {
+  @untold.retain(other => other != key)
   if @keying.on_air.has(key) { @release(key.console, :disconnected) }
 }
 

@@ -36,7 +36,7 @@ pub fn change<R: Owned, E>(apply: pure fn(edit Controller) -> R fails E uses not
 }
 
 pub fn has_timed_out(key: Key) -> Bool {
-  shared_state.read(Live, state => state.controller.keying.timed_out.has(key))
+  shared_state.read(Live, state => state.controller.untold.has(key))
 }
 
 // The date and time at which a frame began.

@@ -50,14 +50,12 @@ pub fn Session.respond(edit self, line: [u8]) -> Text {
     :key(transmitter) => {
       console = @console()
       key = live.change(controller => controller.key(console, transmitter))
-      @held = HeldKey { key }
-      "OK {key.transmitter}"
+      @replace_key(HeldKey { key }, "OK {key.transmitter}")
     }
     :unkey => {
       console = @console()
       live.change(controller => controller.unkey(console))
-      @held = none
-      "OK"
+      @replace_key(none, "OK")
     }
   }
 }
@@ -65,6 +63,13 @@ pub fn Session.respond(edit self, line: [u8]) -> Text {
 fn Session.console(self) -> Name {
   :console(name) = @client else fail Rejection.forbidden
   name
+}
+
+// If the last key timed out just before the request, its notice goes ahead of `reply`.
+fn Session.replace_key(edit self, take next: HeldKey?, reply: Str) -> Text {
+  notice = @take_notice()
+  @held = next
+  if notice is some(line) { "{line}\n{reply}" } else { reply }
 }
 
 pub fn Session.has_notice(self) -> Bool { @held is some(held) and live.has_timed_out(held.key) }
