@@ -364,6 +364,29 @@ test "a key times out on time while a save hangs" {
   })
 }
 
+// The store's upkeep has to meet the stall first, since a scene can't go on from one inside a save.
+test "the radios work, and a key times out on time, while the disk doesn't answer at all" {
+  with_server(() => {
+    sign_in(["ann", "bo", "lake"])
+    expect send("bo", "KEY") == "OK central"
+    set_disk_fault(:stalled("data"))
+    wait(55s)
+    _ = send("lake", "REPORT now 70x20")
+    wait(1s)
+    selected = status("selected")
+    wait(4s)
+    notice = receive("bo")
+    set_disk_fault(:ok)
+    expect (selected, notice) == ("lake", "TIMEOUT central\n")
+
+    wait(1s)
+    expect calls() == [
+      "1 RX frames=20 sites=lake:20:best",
+      "2 TX frames=600 transmitter=central console=bo ended=timed_out",
+    ]
+  })
+}
+
 test "a server that was frozen for a while doesn't give a key longer" {
   with_server(() => {
     sign_in(["bo"])
