@@ -39,6 +39,10 @@ fn read_county(file: cli.File) -> County {
 }
 
 fn serve(address: net.Address, roster: access.Roster) {
+  // A call on a file holds up its whole thread until the disk answers, and the radios can't wait.
+  claim never uses files
+  claim never uses saved_state.Store
+
   has_listened = listener.serve(
     address.host,
     address.port,
