@@ -52,4 +52,4 @@ The program also keeps to these:
 - Calls are numbered in the order that they end, and are listed once they're on disk. One with over 64
   turns goes on as a new call. A key that chatters within one frame is logged once.
 - While the disk fails, up to 10,000 calls wait (`unsaved` in `STATUS`), and later ones are only
-  counted (`lost`).
+  counted (`lost`). `CALLS` gives `ERR down` if the disk hasn't answered in a second.

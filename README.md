@@ -22,7 +22,8 @@ Then, from bash in another terminal:
     printf 'CONSOLE trial-token-of-ann\nCALLS\nKEY\nUNKEY\n' >&4
     timeout 1 cat <&4
 
-Connections aren't encrypted, so keep the server on a private network.
+Connections aren't encrypted, so keep the server on a private network. Send its standard error to a
+pipe and not to a file, or a disk that hangs under that file stops the server at its next message.
 
 ## The county's file
 [county.json](county.json) lists the transmitters, the pairs of them whose coverage overlaps, and the
@@ -114,8 +115,9 @@ neither disabled nor stuck.
   twice. The interlock refuses a key only for that reason, or if the console hasn't let go of its last.
 - No key is on the air for more than `key_timeout_frames`, the timer cuts none off sooner, and no
   command moves the timer's clock. A console that was cut off stays off the air until it unkeys.
-- Only tested: that frames keep pace with the clock, even if a save hangs or the server was frozen;
-  the `TIMEOUT` line; and that closing a connection releases its key.
+- The code that votes, keys and answers clients never opens, reads or writes the saved data.
+- Only tested: that frames keep pace with the clock, even if the disk hangs or the server was frozen;
+  sending the `TIMEOUT` line; and that closing a connection releases its key.
 
 **The log**
 - Each frame in which a site was selected is in just one received call, under that site's name, and
@@ -137,5 +139,6 @@ server with 200 sites and two competing consoles.
 ## The code
 `aligner`, `flat_run`, `voter`, `steering`, `keying` and `calls` are the rules, and `controller` joins
 them in one value that never waits. `live` ticks it by the clock, and `recorder` saves from it to
-`archive` in the background. `talk`, `access`, `protocol`, `session` and `replies` serve a connection.
-The steering's lemmas are in `proofs/steering`.
+`archive` in the background. Only `archivist` reaches the disk, on a thread of its own. `talk`,
+`access`, `protocol`, `session` and `replies` serve a connection. The steering's lemmas are in
+`proofs/steering`.

@@ -27,7 +27,12 @@ pub Archive is saved_state.Stored {
   }
 }
 
-pub fn Archive.call_count(self) -> Size { @calls.size() }
+// What a new run of the server starts from.
+pub data Summary { last_call: CallNumber, controls: Controls }
+
+pub fn Archive.summary(self) -> Summary {
+  Summary { last_call: @calls.size(), controls: @controls }
+}
 
 // Adds the calls that follow number `last`. It's safe to repeat, since a save that seemed to fail
 // may have worked.

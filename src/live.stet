@@ -8,7 +8,7 @@ import ./signal { Frame, frame_length }
 // Wakes the connections that are waiting for `has_timed_out`.
 pub const key_timed_out = tasks.Notify.new()
 
-pub shared port Live = SharedState<State>
+pub locked port Live = SharedState<State>
 
 // Frames are counted on the steady clock, so setting the date doesn't move any deadline.
 pub type State { started: MonotonicTime, controller: Controller }

@@ -2,16 +2,19 @@
 //
 // A fire radio receiver voter. README.md describes the county's file and the protocol.
 import cli
+import cores
 import net
 import settings
 import system
 import tasks
 import server/config
 import server/listener
+import server/mailbox
 import server/saved_state
 import server/saved_state_disk
 import ./access
-import ./archive { database }
+import ./archive { Summary, database }
+import ./archivist { Reads, Saves }
 import ./controller { Controller }
 import ./county { County }
 import ./live { Live }
@@ -38,7 +41,7 @@ fn read_county(file: cli.File) -> County {
   county
 }
 
-fn serve(address: net.Address, roster: access.Roster) {
+fn serve(address: net.Address, roster: access.Roster, on_disk: Summary) {
   // A call on a file holds up its whole thread until the disk answers, and the radios can't wait.
   claim never uses files
   claim never uses saved_state.Store
@@ -50,7 +53,7 @@ fn serve(address: net.Address, roster: access.Roster) {
     port => Console.line("listening on {address.line_with_port(port)}"),
     connection => talk.handle_connection(edit connection, roster),
     talk.send_goodbye,
-    background: () => { _ = tasks.all(live.keep_time, recorder.run) },
+    background: () => { _ = tasks.all(live.keep_time, () => recorder.run(on_disk)) },
   )
   if not has_listened { tasks.quit(1) }
 }
@@ -64,8 +67,18 @@ fn main() {
   roster = access.read_roster(county)
   data: Path = options.data?.path() else "data"
   with saved_state.Store = saved_state_disk.open_in(database, data) {
+    on_disk = database.state().summary()
     var controller = Controller(county)
-    controller.restore(database.state().controls)
-    with Live = live.new(controller) { database.upkeep().run(() => serve(options.listen, roster)) }
+    controller.restore(on_disk.controls)
+    with Live = live.new(controller), Saves = mailbox.new(), Reads = mailbox.new() {
+      cores.each(2, core => {
+        if core == 0 {
+          serve(options.listen, roster, on_disk)
+          archivist.stop()
+        } else {
+          archivist.run()
+        }
+      })
+    }
   }
 }

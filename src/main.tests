@@ -387,6 +387,18 @@ test "the radios work, and a key times out on time, while the disk doesn't answe
   })
 }
 
+test "a read of the log doesn't hold up a console's UNKEY while the disk doesn't answer" {
+  with_server(() => {
+    sign_in(["bo"])
+    expect send("bo", "KEY") == "OK central"
+    set_disk_fault(:stalled("data"))
+    wait(10s)
+    replies = write_bytes("bo", "CALLS\nUNKEY\n", 2s).bytes().utf8_lossy()
+    set_disk_fault(:ok)
+    expect replies == "ERR down\nOK\n"
+  })
+}
+
 test "a server that was frozen for a while doesn't give a key longer" {
   with_server(() => {
     sign_in(["bo"])
@@ -723,6 +735,21 @@ test "a save that only seemed to fail doesn't log its call twice" {
     set_disk_fault(:ok)
     start_again()
     expect calls() == [tap_entry(1)]
+  })
+}
+
+test "a shutdown's last save doesn't wait behind a slow one" {
+  with_server(() => {
+    sign_in(["ann"])
+    wait(3s)
+    set_disk_fault(:slow(each(800ms, 3s, 20s)))
+    tap_key("ann")
+    wait(200ms)
+    tap_key("ann")
+    send_sigterm()
+    set_disk_fault(:ok)
+    start_again()
+    expect calls() == [tap_entry(1), tap_entry(2)]
   })
 }
 

@@ -1,7 +1,7 @@
 // Saves in the background, so that voting and keying never wait for the disk.
 import tasks
-import server/rules
-import ./archive { CallNumber, Entry, database }
+import ./archive { CallNumber, Entry, Summary }
+import ./archivist { Batch }
 import ./controller { Controls }
 import ./live
 import ./signal { frame_length }
@@ -16,12 +16,8 @@ type Recorder {
 }
 
 // Runs until it's canceled, and then saves what's left.
-pub fn run() {
-  var recorder = Recorder {
-    last_call: database.state().call_count(),
-    controls: database.state().controls,
-  }
-
+pub fn run(on_disk: Summary) {
+  var recorder = Recorder { last_call: on_disk.last_call, controls: on_disk.controls }
   var delay = frame_length
   while tasks.sleep(delay) is :woke {
     delay = if recorder.save() { frame_length } else { retry_delay }
@@ -40,10 +36,7 @@ fn Recorder.save(edit self) -> Bool {
     Entry { started: live.start_of(call.first), frames: call.frames, traffic: call.traffic }
   })
 
-  database.change(rules.no_caller(), (saved, _) => {
-    saved.add_calls(@last_call, entries)
-    saved.controls = controls
-  }) catch e {
+  archivist.save(Batch { last: @last_call, entries, controls }) catch e {
     @controls = none
     Log.line("can't save, with {calls.size} calls waiting: {e}")
     return false

@@ -10,4 +10,4 @@ pub type Rejection =
   | keyed      // The console is on the air already.
   | timed_out  // The console's key timed out, and it hasn't let go since.
   | busy       // That transmitter is keyed, or one that overlaps it is.
-  | down       // The log can't be read from the disk.
+  | down       // The log can't be read from the disk, or not within a second.

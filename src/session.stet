@@ -1,6 +1,6 @@
 // Carries out a signed-in client's requests.
 import ./access { Client }
-import ./archive
+import ./archivist
 import ./controller { Controller }
 import ./county { Name }
 import ./keying { Key }
@@ -87,7 +87,7 @@ fn answer(query: Query) -> Text {
     :status => live.read(replies.status)
     :sites => live.read(replies.sites)
     :calls(after) => {
-      page = archive.read_calls(after) catch e {
+      page = archivist.read_calls(after) catch e {
         Log.line("can't read the calls: {e}")
         fail Rejection.down
       }
