@@ -1,7 +1,16 @@
 # Notes
 
 ## Open questions
-None.
+1. Should `FORCE` override "stuck"? A firefighter who holds still by a tower for 30 s (quality 97 to
+   100) is sidelined like a dead carrier. `FORCE` then answers `OK`, but the site isn't selected.
+2. Should a stuck receiver need more than one frame to come back? One odd frame, or a second of lost
+   reports, lets a dead carrier take the channel from a weaker caller for another 30 s.
+3. Should a key's timer carry over a short break? A console that reconnects and keys again before
+   each minute is up never times out.
+4. Should one token be limited to a few connections? A faulty site can take them all, and a console
+   that then connects gets `ERR full`.
+5. Should the radios start without the log? The server exits at startup if its data is damaged or
+   the disk is failing, though one that's already running carries on through a failing disk.
 
 ## Rules that must always hold
 1. If any healthy receiver can hear me, exactly one is selected, and it's one that can.
@@ -41,12 +50,16 @@ The program also keeps to these:
   the flat band, or after a second with no usable signal. It then takes the full time to be sidelined
   again, and until it is, its carrier is voted on and logged like any call.
 - A disabled site can't be forced, and disabling the forced site ends the force.
+- The reason in `STATUS` stays `forced` after `AUTO`, until the site changes. The log gives the reason
+  at the start of a site's turn, so it doesn't show that a site was forced partway through.
 - A command can change the selected site between two votes. Steering, like the log, counts a frame
   only for the site that was selected when it was voted on.
 - A console holds one key, which stays on its transmitter if the steering moves. Receivers are voted
   on while it's keyed.
 - Closing the connection that pressed a key releases it, unless it has timed out. `UNKEY` works from
   any of the console's connections, and is `OK` when nothing is keyed.
+- If a key times out just before its `UNKEY`, the `TIMEOUT` line comes ahead of that reply. The line
+  is sent even if another of the console's connections has unkeyed since.
 - A restart keeps the log and the disabled and forced sites, apart from sites that have left the
   county's file. It releases every key, and forgets the steering and which receivers were stuck.
 - Calls are numbered in the order that they end, and are listed once they're on disk. One with over 64

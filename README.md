@@ -113,8 +113,9 @@ neither disabled nor stuck.
   ten frames count. A key goes on the transmitter that it names, or else on the steered one.
 - Transmitters that the county's file says overlap are never keyed together, and nor is one keyed
   twice. The interlock refuses a key only for that reason, or if the console hasn't let go of its last.
-- No key is on the air for more than `key_timeout_frames`, the timer cuts none off sooner, and no
-  command moves the timer's clock. A console that was cut off stays off the air until it unkeys.
+- No press of a key is on the air for more than `key_timeout_frames`, the timer cuts none off sooner,
+  and no command moves the timer's clock. A console that was cut off stays off the air until it
+  unkeys or the server restarts.
 - The code that votes, keys and answers clients never opens, reads or writes the saved data.
 - Only tested: that frames keep pace with the clock, even if the disk hangs or the server was frozen;
   sending the `TIMEOUT` line; and that closing a connection releases its key.
