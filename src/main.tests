@@ -15,7 +15,15 @@ const console_names: List<Text> = ["ann", "bo", "cy"]
 fn token_of(name: Str) -> Text { "the-test-token-of-{name}" }
 fn token_list(names: [Text]) -> Text { names.map(name => "{name}:{token_of(name)}").join(",") }
 
-fn with_server(scenario: fn()) {
+fn with_server(scenario: fn()) { with_county(county_file, scenario) }
+
+// The same, but a receiver sticks and a key times out in twenty frames.
+fn with_hasty_server(scenario: fn()) {
+  tuning = `"tuning": { "stuck_frames": 20, "key_timeout_frames": 20 }, "sites"`
+  with_county(county_file.replace(`"sites"`, tuning), scenario)
+}
+
+fn with_county(file: [u8], scenario: fn()) {
   site_tokens = "SITE_TOKENS={token_list(site_names)}"
   console_tokens = "CONSOLE_TOKENS={token_list(console_names)}"
   scenarios.run(
@@ -28,7 +36,7 @@ fn with_server(scenario: fn()) {
       site_tokens,
       console_tokens,
     ],
-    files: [("county.json", county_file)],
+    files: [("county.json", file)],
     scenario,
   )
 }
@@ -262,6 +270,84 @@ test "a restart keeps the controls, and keys nothing" {
     disabled = send("ann", "SITES").lines().filter(line => line.contains("disabled")).join("")
     expect disabled == "ridge transmitter=north health=disabled quality=- late=0"
     expect status("forced") == "lake" and status("keyed") == "-"
+  })
+}
+
+// ## Forcing a stuck site
+
+// Counts frames from `first`, which is a little ahead when the timeline is made.
+type Timeline { first: Int, start: Moment }
+
+fn Timeline.new() -> Timeline {
+  start = Clock.now() + 1s
+  Timeline { first: current_frame() + 10, start }
+}
+
+fn Timeline.wait_until(self, frame: Int) { wait(@start + 100ms * frame - Clock.now()) }
+
+// Sends requests that all have to be answered in that frame, and returns their replies.
+fn Timeline.send(self, frame: Int, connection: Str, requests: Str) -> Text {
+  @wait_until(frame)
+  replies = send(connection, "TIME\n{requests}\nTIME")
+  time_line = "OK {@first + frame}"
+  expect replies.starts_with("{time_line}\n") and replies.ends_with("\n{time_line}")
+  replies.trim_prefix("{time_line}\n").trim_suffix("\n{time_line}")
+}
+
+// The lake hears a firefighter who doesn't move for ten seconds.
+fn steady_call() -> Timeline {
+  sign_in(["ann", "lake"])
+  timeline = Timeline()
+  expect send("lake", "REPORT {timeline.first} 98x100") == "OK accepted=100 late=0"
+  timeline
+}
+
+// The lake's health, in each listing of the sites.
+fn lake_health(replies: Str) -> List<Text> {
+  replies.lines().filter_map(line => {
+    Text(try (try line.strip_prefix("lake transmitter=south health=")).words().first())
+  })
+}
+
+test "forcing a stuck site brings it back at once, until it has stayed flat for the full time" {
+  with_hasty_server(() => {
+    timeline = steady_call()
+    replies = timeline.send(40, "ann", "SITES\nFORCE lake\nSITES\nSTATUS")
+    expect lake_health(replies) == ["stuck", "ok"] and replies.lines().has("OK")
+    expect replies.contains(" selected=lake reason=forced forced=lake steer=south ")
+    expect timeline.send(59, "ann", "STATUS").contains(" selected=lake ")
+
+    later = timeline.send(60, "ann", "SITES\nSTATUS")
+    expect lake_health(later) == ["stuck"]
+    expect later.contains(" selected=- reason=- forced=lake steer=central ")
+    wait(2s)
+    expect calls() == ["1 RX frames=19 sites=lake:19:best", "2 RX frames=19 sites=lake:19:forced"]
+  })
+}
+
+test "a dispatcher who repeats FORCE keeps a steady caller without a break" {
+  with_hasty_server(() => {
+    timeline = steady_call()
+    for frame in [15, 30] { expect timeline.send(frame, "ann", "FORCE lake") == "OK" }
+    expect timeline.send(49, "ann", "STATUS").contains(" selected=lake ")
+    expect lake_health(timeline.send(50, "ann", "SITES")) == ["stuck"]
+    wait(2s)
+    expect calls() == ["1 RX frames=46 sites=lake:46:best"]
+  })
+}
+
+test "no other control brings a stuck site back, and FORCE brings back only the one it names" {
+  with_hasty_server(() => {
+    timeline = steady_call()
+    sign_in(["town"])
+    expect send("town", "REPORT {timeline.first} 90x100") == "OK accepted=100 late=0"
+    expect timeline.send(40, "ann", "ENABLE lake\nAUTO\nDISABLE lake\nFORCE lake\nENABLE lake")
+      == "OK\nOK\nOK\nERR disabled\nOK"
+    expect lake_health(send("ann", "SITES")) == ["stuck"]
+
+    expect send("ann", "FORCE lake") == "OK"
+    sites = send("ann", "SITES")
+    expect lake_health(sites) == ["ok"] and sites.contains("town transmitter=central health=stuck")
   })
 }
 
