@@ -277,6 +277,13 @@ pub fn Controller.force(edit self, name: Str) {
     fails and @voter.forced == old @voter.forced
   }
 
+  // A dispatcher who's told OK hears the site at once, if it has a usable signal.
+  claim if succeeds and @county.find_site(name) is some(site) {
+    heard = (old @voter).receivers[site].quality else 0
+    @voter.is_healthy(site)
+      and (heard < @county.tuning.usable_quality or @voter.selection?.site == site)
+  }
+
   site = @site_named(name)
   if @voter.receivers[site].is_disabled { fail Rejection.disabled }
   @voter.force(site)

@@ -137,6 +137,7 @@ type Model {
   frames: List<List<Int>> = [],
   disabled: List<Int> = [],
   forced: Int? = none,
+  forced_at: [Size; 3] = [0; 3],  // Only the frames since a site was last forced can make it stuck.
   selected: Int? = none,
   selected_at: Size = 0,
 }
@@ -144,7 +145,7 @@ type Model {
 fn Model.is_stuck(self, site: Int) -> Bool {
   var flat = List<Int>(), last_heard = 0
   for at, frame in @frames {
-    if frame[site] < 20 { continue }
+    if at < @forced_at[site] or frame[site] < 20 { continue }
     if at - last_heard > 10 { flat.clear() }
     while flat.last_items(7).any(earlier => (earlier - frame[site]).abs() > 4) {
       if flat.size >= 8 { flat.clear() } else { _ = flat.remove(0) }
@@ -212,6 +213,7 @@ test "the voter agrees with the model" (steps: List<Step>) {
       :force(site) => {
         voter.force(site)
         model.forced = site
+        if site is some(id) { model.forced_at[id] = model.frames.size }
         model.choose()
       }
     }
