@@ -1,15 +1,13 @@
 # Notes
 
 ## Open questions
-1. Should `FORCE` override "stuck"? A firefighter who holds still by a tower for 30 s (quality 97 to
-   100) is sidelined like a dead carrier. `FORCE` then answers `OK`, but the site isn't selected.
-2. Should a stuck receiver need more than one frame to come back? One odd frame, or a second of lost
+1. Should a stuck receiver need more than one frame to come back? One odd frame, or a second of lost
    reports, lets a dead carrier take the channel from a weaker caller for another 30 s.
-3. Should a key's timer carry over a short break? A console that reconnects and keys again before
+2. Should a key's timer carry over a short break? A console that reconnects and keys again before
    each minute is up never times out.
-4. Should one token be limited to a few connections? A faulty site can take them all, and a console
+3. Should one token be limited to a few connections? A faulty site can take them all, and a console
    that then connects gets `ERR full`.
-5. Should the radios start without the log? The server exits at startup if its data is damaged or
+4. Should the radios start without the log? The server exits at startup if its data is damaged or
    the disk is failing, though one that's already running carries on through a failing disk.
 
 ## Rules that must always hold
@@ -24,6 +22,8 @@
 8. When one healthy site carried the last second of a call, up to four frames of tail or noise
    elsewhere don't move my reply, unless I force a site.
 9. What a sidelined receiver carried never steers a reply.
+10. When I force a site that isn't disabled and has a usable signal, I hear it at once, but one
+    `FORCE` never lets a dead carrier hold the channel for good.
 
 ## Other rules
 The owner has decided these, which SPEC.md leaves open:
@@ -33,6 +33,8 @@ The owner has decided these, which SPEC.md leaves open:
   another site would be lost.
 - A receiver is stuck when its usable signal stays flat for a long time, as a dead carrier's does.
   Length alone isn't enough, and a site with noise that wanders is left for a dispatcher to disable.
+- Every `FORCE` that's answered `OK` starts that site's count toward being stuck again, with the next
+  frame that's voted on. No other command does. The force stays set if the site sticks again.
 - If only stuck or disabled receivers have a signal, nothing is selected.
 - The radios don't stop when the log can't be saved. Calls and controls are saved in the background,
   normally within a frame. So a crash loses the calls in progress and what isn't saved yet, even a

@@ -52,7 +52,7 @@ isn't answered with `OK`, the connection closes. A reply is `OK …` or `ERR wor
 | anyone | `CALLS [n]` | Lists the latest 50 calls, or the 50 after number n |
 | site | `REPORT frame quality…` | Reports one quality for each frame from that one on, up to a minute ahead. The frame may be `now`, and `70x30` is thirty frames of 70 |
 | console | `DISABLE site`, `ENABLE site` | Takes a site out of the vote, or puts it back |
-| console | `FORCE site`, `AUTO` | Selects a site whenever it's healthy and usable, or goes back to the vote |
+| console | `FORCE site`, `AUTO` | Selects a site whenever it's healthy and usable, or goes back to the vote. `FORCE` also brings back a [stuck site](#stuck-receivers) |
 | console | `KEY [transmitter]`, `UNKEY` | Keys the steered or the named transmitter, or lets go |
 
     REPORT 5 85x10 75x10 60x10 40x10 25x10
@@ -72,6 +72,11 @@ nothing was selected, it stayed `better`, it was the `fallback` when another dro
 
 One line comes unasked. When a key times out, the connection that pressed it is sent
 `TIMEOUT transmitter` between replies, and that console can't key again until it has sent `UNKEY`.
+
+## Stuck receivers
+A firefighter who can't move has a steady signal, and is sidelined like a dead carrier. `FORCE` makes
+that site healthy at once, and starts its count toward being stuck again from nothing. After another
+`stuck_frames` of flat signal it's sidelined again, so repeat `FORCE` for as long as you hear a voice.
 
 ## Where the reply goes
 Steering takes the latest ten voted frames in which a site was selected, however long ago and across
@@ -104,8 +109,10 @@ neither disabled nor stuck.
 - Each frame is voted on once, just when `align_frames` more have ended. The vote compares the latest
   report that each site sent in time for that frame.
 - A receiver is stuck exactly when its latest `stuck_frames` usable frames vary by no more than
-  `flat_band`. The count starts again only when a stuck receiver's latest frames vary by more, or
-  after a second of silence.
+  `flat_band`. The count starts again only when a stuck receiver's latest frames vary by more, after
+  a second of silence, or when a dispatcher forces that site.
+- `FORCE` makes any site that isn't disabled healthy at once, and selects it if its latest voted frame
+  is usable. The frames after that count as usual, so a dead carrier is sidelined again.
 - Only tested: who wins a tie, and which of several deserving rivals takes over.
 
 **The reply**

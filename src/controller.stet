@@ -65,6 +65,12 @@ pub type Controller {
       @voter.receivers[site].is_disabled == receiver.is_disabled
     }
   }
+  // A dead carrier gets more time only from a dispatcher who forces it again.
+  claim every pub method except [tick, force, restore] {
+    every site, receiver in old @voter.receivers {
+      @voter.receivers[site].flat_run == receiver.flat_run
+    }
+  }
   // No frame that steers a reply is from a site that's disabled or stuck.
   claim every site in @steering.carriers.value {
     site < @voter.receivers.size
@@ -128,7 +134,8 @@ pub fn Controller.visit_tables(edit self, edit visitor: Visitor) {
 pub fn Controller.tick(edit self) {
   claim @now == old @now + 1 and @voter.forced == old @voter.forced
 
-  // The vote compares what each site reported for one and the same frame.
+  // The vote compares what each site reported for one and the same frame, which also counts toward
+  // that site's being stuck.
   claim if @now > @county.tuning.align_frames {
     @voter.history.last() is some(readings)
       and @voter.history == old @voter.history + [readings]
@@ -136,6 +143,8 @@ pub fn Controller.tick(edit self) {
       and every site, reading in readings {
         reading == old @aligner.reported(site, @aligner.next_frame)
           and @voter.receivers[site].quality == reading
+          and @voter.receivers[site].flat_run
+            == (old @voter).receivers[site].flat_run.after(reading, @county.tuning)
       }
   } else {
     identical(@voter, old @voter)
@@ -274,7 +283,7 @@ pub fn Controller.force(edit self, name: Str) {
   claim if @county.find_site(name) is some(site) and not @voter.receivers[site].is_disabled {
     succeeds and @voter.forced == site
   } else {
-    fails and @voter.forced == old @voter.forced
+    fails and identical(@voter, old @voter)
   }
 
   // A dispatcher who's told OK hears the site at once, if it has a usable signal.
@@ -282,6 +291,15 @@ pub fn Controller.force(edit self, name: Str) {
     heard = (old @voter).receivers[site].quality else 0
     @voter.is_healthy(site)
       and (heard < @county.tuning.usable_quality or @voter.selection?.site == site)
+  }
+
+  // That site alone starts its count toward being stuck again.
+  claim every site, receiver in old @voter.receivers {
+    if succeeds and @county.find_site(name) == site {
+      @voter.receivers[site].flat_run.signal.is_empty()
+    } else {
+      @voter.receivers[site].flat_run == receiver.flat_run
+    }
   }
 
   site = @site_named(name)

@@ -17,7 +17,7 @@ pub type FlatRun {
   // of `stuck_frames` in another.
   frames_by_floor: Frozen<[Size; band_count]> = Frozen.of([0; band_count]),
   gap: Size = 0,  // The frames since the signal was last usable.
-  // The usable qualities since it was last gone or came back from being stuck, for the claims.
+  // The usable qualities since it was last gone, forced or back from being stuck, for the claims.
   pub readonly signal: ProofOnly<List<Quality>> = proof_only([]),
 }
 

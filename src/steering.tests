@@ -129,6 +129,6 @@ test "whatever came before, a sidelined site's noise leaves the reply with the c
 
   // Its frames stay forgotten when it's healthy again.
   trial.run(:enable(noisy))
-  trial.run(:quiet(12))
+  for step in [each(Step.quiet(12), :force(noisy)), :auto] { trial.run(step) }
   expect trial.controller.steered_transmitter() == transmitter_of[caller]
 }

@@ -103,19 +103,21 @@ pub type Voter {
       }
     }
   }
-  // A control changes nothing that was heard, so it can't make up a lead or free a stuck receiver.
+  // A control changes nothing that was heard, so it can't make up a lead.
   claim every method {
     @tuning == old @tuning and @receivers.size == old @receivers.size
   }
   claim every method except [vote] {
-    @history == old @history and every site, receiver in old @receivers {
-      @receivers[site].quality == receiver.quality
-        and @receivers[site].flat_run == receiver.flat_run
-    }
+    @history == old @history
+      and every site, receiver in old @receivers { @receivers[site].quality == receiver.quality }
   }
   // Nor does it make the rivals start again, unless it changes the site.
   claim every method except [vote] {
     @tenure == if @selection?.site == old @selection?.site { old @tenure } else { [] }
+  }
+  // The only control that changes a count toward being stuck is a force.
+  claim every method except [vote, force] {
+    every site, receiver in old @receivers { @receivers[site].flat_run == receiver.flat_run }
   }
 
 spec fn is_better(readings: Readings, rival: Int, selected: Int, margin: Int) -> Bool {
@@ -202,11 +204,23 @@ pub fn Voter.set_disabled(edit self, site: SiteId, is_disabled: Bool) {
   @selection = settle(edit @receivers, edit @tenure, @selection, @forced, @tuning)
 }
 
-// Takes effect at once too. Forcing none goes back to the vote.
+// Takes effect at once too, even if the site was stuck, since a dispatcher can tell a voice from a
+// dead carrier. Forcing none goes back to the vote.
 pub fn Voter.force(edit self, site: SiteId?) {
   require site is not some(id) or id < @receivers.size
   claim @forced == site
   claim every id, receiver in old @receivers { @receivers[id].is_disabled == receiver.is_disabled }
+
+  // Its count toward being stuck starts again from nothing, and no other site's does.
+  claim every id, receiver in old @receivers {
+    @receivers[id].flat_run == if site == id { FlatRun() } else { receiver.flat_run }
+  }
+
+  if site is some(id) {
+    var receivers = copy @receivers.value
+    receivers[id].flat_run = FlatRun()
+    @receivers = Frozen.of(receivers)
+  }
 
   @forced = site
   @selection = settle(edit @receivers, edit @tenure, @selection, @forced, @tuning)

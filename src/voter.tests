@@ -121,6 +121,16 @@ test "a forced site that sticks is sidelined like any other" {
   expect voter.play(times(5, "90 30 0, 80 30 0")) == "bbbbbbbaaa"
 }
 
+test "each force gives a dead carrier the full time once, and then the call beneath it is heard" {
+  var voter = Voter(3, tuning)
+  _ = voter.play(times(each(1, 7, 8, 30), "90 0 0"))
+  for _ in 0..2 {
+    voter.force(0)
+    expect voter.selection == Selection { site: 0, reason: :forced }
+    expect voter.play(times(6, "90 30 0, 90 40 0")) == "aaaaaaabbbbb" and voter.forced == 0
+  }
+}
+
 test "disabling the forced site ends the force" {
   var voter = Voter(3, tuning)
   voter.force(1)
