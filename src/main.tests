@@ -544,6 +544,112 @@ test "a key ends with the connection that pressed it, and not with the console's
   })
 }
 
+// ## Keys on a bad link
+
+// Ann keys as the timeline starts, and her link breaks in that frame.
+fn interrupted_key(frame: Int) -> Timeline {
+  sign_in(["ann"])
+  timeline = Timeline()
+  expect timeline.send(0, "ann", "KEY") == "OK central"
+  timeline.break_link(frame)
+  timeline
+}
+
+// Closes Ann's connection in that frame, and signs her in on another.
+fn Timeline.break_link(self, frame: Int) {
+  @wait_until(frame)
+  close("ann")
+  sign_in(["ann"])
+}
+
+// Waits for the console's TIMEOUT line, and returns the frame in which it came.
+fn Timeline.await_timeout(self, console: Str, transmitter: Str) -> Int {
+  expect write_bytes(console, "", 5s).bytes() == "TIMEOUT {transmitter}\n"
+  current_frame() - @first - 1  // A read returns a frame after the last byte.
+}
+
+test "a key that's pressed again after a short break has only the time that was left" {
+  with_hasty_server(() => {
+    timeline = interrupted_key(15)
+    expect timeline.send(18, "ann", "KEY north") == "OK north"
+    expect timeline.await_timeout("ann", "north") == 23
+    expect send("ann", "KEY") == "ERR timed_out"
+    expect calls() == [
+      "1 TX frames=15 transmitter=central console=ann ended=disconnected",
+      "2 TX frames=5 transmitter=north console=ann ended=timed_out",
+    ]
+
+    expect timeline.send(30, "ann", "UNKEY\nKEY") == "OK\nOK central"
+    expect timeline.await_timeout("ann", "central") == 50
+  })
+}
+
+test "a key's time carries on through several breaks" {
+  with_hasty_server(() => {
+    timeline = interrupted_key(8)
+    expect timeline.send(40, "ann", "KEY") == "OK central"
+    timeline.break_link(48)
+    expect timeline.send(80, "ann", "KEY") == "OK central"
+    expect timeline.await_timeout("ann", "central") == 84
+  })
+}
+
+test "a break of fifty frames gives a key its full time again, and a shorter one doesn't" {
+  with_hasty_server(() => {
+    (keyed, cut_off) = each((64, 69), (65, 85))
+    timeline = interrupted_key(15)
+    expect timeline.send(keyed, "ann", "KEY") == "OK central"
+    expect timeline.await_timeout("ann", "central") == cut_off
+  })
+}
+
+test "an UNKEY from any of the console's connections gives a key its full time again" {
+  with_hasty_server(() => {
+    expect send("spare", "CONSOLE {token_of("ann")}") == "OK"
+    timeline = interrupted_key(15)
+    expect timeline.send(17, each("ann", "spare"), "UNKEY") == "OK"
+    expect timeline.send(18, "ann", "KEY") == "OK central"
+    expect timeline.await_timeout("ann", "central") == 38
+  })
+}
+
+test "a restart gives a key its full time again" {
+  with_hasty_server(() => {
+    _ = interrupted_key(15)
+    send_sigterm()
+    start_again()
+    timeline = Timeline()
+    expect timeline.send(0, "ann", "KEY") == "OK central"
+    expect timeline.await_timeout("ann", "central") == 20
+  })
+}
+
+test "another console has its full time during a break, and a refused KEY changes nothing" {
+  with_hasty_server(() => {
+    sign_in(["bo"])
+    timeline = interrupted_key(15)
+    expect timeline.send(16, "bo", "KEY") == "OK central"
+    expect timeline.send(20, "ann", "KEY") == "ERR busy"
+    expect timeline.await_timeout("bo", "central") == 36
+    expect timeline.send(40, "ann", "KEY") == "OK central"
+    expect timeline.await_timeout("ann", "central") == 45
+  })
+}
+
+test "a line that's too long is a break like any other" {
+  with_hasty_server(() => {
+    sign_in(["ann", "bo"])
+    timeline = Timeline()
+    expect timeline.send(0, "bo", "KEY") == "OK central"
+    timeline.wait_until(15)
+    expect send("bo", "TIME".pad_end(4_097)) == "ERR too_long"
+    close("bo")
+    sign_in(["bo"])
+    expect timeline.send(20, "bo", "KEY") == "OK central"
+    expect timeline.await_timeout("bo", "central") == 25
+  })
+}
+
 // ## Steering
 
 // Signs in the dispatcher and these sites. Each reports its runs from so many frames after a common
