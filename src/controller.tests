@@ -1,3 +1,4 @@
+import ./county { Tuning }
 import ./fixtures { lake, ridge, sample_county }
 
 fn Controller.run_for(edit self, frames: Size) {
@@ -132,4 +133,80 @@ test "a key that chatters within a frame is logged once, and crowds out nothing"
   }
 
   expect controller.unsaved_calls.size() == 2 and controller.lost_calls == 0
+}
+
+// ## A plain model of a console's time on the air, which counts frames and has no deadlines
+
+const short_timeout = 6
+
+type Airtime {
+  console: Name,
+  transmitter: Name,
+  pressed: Key? = none,
+  is_keyed: Bool = false,
+  used: Size = 0,
+  break_frames: Size = 0,
+}
+
+fn Airtime.tick(edit self) {
+  if @is_keyed {
+    @used += 1
+    @is_keyed = @used < short_timeout
+  } else if @used < short_timeout {
+    @break_frames += 1
+    if @break_frames >= 50 { @used = 0 }
+  }
+}
+
+type Action = key | unkey | disconnect | disconnect_and_key
+
+fn Airtime.act(edit self, edit controller: Controller, action: Action) {
+  match action {
+    :key if @is_keyed => expect controller.key(@console, @transmitter) fails Rejection.keyed
+    :key if @used == short_timeout => {
+      expect controller.key(@console, @transmitter) fails Rejection.timed_out
+    }
+    :key => {
+      @pressed = controller.key(@console, @transmitter)
+      (@is_keyed, @break_frames) = (true, 0)
+    }
+    :unkey => {
+      controller.unkey(@console)
+      (@is_keyed, @used) = (false, 0)
+    }
+    :disconnect => {
+      if @pressed is some(key) { controller.abandon(key) }
+      @is_keyed = false
+    }
+    :disconnect_and_key => for part in [Action.disconnect, :key] { @act(edit controller, part) }
+  }
+}
+
+table Pause | frames: Size {
+  no_time   | 0
+  blink     | 1
+  moment    | 2
+  long      | 49  // With another pause, this falls on either side of a break that restores the time.
+}
+
+data Step { is_ann: Bool, action: Action, pause: Pause }
+
+test "however its link breaks, a key is on the air for just its time" (steps: List<Step>) {
+  tuning = Tuning { key_timeout_frames: short_timeout }
+  var controller = Controller(County { ..sample_county(), tuning })
+  var models = [
+    Airtime { console: "ann", transmitter: "north" },
+    Airtime { console: "bo", transmitter: "south" },
+  ]
+
+  for step in steps {
+    models[if step.is_ann { 0 } else { 1 }].act(edit controller, step.action)
+    for _ in 0..step.pause.frames {
+      controller.tick()
+      for edit model in models {
+        model.tick()
+        expect controller.keying.on_air.any(key => key.console == model.console) == model.is_keyed
+      }
+    }
+  }
 }
