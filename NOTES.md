@@ -3,11 +3,9 @@
 ## Open questions
 1. Should a stuck receiver need more than one frame to come back? One odd frame, or a second of lost
    reports, lets a dead carrier take the channel from a weaker caller for another 30 s.
-2. Should a key's timer carry over a short break? A console that reconnects and keys again before
-   each minute is up never times out.
-3. Should one token be limited to a few connections? A faulty site can take them all, and a console
+2. Should one token be limited to a few connections? A faulty site can take them all, and a console
    that then connects gets `ERR full`.
-4. Should the radios start without the log? The server exits at startup if its data is damaged or
+3. Should the radios start without the log? The server exits at startup if its data is damaged or
    the disk is failing, though one that's already running carries on through a failing disk.
 
 ## Rules that must always hold
@@ -24,6 +22,7 @@
 9. What a sidelined receiver carried never steers a reply.
 10. When I force a site that isn't disabled and has a usable signal, I hear it at once, but one
     `FORCE` never lets a dead carrier hold the channel for good.
+11. Short breaks in its connection never win a stuck key more time on the air.
 
 ## Other rules
 The owner has decided these, which SPEC.md leaves open:

@@ -37,7 +37,7 @@ signal *quality* runs from 0 to 100. An optional `"tuning"` object changes any o
 | `margin`, `hold_frames` | 10, 5 | A rival takes over after being at least this much better, for this many frames in a row |
 | `flat_band`, `stuck_frames` | 4, 300 | A receiver is stuck once its usable signal has varied by no more than this, for this many frames |
 | `call_gap_frames` | 10 | The silence that ends a call |
-| `key_timeout_frames` | 600 | The longest that a key stays on the air |
+| `key_timeout_frames` | 600 | The longest that a key stays on the air, even across short breaks in its connection |
 
 ## The protocol
 A request is one line of up to 4,096 bytes. The first is `SITE token` or `CONSOLE token`, and if that
@@ -72,6 +72,10 @@ nothing was selected, it stayed `better`, it was the `fallback` when another dro
 
 One line comes unasked. When a key times out, the connection that pressed it is sent
 `TIMEOUT transmitter` between replies, and that console can't key again until it has sent `UNKEY`.
+
+A key is released when the connection that pressed it ends, and the console keeps the time that the
+key had left. If it keys again fewer than 50 frames later, on any transmitter, the new key has only
+that time. A longer break, an `UNKEY` from any of its connections or a restart gives it the full time.
 
 ## Stuck receivers
 A firefighter who can't move has a steady signal, and is sidelined like a dead carrier. `FORCE` makes

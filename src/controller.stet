@@ -168,9 +168,9 @@ pub fn Controller.tick(edit self) {
         []
       }
 
-  // A key stays on the air for its full time, and is then locked out.
+  // A key stays on the air until its time is up, and is then locked out.
   claim every key in old @keying.on_air {
-    if @now < key.since + @county.tuning.key_timeout_frames {
+    if @now < key.until {
       @keying.on_air.has(key)
     } else {
       @keying.timed_out.has(key) and @untold.has(key)
@@ -352,18 +352,17 @@ pub fn Controller.unkey(edit self, console: Name) {
   claim @keying.on_air == (old @keying.on_air).filter(key => key.console != console)
   claim @keying.timed_out == (old @keying.timed_out).filter(key => key.console != console)
 
-  @release(console, :unkeyed)
+  if @keying.release(console) is some(key) { @log_release(key, :unkeyed) }
 }
 
 // The connection that pressed this key has ended, or is done with it. One that timed out still has
 // to be released, or a stuck console could get back on the air by reconnecting.
 pub fn Controller.abandon(edit self, key: Key) {
   @untold.retain(other => other != key)
-  if @keying.on_air.has(key) { @release(key.console, :disconnected) }
+  if @keying.interrupt(key) { @log_release(key, :disconnected) }
 }
 
-fn Controller.release(edit self, console: Name, ending: Ending) {
-  key = @keying.release(console) else return
+fn Controller.log_release(edit self, key: Key, ending: Ending) {
   call = calls.sent(key, @now, ending)
 
   // A chattering key could otherwise crowd real calls out of the queue before the next save.

@@ -3,10 +3,16 @@ import ./county { Name, Overlap, Period }
 import ./rejection { Rejection }
 import ./signal { Frame }
 
+// A console that lost its connection gets the full time again after a break of this long.
+const long_break_frames = 50
+
 pub type KeyId = Size
 
-// One press of a console's push-to-talk key.
-pub data Key { id: KeyId, console: Name, transmitter: Name, since: Frame }
+// One press of a console's push-to-talk key, which is cut off when frame `until` begins.
+pub data Key { id: KeyId, console: Name, transmitter: Name, since: Frame, until: Frame }
+
+// The time that a console's key had left when its connection ended.
+data Break { console: Name, since: Frame, frames_left: Period }
 
 pub type Keying {
   pub readonly overlaps: Frozen<List<Overlap>>,
@@ -14,6 +20,7 @@ pub type Keying {
   pub readonly now: Frame = 0,
   pub readonly on_air: List<Key> = [],
   pub readonly timed_out: List<Key> = [],  // These were cut off, and haven't been released yet.
+  breaks: List<Break> = [],  // These are still short, and their consoles haven't keyed or unkeyed.
   next_id: KeyId = 0,
 }
   // No two keys are on one transmitter, or on two whose coverage overlaps.
@@ -23,7 +30,8 @@ pub type Keying {
     }
   }
   // No key is on the air once its time is up.
-  claim every key in @on_air { key.since <= @now < key.since + @timeout }
+  claim every key in @on_air { key.since <= @now < key.until <= key.since + @timeout }
+  claim every gap in @breaks { gap.frames_left <= @timeout }
   // A console whose key was cut off has none on the air.
   claim every stuck in @timed_out {
     every key in @on_air { key.console != stuck.console }
@@ -68,7 +76,9 @@ pub fn Keying.press(edit self, console: Name, transmitter: Name) -> Key {
   if @timed_out.any(key => key.console == console) { fail Rejection.timed_out }
   if @is_blocked(transmitter) { fail Rejection.busy }
 
-  key = Key { id: @next_id, console, transmitter, since: @now }
+  frames = @breaks.first_where(gap => gap.console == console)?.frames_left else @timeout
+  @breaks.retain(gap => gap.console != console)
+  key = Key { id: @next_id, console, transmitter, since: @now, until: @now + frames }
   @next_id += 1
   @on_air.push(key)
   key
@@ -84,7 +94,7 @@ fn Keying.is_blocked(self, transmitter: Name) -> Bool {
   })
 }
 
-// Lets go of the console's key, and returns it if it was on the air.
+// Lets go of the console's key, and returns it if it was on the air. Its next has the full time.
 pub fn Keying.release(edit self, console: Name) -> Key? {
   claim @on_air == (old @on_air).filter(key => key.console != console)
   claim @timed_out == (old @timed_out).filter(key => key.console != console)
@@ -93,7 +103,23 @@ pub fn Keying.release(edit self, console: Name) -> Key? {
   released: Key? = @on_air.first_where(key => key.console == console)
   @on_air.retain(key => key.console != console)
   @timed_out.retain(key => key.console != console)
+  @breaks.retain(gap => gap.console != console)
   released
+}
+
+// Takes a key off the air because its connection has ended, and keeps the time that it had left.
+// Returns false if it wasn't on the air.
+pub fn Keying.interrupt(edit self, key: Key) -> Bool {
+  claim result == (old @on_air).has(key)
+  claim @on_air == (old @on_air).filter(other => other != key) and @timed_out == old @timed_out
+
+  was_on_air = @on_air.has(key)
+  @on_air.retain(other => other != key)
+  if was_on_air {
+    @breaks.push(Break { console: key.console, since: @now, frames_left: key.until - @now })
+  }
+
+  was_on_air
 }
 
 // Moves to the next frame, and returns the keys that this cuts off.
@@ -102,19 +128,20 @@ pub fn Keying.tick(edit self) -> List<Key> {
 
   // No dispatcher is cut off early, and no key that's cut off is forgotten.
   claim every key in old @on_air {
-    if @now < key.since + @timeout { @on_air.has(key) } else { result.has(key) }
+    if @now < key.until { @on_air.has(key) } else { result.has(key) }
   }
 
   // Nor is any key given a fresh start.
   claim every key in @on_air { (old @on_air).has(key) }
 
   // No console is locked out unless its time was up.
-  claim every key in result { (old @on_air).has(key) and @now == key.since + @timeout }
+  claim every key in result { (old @on_air).has(key) and @now == key.until }
 
-  cutoff = @now + 1 - @timeout
-  expired = @on_air.filter(key => key.since <= cutoff)
-  @on_air.retain(key => key.since > cutoff)
+  now = @now + 1
+  expired = @on_air.filter(key => key.until <= now)
+  @on_air.retain(key => key.until > now)
   @timed_out.extend(expired)
-  @now += 1
+  @breaks.retain(gap => now - gap.since < long_break_frames)
+  @now = now
   expired
 }
