@@ -124,9 +124,11 @@ neither disabled nor stuck.
   ten frames count. A key goes on the transmitter that it names, or else on the steered one.
 - Transmitters that the county's file says overlap are never keyed together, and nor is one keyed
   twice. The interlock refuses a key only for that reason, or if the console hasn't let go of its last.
-- No press of a key is on the air for more than `key_timeout_frames`, the timer cuts none off sooner,
-  and no command moves the timer's clock. A console that was cut off stays off the air until it
-  unkeys or the server restarts.
+- A console is cut off just when it has been on the air for `key_timeout_frames`, over however many
+  presses and lost connections. Only its `UNKEY`, 50 frames off the air or a restart starts that count
+  again, and no command moves the timer's clock. Like the log, the count leaves out a press that
+  begins and ends within one frame.
+- A console that was cut off stays off the air until it unkeys or the server restarts.
 - The code that votes, keys and answers clients never opens, reads or writes the saved data.
 - Only tested: that frames keep pace with the clock, even if the disk hangs or the server was frozen;
   sending the `TIMEOUT` line; and that closing a connection releases its key.
@@ -153,4 +155,4 @@ server with 200 sites and two competing consoles.
 them in one value that never waits. `live` ticks it by the clock, and `recorder` saves from it to
 `archive` in the background. Only `archivist` reaches the disk, on a thread of its own. `talk`,
 `access`, `protocol`, `session` and `replies` serve a connection. The steering's lemmas are in
-`proofs/steering`.
+`proofs/steering`, and `airtime` has the terms of the time-out's claims.

@@ -1,4 +1,5 @@
 // The transmitters' interlock and time-out timer. Only this module can put a key on the air.
+import ./airtime { Event, frames_off_air, frames_used }
 import ./county { Name, Overlap, Period }
 import ./rejection { Rejection }
 import ./signal { Frame }
@@ -22,6 +23,7 @@ pub type Keying {
   pub readonly timed_out: List<Key> = [],  // These were cut off, and haven't been released yet.
   breaks: List<Break> = [],  // These are still short, and their consoles haven't keyed or unkeyed.
   next_id: KeyId = 0,
+  pub readonly history: ProofOnly<List<Event>> = proof_only([]),  // for the claims
 }
   // No two keys are on one transmitter, or on two whose coverage overlaps.
   claim every i, first in @on_air {
@@ -31,7 +33,27 @@ pub type Keying {
   }
   // No key is on the air once its time is up.
   claim every key in @on_air { key.since <= @now < key.until <= key.since + @timeout }
-  claim every gap in @breaks { gap.frames_left <= @timeout }
+  // Short breaks never win a console more time on the air,
+  claim every console: Name { 0 <= frames_used(@history, console) <= @timeout }
+  // and never cost it any, since a key has just the time that its console hasn't used.
+  claim every key in @on_air {
+    key.until - @now == @timeout - frames_used(@history, key.console)
+      and frames_off_air(@history, key.console) == 0
+  }
+  // That time is kept through a short break,
+  claim every gap in @breaks {
+    gap.frames_left == @timeout - frames_used(@history, gap.console)
+      and @now - gap.since == frames_off_air(@history, gap.console)
+      and @now - gap.since < 50
+      and every key in @on_air { key.console != gap.console }
+  }
+  // and any other console that may key has used none.
+  claim every console: Name {
+    frames_used(@history, console) == 0
+      or @on_air.any(key => key.console == console)
+      or @timed_out.any(key => key.console == console)
+      or @breaks.any(gap => gap.console == console)
+  }
   // A console whose key was cut off has none on the air.
   claim every stuck in @timed_out {
     every key in @on_air { key.console != stuck.console }
@@ -71,6 +93,7 @@ pub fn Keying.press(edit self, console: Name, transmitter: Name) -> Key {
   }
 
   claim @timed_out == old @timed_out
+  claim @history == if succeeds { old @history + [:pressed(console)] } else { old @history }
 
   if @on_air.any(key => key.console == console) { fail Rejection.keyed }
   if @timed_out.any(key => key.console == console) { fail Rejection.timed_out }
@@ -81,6 +104,7 @@ pub fn Keying.press(edit self, console: Name, transmitter: Name) -> Key {
   key = Key { id: @next_id, console, transmitter, since: @now, until: @now + frames }
   @next_id += 1
   @on_air.push(key)
+  @history = proof_only(@history + [:pressed(console)])
   key
 }
 
@@ -99,18 +123,20 @@ pub fn Keying.release(edit self, console: Name) -> Key? {
   claim @on_air == (old @on_air).filter(key => key.console != console)
   claim @timed_out == (old @timed_out).filter(key => key.console != console)
   claim result == (old @on_air).first_where(key => key.console == console)
+  claim @history == old @history + [:unkeyed(console)]
 
   released: Key? = @on_air.first_where(key => key.console == console)
   @on_air.retain(key => key.console != console)
   @timed_out.retain(key => key.console != console)
   @breaks.retain(gap => gap.console != console)
+  @history = proof_only(@history + [:unkeyed(console)])
   released
 }
 
 // Takes a key off the air because its connection has ended, and keeps the time that it had left.
 // Returns false if it wasn't on the air.
 pub fn Keying.interrupt(edit self, key: Key) -> Bool {
-  claim result == (old @on_air).has(key)
+  claim result == (old @on_air).has(key) and @history == old @history
   claim @on_air == (old @on_air).filter(other => other != key) and @timed_out == old @timed_out
 
   was_on_air = @on_air.has(key)
@@ -125,6 +151,7 @@ pub fn Keying.interrupt(edit self, key: Key) -> Bool {
 // Moves to the next frame, and returns the keys that this cuts off.
 pub fn Keying.tick(edit self) -> List<Key> {
   claim @now == old @now + 1 and @timed_out == old @timed_out + result
+  claim @history == old @history + [:frame(old @on_air)]
 
   // No dispatcher is cut off early, and no key that's cut off is forgotten.
   claim every key in old @on_air {
@@ -137,6 +164,7 @@ pub fn Keying.tick(edit self) -> List<Key> {
   // No console is locked out unless its time was up.
   claim every key in result { (old @on_air).has(key) and @now == key.until }
 
+  @history = proof_only(@history + [:frame(@on_air)])
   now = @now + 1
   expired = @on_air.filter(key => key.until <= now)
   @on_air.retain(key => key.until > now)

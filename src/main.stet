@@ -17,6 +17,7 @@ import ./archive { Summary, database }
 import ./archivist { Reads, Saves }
 import ./controller { Controller }
 import ./county { County }
+import ./keying { Keying }
 import ./live { Live }
 import ./recorder
 import ./session { Session }
@@ -29,6 +30,9 @@ claim never uses Controller.tick except [live.catch_up]
 claim never uses Controller.force except [Session.respond]
 claim never uses Controller.key except [Session.respond]
 claim never uses Controller.unkey except [Session.respond]
+
+// So a connection that ends can't give its key the full time again, as an UNKEY does.
+claim never uses Keying.release except [Controller.unkey]
 
 data Options is cli.Cli {
   listen: net.Address,  // where sites and consoles connect
