@@ -127,6 +127,61 @@ test "a shutdown doesn't wait for an idle client" {
   })
 }
 
+// ## Connections
+
+fn is_turned_away(sign_in_line: Str) -> Bool {
+  reply = write_bytes("extra", "{sign_in_line}\nTIME\n", 1s)
+  close("extra")
+  reply.bytes() == "ERR too_many\n" and reply.is_closed()
+}
+
+test "a site has sixteen places, and gets one back whenever a connection ends" {
+  with_server(() => {
+    as_ridge = "SITE {token_of("ridge")}"
+    for n in 0..16 { expect send("ridge-{n}", as_ridge) == "OK" }
+    for _ in 0..100 { expect is_turned_away(as_ridge) }
+    for n in 0..16 { expect send("ridge-{n}", "TIME").starts_with("OK ") }
+    sign_in(["lake", "ann"])
+
+    close("ridge-0")
+    expect send("ridge-1", "TIME".pad_end(4_097)) == "ERR too_long"
+    for n in 16..18 { expect send("ridge-{n}", as_ridge) == "OK" }
+    expect is_turned_away(as_ridge)
+  })
+}
+
+test "a console that's turned away keeps the key that it holds" {
+  with_server(() => {
+    sign_in(["ann"])
+    as_bo = "CONSOLE {token_of("bo")}"
+    for n in 0..16 { expect send("bo-{n}", as_bo) == "OK" }
+    expect send("bo-0", "KEY") == "OK central"
+    expect is_turned_away("{as_bo}\nUNKEY") and status("keyed") == "central:bo"
+  })
+}
+
+test "a site and a console that share a name are counted apart" {
+  with_server(() => {
+    send_sigterm()
+    start(["CONSOLE_TOKENS=ridge:{token_of("ann")}"])
+    for line in ["SITE {token_of("ridge")}", "CONSOLE {token_of("ann")}"] {
+      for n in 0..16 { expect send("{line}-{n}", line) == "OK" }
+      expect is_turned_away(line)
+    }
+  })
+}
+
+test "a client that stops reading gets its place back once the server gives up on it" {
+  with_server(() => {
+    as_ridge = "SITE {token_of("ridge")}"
+    for n in 0..16 { expect send("ridge-{n}", as_ridge) == "OK" }
+    _ = write_bytes("ridge-0", "SITES\n".repeat(2_000), 0s)
+    expect is_turned_away(as_ridge)
+    wait(2m)
+    expect send("ridge-16", as_ridge) == "OK" and is_turned_away(as_ridge)
+  })
+}
+
 // ## Voting
 
 fn current_frame() -> Int {
