@@ -48,10 +48,12 @@ fn send(connection: Str, request: Str) -> Text {
 
 // Opens a new connection for each of these sites and consoles, under its name.
 fn sign_in(names: [Str]) {
-  for name in names {
-    role = if site_names.has(name) { "SITE" } else { "CONSOLE" }
-    expect send(name, "{role} {token_of(name)}") == "OK"
-  }
+  for name in names { expect send(name, sign_in_line(name)) == "OK" }
+}
+
+fn sign_in_line(name: Str) -> Text {
+  role = if site_names.has(name) { "SITE" } else { "CONSOLE" }
+  "{role} {token_of(name)}"
 }
 
 test "a client that doesn't sign in is disconnected, and its later lines aren't run" {
@@ -129,15 +131,15 @@ test "a shutdown doesn't wait for an idle client" {
 
 // ## Connections
 
-fn is_turned_away(sign_in_line: Str) -> Bool {
-  reply = write_bytes("extra", "{sign_in_line}\nTIME\n", 1s)
+fn is_turned_away(lines: Str) -> Bool {
+  reply = write_bytes("extra", "{lines}\nTIME\n", 1s)
   close("extra")
   reply.bytes() == "ERR too_many\n" and reply.is_closed()
 }
 
 test "a site has sixteen places, and gets one back whenever a connection ends" {
   with_server(() => {
-    as_ridge = "SITE {token_of("ridge")}"
+    as_ridge = sign_in_line("ridge")
     for n in 0..16 { expect send("ridge-{n}", as_ridge) == "OK" }
     for _ in 0..100 { expect is_turned_away(as_ridge) }
     for n in 0..16 { expect send("ridge-{n}", "TIME").starts_with("OK ") }
@@ -153,7 +155,7 @@ test "a site has sixteen places, and gets one back whenever a connection ends" {
 test "a console that's turned away keeps the key that it holds" {
   with_server(() => {
     sign_in(["ann"])
-    as_bo = "CONSOLE {token_of("bo")}"
+    as_bo = sign_in_line("bo")
     for n in 0..16 { expect send("bo-{n}", as_bo) == "OK" }
     expect send("bo-0", "KEY") == "OK central"
     expect is_turned_away("{as_bo}\nUNKEY") and status("keyed") == "central:bo"
@@ -173,12 +175,60 @@ test "a site and a console that share a name are counted apart" {
 
 test "a client that stops reading gets its place back once the server gives up on it" {
   with_server(() => {
-    as_ridge = "SITE {token_of("ridge")}"
+    as_ridge = sign_in_line("ridge")
     for n in 0..16 { expect send("ridge-{n}", as_ridge) == "OK" }
     _ = write_bytes("ridge-0", "SITES\n".repeat(2_000), 0s)
     expect is_turned_away(as_ridge)
     wait(2m)
     expect send("ridge-16", as_ridge) == "OK" and is_turned_away(as_ridge)
+  })
+}
+
+type Crowd = Int where 6 <= it <= 18
+type Farewell = hang_up | hang_up_mid_line | hang_up_unanswered | too_long
+
+// A site and a console each open a crowd of connections at once, and then some of those end.
+data Rush { sites: Crowd, consoles: Crowd, farewells: [Farewell; 3] }
+
+fn end_connection(connection: Str, farewell: Farewell) {
+  match farewell {
+    :hang_up => {}
+    :hang_up_mid_line => _ = write_bytes(connection, "TI", 0s)
+    :hang_up_unanswered => _ = write_bytes(connection, "KEY\nCALLS\n", 0s)
+    :too_long => {
+      expect send(connection, "TIME".pad_end(4_097)) == "ERR too_long"
+      return
+    }
+  }
+
+  close(connection)
+}
+
+test "however connections come and go, a client gets in just while it has under sixteen" (
+  rushes: [Rush; 4],
+) {
+  with_server(() => {
+    var open = Map<Text, List<Text>>()
+    for round, rush in rushes {
+      clients = List.filled(rush.sites, "lake") + List.filled(rush.consoles, "bo")
+      replies = tasks.map_index(clients.size, n => send("{round}-{n}", sign_in_line(clients[n])))
+      for client in ["lake", "bo"] {
+        edit connections = open.get_or_insert(client, [])
+        expected = min(connections.size + clients.count(other => other == client), 16)
+        for n, reply in replies {
+          if clients[n] == client and reply != "ERR too_many" { connections.push("{round}-{n}") }
+        }
+
+        expect connections.size == expected
+        for farewell in rush.farewells { end_connection(connections.remove(0), farewell) }
+      }
+
+      wait(100ms)
+    }
+
+    for _, connections in open {
+      for connection in connections { expect send(connection, "TIME").starts_with("OK ") }
+    }
   })
 }
 
