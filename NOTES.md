@@ -3,9 +3,7 @@
 ## Open questions
 1. Should a stuck receiver need more than one frame to come back? One odd frame, or a second of lost
    reports, lets a dead carrier take the channel from a weaker caller for another 30 s.
-2. Should one token be limited to a few connections? A faulty site can take them all, and a console
-   that then connects gets `ERR full`.
-3. Should the radios start without the log? The server exits at startup if its data is damaged or
+2. Should the radios start without the log? The server exits at startup if its data is damaged or
    the disk is failing, though one that's already running carries on through a failing disk.
 
 ## Rules that must always hold
@@ -23,6 +21,7 @@
 10. When I force a site that isn't disabled and has a usable signal, I hear it at once, but one
     `FORCE` never lets a dead carrier hold the channel for good.
 11. Short breaks in its connection never win a stuck key more time on the air.
+12. No site or console ever has more than 16 connections signed in.
 
 ## Other rules
 The owner has decided these, which SPEC.md leaves open:
@@ -41,6 +40,8 @@ The owner has decided these, which SPEC.md leaves open:
 - Only a site or a console with a token may connect, since a console can key a transmitter.
 
 The program also keeps to these:
+- A connection whose client vanished without closing it keeps its place, and any key, until TCP
+  keepalive drops it after 100 to 200 s. `UNKEY` or the time-out ends the key sooner.
 - A site that doesn't report a frame in time has no signal in it. A second report for a frame
   replaces the first, and a script plays on after its site disconnects.
 - A tie in the vote goes to the site that's listed first. After any change of site, every rival

@@ -44,6 +44,9 @@ A request is one line of up to 4,096 bytes. The first is `SITE token` or `CONSOL
 isn't answered with `OK`, the connection closes. A reply is `OK …` or `ERR word`
 ([the words](src/rejection.stet)), and a listing is `OK n` followed by n lines. A dash means "none".
 
+Each site and each console may have 16 connections signed in at once. A further sign-in gets
+`ERR too_many`, which doesn't count as a wrong token.
+
 | Who | Request | What it does |
 |-|-|-|
 | anyone | `TIME` | Gives the current frame, by which sites stamp their reports. It's 0 at each start |
@@ -144,7 +147,10 @@ neither disabled nor stuck.
 **Clients**
 - A client that signed in as a site can report only for that site. Only a console has the controls,
   and its requests key and unkey only in its own name.
-- Only tested: sign-in, checking the county's file, parsing requests and passing on their arguments,
+- No site or console holds more than 16 places, none is refused one while it has fewer, and taking
+  or freeing a place leaves every other alone.
+- Only tested: that each signed-in connection holds one place, and frees it however it ends.
+- Also only tested: sign-in, checking the county's file, parsing requests and passing on their arguments,
   and the wording of replies.
 
 The vote, the steering and the log are also tested against plain models. A script runs the built
@@ -154,5 +160,5 @@ server with 200 sites and two competing consoles.
 `aligner`, `flat_run`, `voter`, `steering`, `keying` and `calls` are the rules, and `controller` joins
 them in one value that never waits. `live` ticks it by the clock, and `recorder` saves from it to
 `archive` in the background. Only `archivist` reaches the disk, on a thread of its own. `talk`,
-`access`, `protocol`, `session` and `replies` serve a connection. The steering's lemmas are in
-`proofs/steering`, and `airtime` has the terms of the time-out's claims.
+`access`, `places`, `protocol`, `session` and `replies` serve a connection. The steering's lemmas are
+in `proofs/steering`, and `airtime` has the terms of the time-out's claims.

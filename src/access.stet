@@ -6,7 +6,7 @@ import ./county { County, Name, SiteId }
 import ./protocol { SignIn }
 
 pub type Client = site(SiteId) | console(Name)
-pub type Refusal = denied | try_later
+pub type Refusal = denied | try_later | too_many
 
 pub type Roster { county: County, sites: config.Tokens, consoles: config.Tokens }
 

@@ -19,6 +19,7 @@ import ./controller { Controller }
 import ./county { County }
 import ./keying { Keying }
 import ./live { Live }
+import ./places { Occupancy, Places }
 import ./recorder
 import ./session { Session }
 import ./talk
@@ -75,7 +76,10 @@ fn main() {
     on_disk = database.state().summary()
     var controller = Controller(county)
     controller.restore(on_disk.controls)
-    with Live = live.new(controller), Saves = mailbox.new(), Reads = mailbox.new() {
+    with Live = live.new(controller),
+        Places = Occupancy(),
+        Saves = mailbox.new(),
+        Reads = mailbox.new() {
       cores.each(2, core => {
         if core == 0 {
           serve(options.listen, roster, on_disk)

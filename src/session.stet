@@ -5,6 +5,7 @@ import ./controller { Controller }
 import ./county { Name }
 import ./keying { Key }
 import ./live
+import ./places { Place }
 import ./protocol { Control, Query }
 import ./rejection { Rejection }
 import ./replies
@@ -14,10 +15,11 @@ unique type HeldKey { key: Key } cleanup abandon(key)
 
 fn abandon(key: Key) { live.change(controller => controller.abandon(key)) }
 
-pub unique type Session { client: Client, held: HeldKey? = none }
+pub unique type Session { client: Client, held: HeldKey? = none, place: Place }
   claim every method { @client == old @client }
 
-pub fn Session.new(take client: Client) -> Session { Session { client } }
+// Fails if the client has no place left.
+pub fn Session.new(client: Client) -> Session { Session { client, place: places.occupy(client) } }
 
 // Returns the reply.
 pub fn Session.respond(edit self, line: [u8]) -> Text {

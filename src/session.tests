@@ -7,7 +7,7 @@ fn hasty_controller() -> Controller {
   Controller(county)
 }
 
-with live.Live = live.new(hasty_controller())
+with live.Live = live.new(hasty_controller()), places.Places = places.Occupancy()
 
 // Each of one console's two connections keys a transmitter of its own.
 const transmitters: List<Text> = ["north", "south"]

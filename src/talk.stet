@@ -15,13 +15,12 @@ pub const options: listener.Options = listener.Options {
 }
 
 pub fn handle_connection(edit connection: listener.Connection, roster: Roster) {
-  client = sign_in(edit connection, roster) catch access.Refusal(reason) {
+  var session = Session(sign_in(edit connection, roster)) catch access.Refusal(reason) {
     return connection.send("ERR {reason.name}\n")
   }
 
   connection.send("OK\n")
   connection.idle_timeout = forever  // A night can be quiet. TCP keepalive drops a dead client.
-  var session = Session(client)
   loop {
     if session.take_notice() is some(notice) { connection.send("{notice}\n") }
     connection.mark_idle()  // A shutdown doesn't wait for a connection that is between requests.
