@@ -1,5 +1,6 @@
 // Runs the built server for a very large county, on real sockets and the real clock. Every site
-// scripts as far ahead as it may, while two consoles fight over transmitters that overlap.
+// scripts as far ahead as it may, while two consoles fight over transmitters that overlap. Then a
+// faulty site signs in over and over.
 import exec
 import io
 import net
@@ -61,6 +62,31 @@ fn fight(edit connection: Connection, name: Str) {
   }
 }
 
+// Each refused connection holds one of the server's slots until the server stops listening to it.
+fn flood(port: net.Port, name: Str) {
+  var held = List<net.Conn>()
+  for _ in 0..16 {
+    socket = net.connect("127.0.0.1", port)
+    var connection = listener.wrap_outgoing(socket.id(), 30s)
+    ensure(ask(edit connection, "SITE {token_of(name)}"), "OK")
+    held.push(socket)
+  }
+
+  _ = tasks.map_index(100, _ => {
+    socket = net.connect("127.0.0.1", port)
+    var connection = listener.wrap_outgoing(socket.id(), 30s)
+    ensure(ask(edit connection, "SITE {token_of(name)}"), "ERR too_many")
+    for _ in 0..40 {
+      if Net.write(socket, "REPORT now 50\n") is :closed { return }
+      _ = tasks.sleep(100ms)
+    }
+
+    panic("a refused site kept its slot for four seconds, by going on sending")
+  })
+
+  _ = take held
+}
+
 fn main() {
   program = Env.get("PROGRAM") else panic("PROGRAM isn't set")
   port = settings.port("PORT") else panic("PORT isn't set")
@@ -96,5 +122,6 @@ fn main() {
     await_status(edit connection, " keyed=- timed_out=east:west unsaved=0 lost=0")
   })
 
+  flood(port, "hill-0")
   if exec.stop(server, :term, 10s) is not :exited(0) { panic("the server didn't stop cleanly") }
 }
