@@ -16,7 +16,7 @@ pub const options: listener.Options = listener.Options {
 
 pub fn handle_connection(edit connection: listener.Connection, roster: Roster) {
   var session = Session(sign_in(edit connection, roster)) catch access.Refusal(reason) {
-    return connection.send("ERR {reason.name}\n")
+    return refuse(edit connection, reason)
   }
 
   connection.send("OK\n")
@@ -35,6 +35,18 @@ fn sign_in(edit connection: listener.Connection, roster: Roster) -> Client {
   connection.mark_idle()
   line = connection.read_line(max_line_size)
   roster.identify(connection.socket, protocol.parse_sign_in(line) else fail access.Refusal.denied)
+}
+
+fn refuse(edit connection: listener.Connection, reason: access.Refusal) {
+  connection.send("ERR {reason.name}\n")
+
+  // After a normal return, a client that goes on sending keeps the listener's slot for 8 s, and a
+  // faulty site could fill the server that way. After this failure it has half a second.
+  if reason is :too_many {
+    connection.flush()
+    connection.mark_idle()
+    fail listener.EndReason.closed
+  }
 }
 
 // The listener calls this whenever a connection ends, unless handle_connection returned normally.
