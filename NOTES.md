@@ -1,10 +1,9 @@
 # Notes
 
 ## Open questions
-1. Should a stuck receiver need more than one frame to come back? One odd frame, or a second of lost
-   reports, lets a dead carrier take the channel from a weaker caller for another 30 s.
-2. Should the radios start without the log? The server exits at startup if its data is damaged or
-   the disk is failing, though one that's already running carries on through a failing disk.
+1. Should presses that begin and end within one frame cost time, or each be logged? Time is counted
+   in whole frames, so today they cost none, and identical ones in a frame share one entry. A link
+   that broke just before every frame ended, and came back just after, would never use up its key.
 
 ## Rules that must always hold
 1. If any healthy receiver can hear me, exactly one is selected, and it's one that can.
@@ -33,10 +32,13 @@ The owner has decided these, which SPEC.md leaves open:
   Length alone isn't enough, and a site with noise that wanders is left for a dispatcher to disable.
 - Every `FORCE` that's answered `OK` starts that site's count toward being stuck again, with the next
   frame that's voted on. No other command does. The force stays set if the site sticks again.
+- One odd frame, or a second with no usable signal, brings a stuck receiver back, since that may be a
+  mayday.
 - If only stuck or disabled receivers have a signal, nothing is selected.
 - The radios don't stop when the log can't be saved. Calls and controls are saved in the background,
   normally within a frame. So a crash loses the calls in progress and what isn't saved yet, even a
   control that was answered with `OK`.
+- The server won't start on damaged data or a failing disk.
 - Only a site or a console with a token may connect, since a console can key a transmitter.
 
 The program also keeps to these:

@@ -25,6 +25,12 @@ Then, from bash in another terminal:
 Connections aren't encrypted, so keep the server on a private network. Send its standard error to a
 pipe and not to a file, or a disk that hangs under that file stops the server at its next message.
 
+The server won't start on damaged data or a failing disk. To get the radios back meanwhile:
+1. Keep the old data folder as it is, since it has the log.
+2. Start the server with `--data` naming a new folder on a sound disk, and with `DATA_THERE` unset.
+   Its log starts again at call 1.
+3. Set the controls again with `DISABLE` and `FORCE`, since the new folder has none.
+
 ## The county's file
 [county.json](county.json) lists the transmitters, the pairs of them whose coverage overlaps, and the
 receiver sites, each with the transmitter that answers it. Time is counted in *frames* of 100 ms, and
@@ -84,6 +90,10 @@ that time. A longer break, an `UNKEY` from any of its connections or a restart g
 A firefighter who can't move has a steady signal, and is sidelined like a dead carrier. `FORCE` makes
 that site healthy at once, and starts its count toward being stuck again from nothing. After another
 `stuck_frames` of flat signal it's sidelined again, so repeat `FORCE` for as long as you hear a voice.
+
+A stuck receiver also comes back by itself after one odd frame, or a second with no usable signal,
+since that may be a mayday. So a dead carrier that glitches can take the channel for another
+`stuck_frames` each time. The remedy is to `DISABLE` that site.
 
 ## Where the reply goes
 Steering takes the latest ten voted frames in which a site was selected, however long ago and across
@@ -154,7 +164,7 @@ neither disabled nor stuck.
   and the wording of replies.
 
 The vote, the steering and the log are also tested against plain models. A script runs the built
-server with 200 sites and two competing consoles.
+server with 200 sites, two competing consoles and a site that signs in over and over.
 
 ## The code
 `aligner`, `flat_run`, `voter`, `steering`, `keying` and `calls` are the rules, and `controller` joins
