@@ -157,14 +157,14 @@ neither disabled nor stuck.
 **Clients**
 - A client that signed in as a site can report only for that site. Only a console has the controls,
   and its requests key and unkey only in its own name.
-- No site or console holds more than 16 places, none is refused one while it has fewer, and taking
-  or freeing a place leaves every other alone.
-- Only tested: that each signed-in connection holds one place, and frees it however it ends.
-- Also only tested: sign-in, checking the county's file, parsing requests and passing on their arguments,
+- The count of a site's or a console's connections never passes 16, refuses none while it's lower, and
+  isn't changed by anyone else's. That a connection is counted from its sign-in until it ends, however
+  it ends, is only tested.
+- Only tested: sign-in, checking the county's file, parsing requests and passing on their arguments,
   and the wording of replies.
 
-The vote, the steering and the log are also tested against plain models. A script runs the built
-server with 200 sites, two competing consoles and a site that signs in over and over.
+The vote, the steering, the time-out and the log are also tested against plain models. A script runs
+the built server with 200 sites, two competing consoles and a site that signs in over and over.
 
 ## The code
 `aligner`, `flat_run`, `voter`, `steering`, `keying` and `calls` are the rules, and `controller` joins
