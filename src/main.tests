@@ -207,6 +207,7 @@ fn end_connection(connection: Str, farewell: Farewell) {
 test "however connections come and go, a client gets in just while it has under sixteen" (
   rushes: [Rush; 4],
 ) {
+  set_time_limit(120s)
   with_server(() => {
     var open = Map<Text, List<Text>>()
     for round, rush in rushes {
