@@ -1,9 +1,10 @@
 # Notes
 
 ## Open questions
-1. Should presses that begin and end within one frame cost time, or each be logged? Time is counted
-   in whole frames, so today they cost none, and identical ones in a frame share one entry. A link
-   that broke just before every frame ended, and came back just after, would never use up its key.
+1. How should a turn be logged when a shutdown takes it off the air? Every turn that leaves the air
+   is logged, but no ending names a shutdown. Today it's `cancelled`, as if by a dispatcher.
+2. Should the time that an alert keeps a console off the air count toward its break? Today it does,
+   exactly as after a lost connection, so an alert of 50 frames gives a stuck key its full time again.
 
 ## Rules that must always hold
 1. If any healthy receiver can hear me, exactly one is selected, and it's one that can.
@@ -11,7 +12,7 @@
    set margin, unless a dispatcher forces it.
 3. Receivers are compared on what they heard at the same moment, however their reports were delayed.
 4. A stuck receiver is sidelined, so it can't go on holding the channel.
-5. Transmitters with overlapping coverage are never keyed together.
+5. Overlapping transmitters are never on the air together, whether for keys, pages or both.
 6. A stuck key always times out, and stays off the air until it's released.
 7. The log says which sites carried each call, and keeps every call that it has shown.
 8. When one healthy site carried the last second of a call, up to four frames of tail or noise
@@ -21,6 +22,10 @@
     `FORCE` never lets a dead carrier hold the channel for good.
 11. Short breaks in its connection never win a stuck key more time on the air.
 12. No site or console ever has more than 16 connections signed in.
+13. Short of a cancel or a restart, a page finishes just when each of its transmitters has played it
+    whole, once.
+14. Only its own turns and earlier alerts ever delay an alert, and a routine page never blocks my
+    reply.
 
 ## Other rules
 The owner has decided these, which SPEC.md leaves open:
@@ -40,6 +45,8 @@ The owner has decided these, which SPEC.md leaves open:
   control that was answered with `OK`.
 - The server won't start on damaged data or a failing disk.
 - Only a site or a console with a token may connect, since a console can key a transmitter.
+- A press that begins and ends within one frame costs no time, and identical ones in a frame share
+  one entry in the log.
 
 The program also keeps to these:
 - A connection whose client vanished without closing it keeps its place, and any key, until TCP
@@ -62,11 +69,13 @@ The program also keeps to these:
   on while it's keyed.
 - Closing the connection that pressed a key releases it, unless it has timed out. `UNKEY` works from
   any of the console's connections, and is `OK` when nothing is keyed.
-- If a key times out just before its `UNKEY`, the `TIMEOUT` line comes ahead of that reply. The line
-  is sent even if another of the console's connections has unkeyed since.
+- If a key is cut off just before its `UNKEY`, the `TIMEOUT` or `PREEMPTED` line comes ahead of that
+  reply. The line is sent even if another of the console's connections has unkeyed since.
+- A page's length and number are written in digits alone, so `CANCEL -1` gives `ERR bad`.
+- A shutdown logs the turns on the air as `cancelled`. A crash loses them, like any call in progress.
 - A restart keeps the log and the disabled and forced sites, apart from sites that have left the
   county's file. It releases every key, and forgets the steering and which receivers were stuck.
 - Calls are numbered in the order that they end, and are listed once they're on disk. One with over 64
-  turns goes on as a new call. A key that chatters within one frame is logged once.
+  turns goes on as a new call.
 - While the disk fails, up to 10,000 calls wait (`unsaved` in `STATUS`), and later ones are only
   counted (`lost`). `CALLS` gives `ERR down` if the disk hasn't answered in a second.
