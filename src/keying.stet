@@ -1,6 +1,7 @@
 // The transmitters' interlock and time-out timer. Only this module can put a key on the air.
 import ./airtime { Event, frames_off_air, frames_used }
 import ./county { Name, Overlap, Period }
+import ./coverage { interfere }
 import ./rejection { Rejection }
 import ./signal { Frame }
 
@@ -65,10 +66,6 @@ pub type Keying {
   // Only a tick moves the timer's clock, and nothing changes the settings.
   claim every method except [tick] { @now == old @now }
   claim every method { @timeout == old @timeout and @overlaps == old @overlaps }
-
-spec fn interfere(overlaps: [Overlap], first: Name, second: Name) -> Bool {
-  first == second or overlaps.has((first, second)) or overlaps.has((second, first))
-}
 
 pub fn Keying.new(take overlaps: List<Overlap>, timeout: Period) -> Keying {
   Keying { overlaps: Frozen.of(overlaps), timeout }
