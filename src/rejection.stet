@@ -6,8 +6,9 @@ pub type Rejection =
   | early      // A report reaches too far into the future.
   | no_such_site
   | no_such_transmitter
-  | disabled   // A disabled site can't be forced.
-  | keyed      // The console is on the air already.
-  | timed_out  // The console's key timed out, and it hasn't let go since.
-  | busy       // That transmitter is keyed, or one that overlaps it is.
-  | down       // The log can't be read from the disk, or not within a second.
+  | disabled    // A disabled site can't be forced.
+  | keyed       // The console is on the air already.
+  | timed_out   // The console's key timed out, and it hasn't let go since.
+  | busy        // That transmitter is keyed, or one that overlaps it is.
+  | queue_full  // The console has eight unfinished pages of that kind.
+  | down        // The log can't be read from the disk, or not within a second.
