@@ -1,6 +1,7 @@
 // Turns the vote, frame by frame, into calls that say which sites carried them.
 import ./county { Name, Period }
 import ./keying { Key }
+import ./playlist { Page, Turn }
 import ./signal { Frame }
 import ./voter { Reason }
 
@@ -11,10 +12,12 @@ const max_legs = 64
 pub data Leg { site: Name, reason: Reason, frames: Size }
 
 pub type Ending = unkeyed | timed_out | disconnected
+pub type TurnEnding = done | preempted | cancelled
 
 pub type Traffic =
   | received(legs: List<Leg>)
   | sent(console: Name, transmitter: Name, ending: Ending)
+  | played(page: Page, transmitter: Name, ending: TurnEnding)
 
 pub data Call { first: Frame, frames: Size, traffic: Traffic }
 
@@ -23,6 +26,14 @@ pub fn sent(key: Key, now: Frame, ending: Ending) -> Call {
     first: key.since,
     frames: now - key.since,
     traffic: :sent(key.console, key.transmitter, ending),
+  }
+}
+
+pub fn played(turn: Turn, now: Frame, ending: TurnEnding) -> Call {
+  Call {
+    first: turn.since,
+    frames: now - turn.since,
+    traffic: :played(turn.page, turn.transmitter, ending),
   }
 }
 

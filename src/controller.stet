@@ -1,9 +1,11 @@
 // All of the live equipment, as one plain value. Nothing here waits or reads a clock.
 import shared_state { Queue, Visitor }
 import ./aligner { Aligner }
-import ./calls { Call, Ending, Reception }
+import ./calls { Call, Ending, Reception, TurnEnding }
 import ./county { County, Name, SiteId }
 import ./keying { Key, Keying }
+import ./paging { Paging }
+import ./playlist { PageNumber, Turn }
 import ./rejection { Rejection }
 import ./signal { Frame, Quality, max_script_frames }
 import ./steering { Steering }
@@ -17,6 +19,7 @@ pub type Controller {
   pub readonly now: Frame = 0,
   pub readonly voter: Voter,
   pub readonly keying: Keying,
+  pub readonly paging: Paging,
   // Keys that timed out, even if they've been released, until their connections have been told.
   pub readonly untold: List<Key> = [],
   pub readonly late_frames: List<Size>,  // How many of each site's reports have missed their vote.
@@ -119,6 +122,7 @@ pub fn Controller.new(county: County) -> Controller {
     county: Frozen.of(county),
     voter: Voter(site_count, county.tuning),
     keying: Keying(county.overlaps, county.tuning.key_timeout_frames),
+    paging: Paging(county.overlaps),
     late_frames: List.filled(site_count, 0),
     aligner: Aligner(site_count),
     reception: Reception(county.tuning.call_gap_frames),
@@ -180,6 +184,7 @@ pub fn Controller.tick(edit self) {
   @now += 1
   @released_this_frame.clear()
   cut_off = @keying.tick()
+  changeover = @paging.tick(@keying)
   @untold.extend(cut_off)
   ended = if @aligner.next_frame + @county.tuning.align_frames < @now {
     vote(edit @aligner, edit @voter, edit @steering, edit @reception, @county)
@@ -188,6 +193,7 @@ pub fn Controller.tick(edit self) {
   }
 
   for key in cut_off { @log(calls.sent(key, @now, :timed_out)) }
+  @log_turns(changeover.done, :done)
   if ended is some(call) { @log(call) }
 }
 
@@ -341,10 +347,14 @@ pub fn Controller.key(edit self, console: Name, named: Str?) -> Key {
     succeeds or Keying.press failed _
   }
 
-  name = named else return @keying.press(console, @steered_transmitter())
-  at = @county.transmitters.find_where(known => known == name)
-    else fail Rejection.no_such_transmitter
-  @keying.press(console, @county.transmitters[at])
+  transmitter = if named is some(name) { @transmitter_named(name) } else { @steered_transmitter() }
+  key = @keying.press(console, transmitter)
+  @log_turns(@paging.give_way(key), :preempted)
+  key
+}
+
+fn Controller.transmitter_named(self, name: Str) -> Name {
+  @county.transmitters.first_where(known => known == name) else fail Rejection.no_such_transmitter
 }
 
 pub fn Controller.unkey(edit self, console: Name) {
@@ -369,6 +379,21 @@ fn Controller.log_release(edit self, key: Key, ending: Ending) {
   if @released_this_frame.has(call) { return }
   @released_this_frame.push(call)
   @log(call)
+}
+
+// ## Pages
+
+// Asks for a page on the transmitters that are named, or on all of them if none is.
+pub fn Controller.page(edit self, console: Name, frames: Int, named: [Text]) -> PageNumber {
+  if not 1 <= frames <= @county.tuning.key_timeout_frames { fail Rejection.bad }
+  if Set.of(named).size < named.size { fail Rejection.bad }
+  chosen = Set.of(named.map(name => @transmitter_named(name)))
+  transmitters = @county.transmitters.filter(known => named.is_empty() or chosen.has(known))
+  @paging.add(console, frames, transmitters)
+}
+
+fn Controller.log_turns(edit self, turns: [Turn], ending: TurnEnding) {
+  for turn in turns { @log(calls.played(turn, @now, ending)) }
 }
 
 // ## The log

@@ -756,6 +756,95 @@ test "a line that's too long is a break like any other" {
   })
 }
 
+// ## Pages
+
+// Runs a hasty server, with two consoles and two sites signed in.
+fn with_dispatchers(scenario: fn(Timeline)) {
+  with_hasty_server(() => {
+    sign_in(["ann", "bo", "ridge", "lake"])
+    scenario(Timeline())
+  })
+}
+
+// The fields `keyed` and `timed_out` of a STATUS among these replies.
+fn air_in(replies: Str) -> Text {
+  replies.words().filter(word => word.cut('=').0 is "keyed" | "timed_out").join(" ")
+}
+
+// Checks STATUS in each of these frames. A read takes just over a frame, so two sites take turns.
+fn Timeline.expect_keyed(self, first: Int, last: Int, keyed: Str, timed_out: Str = "-") {
+  _ = tasks.map_index(last - first + 1, offset => {
+    reply = @send(first + offset, if offset % 2 == 0 { "ridge" } else { "lake" }, "STATUS")
+    expect air_in(reply) == "keyed={keyed} timed_out={timed_out}"
+  })
+}
+
+test "a page reaches the whole county in turns, though its console disconnects" {
+  with_dispatchers(timeline => {
+    expect timeline.send(0, "ann", "PAGE 10\nPAGES")
+      == "OK 1\nOK 1\n1 PAGE console=ann frames=10 done=- on_air=- waiting=central,north,south"
+    close("ann")
+    timeline.expect_keyed(1, 10, "central:1")
+    timeline.expect_keyed(11, 20, "north:1,south:1")
+    replies = timeline.send(21, "bo", "STATUS\nPAGES")
+    expect replies.contains(" keyed=- ") and replies.ends_with("\nOK 0")
+    sign_in(["ann"])
+    expect calls() == [
+      "1 PAGE frames=10 transmitter=central console=ann page=1 ended=done",
+      "2 PAGE frames=10 transmitter=north console=ann page=1 ended=done",
+      "3 PAGE frames=10 transmitter=south console=ann page=1 ended=done",
+    ]
+  })
+}
+
+test "a key cuts off a routine turn, which plays again whole, and a refused key cuts off none" {
+  with_dispatchers(timeline => {
+    expect timeline.send(0, "ann", "PAGE 10 south north") == "OK 1"
+    replies = timeline.send(5, "bo", "KEY north\nSTATUS")
+    expect replies.starts_with("OK north\n") and replies.contains(" keyed=north:bo,south:1 ")
+    expect timeline.send(6, "ann", "KEY central") == "ERR busy"
+    expect air_in(timeline.send(8, "bo", "UNKEY\nSTATUS")) == "keyed=south:1 timed_out=-"
+    timeline.expect_keyed(9, 10, "north:1,south:1")
+    expect timeline.send(18, "ann", "PAGES")
+      == "OK 1\n1 PAGE console=ann frames=10 done=south on_air=north waiting=-"
+    expect timeline.send(19, "ann", "PAGES") == "OK 0"
+    wait(1s)
+    expect calls() == [
+      "1 PAGE frames=4 transmitter=north console=ann page=1 ended=preempted",
+      "2 TX frames=3 transmitter=north console=bo ended=unkeyed",
+      "3 PAGE frames=10 transmitter=south console=ann page=1 ended=done",
+      "4 PAGE frames=10 transmitter=north console=ann page=1 ended=done",
+    ]
+  })
+}
+
+// Bo keys north as the timeline starts, and Ann sends these requests later in that frame.
+fn Timeline.send_behind_key(self, requests: Str) -> Text {
+  (keyed, replies) = tasks.all(
+    () => @send(0, "bo", "KEY north"),
+    () => {
+      @wait_until(0)
+      wait(1ms)
+      @send(0, "ann", requests)
+    },
+  )
+
+  expect keyed == "OK north"
+  replies
+}
+
+test "routine pages wait in order behind a key, and a console that timed out may page" {
+  with_dispatchers(timeline => {
+    expect timeline.send_behind_key("PAGE 5 central\nPAGE 5 south") == "OK 1\nOK 2"
+    timeline.expect_keyed(1, 19, "north:bo")
+    timeline.expect_keyed(20, 24, "central:1", timed_out: "north:bo")
+    replies = send("bo", "STATUS\nPAGE 5 north")
+    expect replies.starts_with("TIMEOUT north\nOK frame={timeline.first + 25} ")
+    expect replies.contains(" keyed=south:2 ") and replies.ends_with("\nOK 3")
+    timeline.expect_keyed(26, 26, "north:3,south:2", timed_out: "north:bo")
+  })
+}
+
 // ## Steering
 
 // Signs in the dispatcher and these sites. Each reports its runs from so many frames after a common

@@ -77,3 +77,11 @@ pub fn Playlist.start_turns(edit self, reserved: Set<Name>) {
     taken.extend(progress.unplayed)
   }
 }
+
+// Takes the turns that clash with these transmitters off the air, and returns them. They wait
+// again.
+pub fn Playlist.cut_off(edit self, others: Set<Name>) -> List<Turn> {
+  cut = @on_air.filter(turn => @coverage.clashes(turn.transmitter, others))
+  @on_air.retain(turn => not @coverage.clashes(turn.transmitter, others))
+  cut
+}

@@ -8,7 +8,7 @@ pub type Role = site | console
 pub data SignIn { role: Role, token: Text }
 
 // What any client may ask.
-pub type Query = time | status | sites | calls(after: Size?)
+pub type Query = time | status | sites | pages | calls(after: Size?)
 
 // A quality for each frame from `first` on. None stands for the frame in which the report arrives.
 pub data Report { first: Frame?, qualities: List<Quality> }
@@ -16,12 +16,16 @@ pub data Report { first: Frame?, qualities: List<Quality> }
 // A console's changes to the vote.
 pub type Control = disable(site: Text) | enable(site: Text) | force(site: Text) | auto
 
+// With no transmitters, it's for all of them.
+pub data PageRequest { frames: Size, transmitters: List<Text> }
+
 pub type Request =
   | query(Query)
   | report(Report)
   | control(Control)
   | key(transmitter: Text?)
   | unkey
+  | page(PageRequest)
 
 pub fn parse_sign_in(line: [u8]) -> SignIn? {
   match (try line.utf8()).words().list() {
@@ -38,6 +42,7 @@ pub fn parse(line: [u8]) -> Request {
     ["TIME"] => :query(:time)
     ["STATUS"] => :query(:status)
     ["SITES"] => :query(:sites)
+    ["PAGES"] => :query(:pages)
     ["CALLS"] => :query(:calls(none))
     ["CALLS", after] => :query(:calls(parse_size(after) else fail Rejection.bad))
     ["REPORT", first, _, ..] => :report(parse_report(first, words[2..]) else fail Rejection.bad)
@@ -48,7 +53,8 @@ pub fn parse(line: [u8]) -> Request {
     ["KEY"] => :key(none)
     ["KEY", transmitter] => :key(transmitter)
     ["UNKEY"] => :unkey
-    ["TIME" | "STATUS" | "SITES" | "CALLS" | "REPORT", ..] => fail Rejection.bad
+    ["PAGE", ..] => :page(parse_page(words[1..]) else fail Rejection.bad)
+    ["TIME" | "STATUS" | "SITES" | "PAGES" | "CALLS" | "REPORT", ..] => fail Rejection.bad
     ["DISABLE" | "ENABLE" | "FORCE" | "AUTO" | "KEY" | "UNKEY", ..] => fail Rejection.bad
     else => fail Rejection.unknown
   }
@@ -66,6 +72,11 @@ fn parse_report(first: Str, runs: [Str]) -> Report? {
 
   if first == "now" { return Report { first: none, qualities } }
   Report { first: try parse_size(first), qualities }
+}
+
+fn parse_page(arguments: [Str]) -> PageRequest? {
+  frames = try parse_size(try arguments.first())
+  PageRequest { frames, transmitters: arguments[1..].map(name => Text(name)) }
 }
 
 fn parse_size(word: Str) -> Size? { Size.of(try word.parse_digits(10)) }

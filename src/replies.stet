@@ -3,6 +3,7 @@ import ./archive { CallNumber, Entry }
 import ./controller { Controller }
 import ./county { SiteId }
 import ./keying { Key }
+import ./playlist { Progress, Turn }
 
 pub fn status(controller: Controller) -> Text {
   selection = controller.voter.selection
@@ -12,16 +13,36 @@ pub fn status(controller: Controller) -> Text {
     "reason={selection?.reason.name else "-"}",
     "forced={site_name(controller, controller.voter.forced)}",
     "steer={controller.steered_transmitter()}",
-    "keyed={key_list(controller.keying.on_air)}",
-    "timed_out={key_list(controller.keying.timed_out)}",
+    "keyed={comma_list(key_labels(controller.keying.on_air) + turn_labels(controller))}",
+    "timed_out={comma_list(key_labels(controller.keying.timed_out))}",
     "unsaved={controller.unsaved_calls.size()}",
     "lost={controller.lost_calls}",
   ].join(" ")
 }
 
-fn key_list(keys: [Key]) -> Text {
-  if keys.is_empty() { return "-" }
-  keys.map(key => "{key.transmitter}:{key.console}").join(",")
+fn key_labels(keys: [Key]) -> List<Text> { keys.map(key => "{key.transmitter}:{key.console}") }
+
+fn turn_labels(controller: Controller) -> List<Text> {
+  turns = controller.paging.routine.on_air
+  numbers = Map.of(turns, turn => (turn.transmitter, turn.page.number))
+  controller.county.transmitters.filter_map(name => "{name}:{try numbers.get(name)}")
+}
+
+pub fn pages(controller: Controller) -> Text {
+  routine = controller.paging.routine
+  listing(routine.unfinished.map(progress => page_line(progress, routine.on_air)))
+}
+
+fn page_line(progress: Progress, on_air: [Turn]) -> Text {
+  page = progress.page
+  playing = playlist.transmitters_of(page, on_air)
+  unplayed = Set.of(progress.unplayed)
+  [
+    "{page.number} PAGE console={page.console} frames={page.frames}",
+    "done={comma_list(progress.transmitters.filter(name => not unplayed.has(name)))}",
+    "on_air={comma_list(progress.unplayed.filter(name => playing.has(name)))}",
+    "waiting={comma_list(progress.unplayed.filter(name => not playing.has(name)))}",
+  ].join(" ")
 }
 
 pub fn sites(controller: Controller) -> Text {
@@ -52,11 +73,19 @@ fn call_details(entry: Entry) -> Text {
     :sent(console, transmitter, ending) => {
       "TX frames={entry.frames} transmitter={transmitter} console={console} ended={ending.name}"
     }
+    :played(page, transmitter, ending) => [
+      "PAGE frames={entry.frames} transmitter={transmitter}",
+      "console={page.console} page={page.number} ended={ending.name}",
+    ].join(" ")
   }
 }
 
 fn site_name(controller: Controller, site: SiteId?) -> Text {
   controller.county.sites[site else return "-"].name
+}
+
+fn comma_list(items: [Text]) -> Text {
+  if items.is_empty() { "-" } else { items.join(",") }
 }
 
 fn listing(lines: [Text]) -> Text {

@@ -59,6 +59,11 @@ pub fn Session.respond(edit self, line: [u8]) -> Text {
       live.change(controller => controller.unkey(console))
       @replace_key(none, "OK")
     }
+    :page(page) => {
+      console = @console()
+      number = live.change(controller => controller.page(console, page.frames, page.transmitters))
+      "OK {number}"
+    }
   }
 }
 
@@ -88,6 +93,7 @@ fn answer(query: Query) -> Text {
     :time => live.read(controller => "OK {controller.now}")
     :status => live.read(replies.status)
     :sites => live.read(replies.sites)
+    :pages => live.read(replies.pages)
     :calls(after) => {
       page = archivist.read_calls(after) catch e {
         Log.line("can't read the calls: {e}")
