@@ -2,7 +2,7 @@
 import ./county { Name }
 import ./keying { Key }
 
-// A lost connection isn't an event, since all that it does is take a key off the air.
+// An alert or a lost connection isn't an event, since all that it does is take a key off the air.
 pub type Event = pressed(Name) | unkeyed(Name) | frame(on_air: List<Key>)
 
 // The frames since the console last pressed a key or was on the air.

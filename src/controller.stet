@@ -5,7 +5,7 @@ import ./calls { Call, Ending, Reception, TurnEnding }
 import ./county { County, Name, SiteId }
 import ./keying { Key, Keying }
 import ./paging { Paging }
-import ./playlist { PageNumber, Turn }
+import ./playlist { Kind, PageNumber, Turn }
 import ./rejection { Rejection }
 import ./signal { Frame, Quality, max_script_frames }
 import ./steering { Steering }
@@ -14,14 +14,18 @@ import ./voter { Voter }
 // The radios have to go on working through a long disk failure, so memory can't fill with calls.
 const max_unsaved_calls = 10_000
 
+// Why a key was taken off the air while it was still held.
+pub type Cutoff = timed_out | preempted
+pub data Notice { key: Key, cause: Cutoff }
+
 pub type Controller {
   pub readonly county: Frozen<County>,
   pub readonly now: Frame = 0,
   pub readonly voter: Voter,
   pub readonly keying: Keying,
   pub readonly paging: Paging,
-  // Keys that timed out, even if they've been released, until their connections have been told.
-  pub readonly untold: List<Key> = [],
+  // Keys that were cut off, even if they've been released, until their connections have been told.
+  pub readonly untold: List<Notice> = [],
   pub readonly late_frames: List<Size>,  // How many of each site's reports have missed their vote.
   pub readonly unsaved_calls: Queue<Call> = Queue(),  // in the order that they ended
   pub readonly lost_calls: Size = 0,  // These ended while `unsaved_calls` was full.
@@ -101,7 +105,7 @@ pub type Controller {
   }
   // Only the connection that pressed it is ever done with the news of that.
   claim every pub method except [abandon] {
-    every key in old @untold { @untold.has(key) }
+    every notice in old @untold { @untold.has(notice) }
   }
   // Only a press puts a key on the air or starts its timer.
   claim every pub method except [key] {
@@ -172,28 +176,33 @@ pub fn Controller.tick(edit self) {
         []
       }
 
-  // A key stays on the air until its time is up, and is then locked out.
+  // A key stays on the air until its time is up, when it's locked out, or until an alert needs it.
   claim every key in old @keying.on_air {
-    if @now < key.until {
-      @keying.on_air.has(key)
+    if @now >= key.until {
+      @keying.timed_out.has(key) and @untold.has(Notice { key, cause: :timed_out })
+    } else if @paging.is_under_alert(key.transmitter) {
+      @untold.has(Notice { key, cause: :preempted })
     } else {
-      @keying.timed_out.has(key) and @untold.has(key)
+      @keying.on_air.has(key)
     }
   }
 
   @now += 1
   @released_this_frame.clear()
-  cut_off = @keying.tick()
-  changeover = @paging.tick(@keying)
-  @untold.extend(cut_off)
+  timed_out = @keying.tick()
+  changeover = @paging.tick(edit @keying)
+  @untold.extend(timed_out.map(key => Notice { key, cause: :timed_out }))
+  @untold.extend(changeover.preempted_keys.map(key => Notice { key, cause: :preempted }))
   ended = if @aligner.next_frame + @county.tuning.align_frames < @now {
     vote(edit @aligner, edit @voter, edit @steering, edit @reception, @county)
   } else {
     none
   }
 
-  for key in cut_off { @log(calls.sent(key, @now, :timed_out)) }
+  for key in timed_out { @log(calls.sent(key, @now, :timed_out)) }
+  for key in changeover.preempted_keys { @log(calls.sent(key, @now, :preempted)) }
   @log_turns(changeover.done, :done)
+  @log_turns(changeover.preempted_turns, :preempted)
   if ended is some(call) { @log(call) }
 }
 
@@ -348,7 +357,7 @@ pub fn Controller.key(edit self, console: Name, named: Str?) -> Key {
   }
 
   transmitter = if named is some(name) { @transmitter_named(name) } else { @steered_transmitter() }
-  key = @keying.press(console, transmitter)
+  key = @keying.press(console, transmitter, @paging.is_under_alert(transmitter))
   @log_turns(@paging.give_way(key), :preempted)
   key
 }
@@ -368,7 +377,7 @@ pub fn Controller.unkey(edit self, console: Name) {
 // The connection that pressed this key has ended, or is done with it. One that timed out still has
 // to be released, or a stuck console could get back on the air by reconnecting.
 pub fn Controller.abandon(edit self, key: Key) {
-  @untold.retain(other => other != key)
+  @untold.retain(notice => notice.key != key)
   if @keying.interrupt(key) { @log_release(key, :disconnected) }
 }
 
@@ -384,12 +393,18 @@ fn Controller.log_release(edit self, key: Key, ending: Ending) {
 // ## Pages
 
 // Asks for a page on the transmitters that are named, or on all of them if none is.
-pub fn Controller.page(edit self, console: Name, frames: Int, named: [Text]) -> PageNumber {
+pub fn Controller.page(
+  edit self,
+  kind: Kind,
+  console: Name,
+  frames: Int,
+  named: [Text],
+) -> PageNumber {
   if not 1 <= frames <= @county.tuning.key_timeout_frames { fail Rejection.bad }
   if Set.of(named).size < named.size { fail Rejection.bad }
   chosen = Set.of(named.map(name => @transmitter_named(name)))
   transmitters = @county.transmitters.filter(known => named.is_empty() or chosen.has(known))
-  @paging.add(console, frames, transmitters)
+  @paging.add(kind, console, frames, transmitters)
 }
 
 fn Controller.log_turns(edit self, turns: [Turn], ending: TurnEnding) {

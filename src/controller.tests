@@ -66,7 +66,9 @@ test "each key is logged once, with how it ended" {
   key = controller.key("ann", "north")
   ending = each(Ending.all)
   frames = if ending is :timed_out { 600 } else { 599 }
-  controller.run_for(frames)
+  controller.run_for(frames - 1)
+  if ending is :preempted { _ = controller.page(:alert, "bo", 5, []) }
+  controller.tick()
   if ending is :disconnected { controller.abandon(key) }
   controller.unkey("ann")
   controller.abandon(key)

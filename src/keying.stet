@@ -5,7 +5,7 @@ import ./coverage { interfere }
 import ./rejection { Rejection }
 import ./signal { Frame }
 
-// A console that lost its connection gets the full time again after a break of this long.
+// A console whose key was interrupted gets the full time again after a break of this long.
 const long_break_frames = 50
 
 pub type KeyId = Size
@@ -13,7 +13,7 @@ pub type KeyId = Size
 // One press of a console's push-to-talk key, which is cut off when frame `until` begins.
 pub data Key { id: KeyId, console: Name, transmitter: Name, since: Frame, until: Frame }
 
-// The time that a console's key had left when its connection ended.
+// The time that a console's key had left when it was interrupted.
 data Break { console: Name, since: Frame, frames_left: Period }
 
 pub type Keying {
@@ -21,7 +21,7 @@ pub type Keying {
   pub readonly timeout: Period,
   pub readonly now: Frame = 0,
   pub readonly on_air: List<Key> = [],
-  pub readonly timed_out: List<Key> = [],  // These were cut off, and haven't been released yet.
+  pub readonly timed_out: List<Key> = [],  // These haven't been released yet.
   breaks: List<Break> = [],  // These are still short, and their consoles haven't keyed or unkeyed.
   next_id: KeyId = 0,
   pub readonly history: ProofOnly<List<Event>> = proof_only([]),  // for the claims
@@ -55,7 +55,7 @@ pub type Keying {
       or @timed_out.any(key => key.console == console)
       or @breaks.any(gap => gap.console == console)
   }
-  // A console whose key was cut off has none on the air.
+  // A console whose key timed out has none on the air.
   claim every stuck in @timed_out {
     every key in @on_air { key.console != stuck.console }
   }
@@ -71,7 +71,12 @@ pub fn Keying.new(take overlaps: List<Overlap>, timeout: Period) -> Keying {
   Keying { overlaps: Frozen.of(overlaps), timeout }
 }
 
-pub fn Keying.press(edit self, console: Name, transmitter: Name) -> Key {
+pub fn Keying.press(
+  edit self,
+  console: Name,
+  transmitter: Name,
+  is_under_alert: Bool = false,
+) -> Key {
   // A console can key exactly when it has let go of its last key and nothing would interfere. So
   // pressing again doesn't restart the timer or bring back a key that timed out.
   spec has_let_go = every key in old @on_air + old @timed_out { key.console != console }
@@ -79,7 +84,7 @@ pub fn Keying.press(edit self, console: Name, transmitter: Name) -> Key {
     not interfere(old @overlaps, key.transmitter, transmitter)
   }
 
-  claim succeeds == (has_let_go and is_clear)
+  claim succeeds == (has_let_go and is_clear and not is_under_alert)
   claim if succeeds {
     @on_air == old @on_air + [result]
       and result.console == console
@@ -94,7 +99,7 @@ pub fn Keying.press(edit self, console: Name, transmitter: Name) -> Key {
 
   if @on_air.any(key => key.console == console) { fail Rejection.keyed }
   if @timed_out.any(key => key.console == console) { fail Rejection.timed_out }
-  if @is_blocked(transmitter) { fail Rejection.busy }
+  if is_under_alert or @is_blocked(transmitter) { fail Rejection.busy }
 
   frames = @breaks.first_where(gap => gap.console == console)?.frames_left else @timeout
   @breaks.retain(gap => gap.console != console)
@@ -130,7 +135,7 @@ pub fn Keying.release(edit self, console: Name) -> Key? {
   released
 }
 
-// Takes a key off the air because its connection has ended, and keeps the time that it had left.
+// Takes a key off the air for an alert or a lost connection, and keeps the time that it had left.
 // Returns false if it wasn't on the air.
 pub fn Keying.interrupt(edit self, key: Key) -> Bool {
   claim result == (old @on_air).has(key) and @history == old @history

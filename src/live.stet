@@ -1,12 +1,12 @@
 // Shares the controller among the connections, and keeps it in step with the clock.
 import shared_state { SharedState }
 import tasks
-import ./controller { Controller }
+import ./controller { Controller, Cutoff }
 import ./keying { Key }
 import ./signal { Frame, frame_length }
 
-// Wakes the connections that are waiting for `has_timed_out`.
-pub const key_timed_out = tasks.Notify.new()
+// Wakes the connections that are waiting for `cutoff_of`.
+pub const key_cut_off = tasks.Notify.new()
 
 pub locked port Live = SharedState<State>
 
@@ -35,8 +35,10 @@ pub fn change<R: Owned, E>(apply: pure fn(edit Controller) -> R fails E uses not
   shared_state.change(Live, (state, _) => apply(edit state.controller))
 }
 
-pub fn has_timed_out(key: Key) -> Bool {
-  shared_state.read(Live, state => state.controller.untold.has(key))
+pub fn cutoff_of(key: Key) -> Cutoff? {
+  shared_state.read(Live, state => {
+    state.controller.untold.first_where(notice => notice.key == key)?.cause
+  })
 }
 
 // The date and time at which a frame began.
@@ -59,7 +61,7 @@ fn catch_up() {
     shared_state.change(Live, (state, tx) => {
       keyed_before = state.controller.keying.on_air.size
       state.controller.tick()
-      if state.controller.keying.on_air.size < keyed_before { tx.wake_all(key_timed_out) }
+      if state.controller.keying.on_air.size < keyed_before { tx.wake_all(key_cut_off) }
     })
   }
 }

@@ -845,6 +845,68 @@ test "routine pages wait in order behind a key, and a console that timed out may
   })
 }
 
+test "an alert cuts off a key, which is told, and keeps the time that it had left" {
+  with_dispatchers(timeline => {
+    expect timeline.send(0, "bo", "KEY north") == "OK north"
+    expect timeline.send(7, "ann", "ALERT 5") == "OK 1"
+    _ = tasks.all(
+      () => timeline.expect_keyed(8, 8, "central:1"),
+      () => {
+        expect write_bytes("bo", "", 1ms).bytes() == "PREEMPTED north\n"
+      },
+    )
+    for frame in [9, 17] { expect timeline.send(frame, "bo", "KEY north") == "ERR busy" }
+    expect timeline.send(18, "bo", "KEY north") == "OK north"
+    expect timeline.await_timeout("bo", "north") == 30
+    expect calls() == [
+      "1 TX frames=8 transmitter=north console=bo ended=preempted",
+      "2 ALERT frames=5 transmitter=central console=ann page=1 ended=done",
+      "3 ALERT frames=5 transmitter=north console=ann page=1 ended=done",
+      "4 ALERT frames=5 transmitter=south console=ann page=1 ended=done",
+      "5 TX frames=12 transmitter=north console=bo ended=timed_out",
+    ]
+  })
+}
+
+test "an alert cuts off a routine turn, and waits for an earlier alert" {
+  with_dispatchers(timeline => {
+    expect timeline.send(0, "ann", "PAGE 10 north south") == "OK 1"
+    expect timeline.send(3, "bo", "ALERT 4 north") == "OK 2"
+    expect timeline.send(4, "ann", "PAGES") == """
+      OK 2
+      2 ALERT console=bo frames=4 done=- on_air=north waiting=-
+      1 PAGE console=ann frames=10 done=- on_air=south waiting=north
+      """
+    expect timeline.send(5, "ann", "ALERT 4 north") == "OK 3"
+    timeline.expect_keyed(7, 7, "north:2,south:1")
+    timeline.expect_keyed(8, 10, "north:3,south:1")
+    timeline.expect_keyed(11, 11, "north:3")
+    timeline.expect_keyed(12, 21, "north:1")
+    expect timeline.send(22, "ann", "PAGES") == "OK 0"
+  })
+}
+
+test "a key whose time is up as an alert starts has timed out, and isn't preempted" {
+  with_dispatchers(timeline => {
+    expect timeline.send(0, "bo", "KEY north") == "OK north"
+    expect timeline.send(19, "ann", "ALERT 5 north") == "OK 1"
+    timeline.expect_keyed(20, 20, "north:1", timed_out: "north:bo")
+    expect send("bo", "KEY north") == "TIMEOUT north\nERR timed_out"
+  })
+}
+
+test "a console's own alert cuts off its key, and it's told ahead of an UNKEY that just missed" {
+  with_dispatchers(timeline => {
+    timeline.wait_until(0)
+    _ = write_bytes("bo", "KEY north\nALERT 5\n", 0s)
+    wait(1ms)
+    scenarios.main_host().pause(1s)
+    expect send("bo", "UNKEY") == "OK north\nOK 1"
+    wait(1s)
+    expect receive("bo") == "PREEMPTED north\nOK\n"
+  })
+}
+
 // ## Steering
 
 // Signs in the dispatcher and these sites. Each reports its runs from so many frames after a common

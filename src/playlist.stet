@@ -7,9 +7,10 @@ import ./signal { Frame }
 const max_pages_per_console = 8
 
 pub type PageNumber = Size
+pub type Kind = routine | alert
 
 // A recorded announcement that a console asked for.
-pub data Page { number: PageNumber, console: Name, frames: Period }
+pub data Page { number: PageNumber, kind: Kind, console: Name, frames: Period }
 
 // A page that isn't finished. Each transmitter that hasn't played it is on the air, or waiting.
 pub data Progress { page: Page, transmitters: List<Name>, unplayed: List<Name> }
@@ -38,6 +39,13 @@ pub fn Playlist.add(edit self, page: Page, transmitters: List<Name>) {
 
 // The transmitters that are on the air.
 pub fn Playlist.playing(self) -> Set<Name> { Set.of(@on_air.map(turn => turn.transmitter)) }
+
+// The transmitters that are on the air or waiting.
+pub fn Playlist.wanted(self) -> Set<Name> {
+  var transmitters = Set<Name>()
+  for progress in @unfinished { transmitters.extend(progress.unplayed) }
+  transmitters
+}
 
 // Moves to the next frame, and returns the turns that have now been played whole.
 pub fn Playlist.tick(edit self) -> List<Turn> {

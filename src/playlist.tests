@@ -7,7 +7,9 @@ fn playlist_of(pages: [List<Name>]) -> Playlist {
   playlist
 }
 
-fn short_page(number: PageNumber, console: Name) -> Page { Page { number, console, frames: 2 } }
+fn short_page(number: PageNumber, console: Name) -> Page {
+  Page { number, kind: :routine, console, frames: 2 }
+}
 
 // What's on the air in each of the next frames.
 fn Playlist.play(edit self, frames: Size, reserved: List<Name> = []) -> List<Text> {

@@ -1,4 +1,5 @@
 // Parses the lines that clients send. README.md describes each request.
+import ./playlist { Kind }
 import ./rejection { Rejection }
 import ./signal { Frame, Quality, max_script_frames }
 
@@ -17,7 +18,7 @@ pub data Report { first: Frame?, qualities: List<Quality> }
 pub type Control = disable(site: Text) | enable(site: Text) | force(site: Text) | auto
 
 // With no transmitters, it's for all of them.
-pub data PageRequest { frames: Size, transmitters: List<Text> }
+pub data PageRequest { kind: Kind, frames: Size, transmitters: List<Text> }
 
 pub type Request =
   | query(Query)
@@ -53,7 +54,8 @@ pub fn parse(line: [u8]) -> Request {
     ["KEY"] => :key(none)
     ["KEY", transmitter] => :key(transmitter)
     ["UNKEY"] => :unkey
-    ["PAGE", ..] => :page(parse_page(words[1..]) else fail Rejection.bad)
+    ["PAGE", ..] => :page(parse_page(:routine, words[1..]) else fail Rejection.bad)
+    ["ALERT", ..] => :page(parse_page(:alert, words[1..]) else fail Rejection.bad)
     ["TIME" | "STATUS" | "SITES" | "PAGES" | "CALLS" | "REPORT", ..] => fail Rejection.bad
     ["DISABLE" | "ENABLE" | "FORCE" | "AUTO" | "KEY" | "UNKEY", ..] => fail Rejection.bad
     else => fail Rejection.unknown
@@ -74,9 +76,9 @@ fn parse_report(first: Str, runs: [Str]) -> Report? {
   Report { first: try parse_size(first), qualities }
 }
 
-fn parse_page(arguments: [Str]) -> PageRequest? {
+fn parse_page(kind: Kind, arguments: [Str]) -> PageRequest? {
   frames = try parse_size(try arguments.first())
-  PageRequest { frames, transmitters: arguments[1..].map(name => Text(name)) }
+  PageRequest { kind, frames, transmitters: arguments[1..].map(name => Text(name)) }
 }
 
 fn parse_size(word: Str) -> Size? { Size.of(try word.parse_digits(10)) }

@@ -9,6 +9,6 @@ pub type Rejection =
   | disabled    // A disabled site can't be forced.
   | keyed       // The console is on the air already.
   | timed_out   // The console's key timed out, and it hasn't let go since.
-  | busy        // That transmitter is keyed, or one that overlaps it is.
+  | busy        // A key or an alert is on that transmitter, or on one that overlaps it.
   | queue_full  // The console has eight unfinished pages of that kind.
   | down        // The log can't be read from the disk, or not within a second.

@@ -3,7 +3,7 @@ import ./archive { CallNumber, Entry }
 import ./controller { Controller }
 import ./county { SiteId }
 import ./keying { Key }
-import ./playlist { Progress, Turn }
+import ./playlist { Kind, Playlist, Progress, Turn }
 
 pub fn status(controller: Controller) -> Text {
   selection = controller.voter.selection
@@ -23,14 +23,17 @@ pub fn status(controller: Controller) -> Text {
 fn key_labels(keys: [Key]) -> List<Text> { keys.map(key => "{key.transmitter}:{key.console}") }
 
 fn turn_labels(controller: Controller) -> List<Text> {
-  turns = controller.paging.routine.on_air
+  turns = controller.paging.alerts.on_air + controller.paging.routine.on_air
   numbers = Map.of(turns, turn => (turn.transmitter, turn.page.number))
   controller.county.transmitters.filter_map(name => "{name}:{try numbers.get(name)}")
 }
 
 pub fn pages(controller: Controller) -> Text {
-  routine = controller.paging.routine
-  listing(routine.unfinished.map(progress => page_line(progress, routine.on_air)))
+  listing(page_lines(controller.paging.alerts) + page_lines(controller.paging.routine))
+}
+
+fn page_lines(list: Playlist) -> List<Text> {
+  list.unfinished.map(progress => page_line(progress, list.on_air))
 }
 
 fn page_line(progress: Progress, on_air: [Turn]) -> Text {
@@ -38,11 +41,16 @@ fn page_line(progress: Progress, on_air: [Turn]) -> Text {
   playing = playlist.transmitters_of(page, on_air)
   unplayed = Set.of(progress.unplayed)
   [
-    "{page.number} PAGE console={page.console} frames={page.frames}",
+    "{page.number} {kind_word(page.kind)} console={page.console} frames={page.frames}",
     "done={comma_list(progress.transmitters.filter(name => not unplayed.has(name)))}",
     "on_air={comma_list(progress.unplayed.filter(name => playing.has(name)))}",
     "waiting={comma_list(progress.unplayed.filter(name => not playing.has(name)))}",
   ].join(" ")
+}
+
+table kind_word(kind: Kind) -> Str {
+  :routine => "PAGE"
+  :alert   => "ALERT"
 }
 
 pub fn sites(controller: Controller) -> Text {
@@ -74,7 +82,7 @@ fn call_details(entry: Entry) -> Text {
       "TX frames={entry.frames} transmitter={transmitter} console={console} ended={ending.name}"
     }
     :played(page, transmitter, ending) => [
-      "PAGE frames={entry.frames} transmitter={transmitter}",
+      "{kind_word(page.kind)} frames={entry.frames} transmitter={transmitter}",
       "console={page.console} page={page.number} ended={ending.name}",
     ].join(" ")
   }

@@ -61,7 +61,9 @@ pub fn Session.respond(edit self, line: [u8]) -> Text {
     }
     :page(page) => {
       console = @console()
-      number = live.change(controller => controller.page(console, page.frames, page.transmitters))
+      number = live.change(
+        controller => controller.page(page.kind, console, page.frames, page.transmitters)
+      )
       "OK {number}"
     }
   }
@@ -72,20 +74,25 @@ fn Session.console(self) -> Name {
   name
 }
 
-// If the last key timed out just before the request, its notice goes ahead of `reply`.
+// If the last key was cut off just before the request, its notice goes ahead of `reply`.
 fn Session.replace_key(edit self, take next: HeldKey?, reply: Str) -> Text {
   notice = @take_notice()
   @held = next
   if notice is some(line) { "{line}\n{reply}" } else { reply }
 }
 
-pub fn Session.has_notice(self) -> Bool { @held is some(held) and live.has_timed_out(held.key) }
+pub fn Session.has_notice(self) -> Bool {
+  @held is some(held) and live.cutoff_of(held.key) is not none
+}
 
-// A dispatcher is told at once of a time-out, so as not to go on talking to nobody.
+// A dispatcher is told at once that a key was cut off, so as not to go on talking to nobody.
 pub fn Session.take_notice(edit self) -> Text? {
-  if not @has_notice() { return none }
+  cause = try live.cutoff_of(try @held?.key)
   held = try @held.take()
-  "TIMEOUT {held.key.transmitter}"
+  match cause {
+    :timed_out => "TIMEOUT {held.key.transmitter}"
+    :preempted => "PREEMPTED {held.key.transmitter}"
+  }
 }
 
 fn answer(query: Query) -> Text {

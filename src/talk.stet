@@ -24,7 +24,7 @@ pub fn handle_connection(edit connection: listener.Connection, roster: Roster) {
   loop {
     if session.take_notice() is some(notice) { connection.send("{notice}\n") }
     connection.mark_idle()  // A shutdown doesn't wait for a connection that is between requests.
-    line = connection.read_line_or(max_line_size, live.key_timed_out, () => session.has_notice())
+    line = connection.read_line_or(max_line_size, live.key_cut_off, () => session.has_notice())
       else continue
     reply = session.respond(line) catch reason { "ERR {reason.name}" }
     connection.send("{reply}\n")
