@@ -407,6 +407,16 @@ pub fn Controller.page(
   @paging.add(kind, console, frames, transmitters)
 }
 
+pub fn Controller.cancel(edit self, number: PageNumber) {
+  if not @paging.unfinished_numbers().has(number) { fail Rejection.no_such_page }
+  @log_turns(@paging.cancel(number), :cancelled)
+}
+
+// A shutdown does this, so that the turns that it cuts short are logged.
+pub fn Controller.cancel_all(edit self) {
+  for number in @paging.unfinished_numbers() { @log_turns(@paging.cancel(number), :cancelled) }
+}
+
 fn Controller.log_turns(edit self, turns: [Turn], ending: TurnEnding) {
   for turn in turns { @log(calls.played(turn, @now, ending)) }
 }

@@ -907,6 +907,56 @@ test "a console's own alert cuts off its key, and it's told ahead of an UNKEY th
   })
 }
 
+test "any console can cancel a page, which leaves the air at once" {
+  with_dispatchers(timeline => {
+    expect timeline.send(0, "ann", "ALERT 10\nPAGE 5 south") == "OK 1\nOK 2"
+    replies = timeline.send(4, "bo", "CANCEL 1\nSTATUS\nCANCEL 1")
+    expect replies.starts_with("OK\n") and replies.ends_with("\nERR no_such_page")
+    expect replies.contains(" keyed=- ")
+    timeline.expect_keyed(5, 5, "south:2")
+    wait(3s)
+    expect calls() == [
+      "1 ALERT frames=3 transmitter=central console=ann page=1 ended=cancelled",
+      "2 PAGE frames=5 transmitter=south console=ann page=2 ended=done",
+    ]
+  })
+}
+
+test "a page is refused for its arguments, its client or a full queue, and a restart forgets it" {
+  with_dispatchers(_ => {
+    bad = ["PAGE", "PAGE 0", "ALERT 21", "PAGE 21 west", "PAGE 5 north north", "PAGE 5 west west"]
+    for request in bad { expect send("ann", request) == "ERR bad" }
+    for request in ["CANCEL x", "CANCEL", "CANCEL -1", "CANCEL 1 2", "PAGES 1", "ALERT north"] {
+      expect send("ann", request) == "ERR bad"
+    }
+
+    for number in ["0", "1", "99999999999999999999999"] {
+      expect send("ann", "CANCEL {number}") == "ERR no_such_page"
+    }
+
+    expect send("ann", "PAGE 5 north west") == "ERR no_such_transmitter"
+    expect send("ridge", "PAGE 5\nALERT 5\nCANCEL 1\nPAGES") == "ERR forbidden\n".repeat(3) + "OK 0"
+    expect send("ann", "PAGE 20\n".repeat(9) + "PAGE 20 west")
+      == List.filled_by(8, n => "OK {n + 1}\n").join("") + "ERR queue_full\nERR no_such_transmitter"
+    expect send("ann", "ALERT 20") == "OK 9" and send("bo", "PAGE 20") == "OK 10"
+
+    if each(true, false) { send_sigterm() } else { power_loss() }
+    start_again()
+    expect send("ann", "PAGES") == "OK 0" and status("keyed") == "-"
+    expect send("ann", "PAGE 5") == "OK 1"
+  })
+}
+
+test "a shutdown logs the turn that it cuts short" {
+  with_dispatchers(timeline => {
+    expect timeline.send(0, "ann", "ALERT 10\nPAGE 10") == "OK 1\nOK 2"
+    timeline.wait_until(4)
+    send_sigterm()
+    start_again()
+    expect calls() == ["1 ALERT frames=3 transmitter=central console=ann page=1 ended=cancelled"]
+  })
+}
+
 // ## Steering
 
 // Signs in the dispatcher and these sites. Each reports its runs from so many frames after a common

@@ -28,6 +28,15 @@ pub fn Paging.add(
   number
 }
 
+pub fn Paging.unfinished_numbers(self) -> List<PageNumber> {
+  (@alerts.unfinished + @routine.unfinished).map(progress => progress.page.number)
+}
+
+// Returns the turns that this takes off the air.
+pub fn Paging.cancel(edit self, number: PageNumber) -> List<Turn> {
+  @alerts.cancel(number) + @routine.cancel(number)
+}
+
 // Whether a key on this transmitter would clash with an alert that's on the air.
 pub fn Paging.is_under_alert(self, transmitter: Name) -> Bool {
   @alerts.coverage.clashes(transmitter, @alerts.playing())

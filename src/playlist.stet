@@ -93,3 +93,11 @@ pub fn Playlist.cut_off(edit self, others: Set<Name>) -> List<Turn> {
   @on_air.retain(turn => not @coverage.clashes(turn.transmitter, others))
   cut
 }
+
+// Forgets the page, if it's here, and returns the turns that this takes off the air.
+pub fn Playlist.cancel(edit self, number: PageNumber) -> List<Turn> {
+  cancelled = @on_air.filter(turn => turn.page.number == number)
+  @on_air.retain(turn => turn.page.number != number)
+  @unfinished.retain(progress => progress.page.number != number)
+  cancelled
+}

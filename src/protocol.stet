@@ -1,5 +1,5 @@
 // Parses the lines that clients send. README.md describes each request.
-import ./playlist { Kind }
+import ./playlist { Kind, PageNumber }
 import ./rejection { Rejection }
 import ./signal { Frame, Quality, max_script_frames }
 
@@ -27,6 +27,7 @@ pub type Request =
   | key(transmitter: Text?)
   | unkey
   | page(PageRequest)
+  | cancel(PageNumber?)  // none for a number that's too large to be a page's
 
 pub fn parse_sign_in(line: [u8]) -> SignIn? {
   match (try line.utf8()).words().list() {
@@ -56,8 +57,9 @@ pub fn parse(line: [u8]) -> Request {
     ["UNKEY"] => :unkey
     ["PAGE", ..] => :page(parse_page(:routine, words[1..]) else fail Rejection.bad)
     ["ALERT", ..] => :page(parse_page(:alert, words[1..]) else fail Rejection.bad)
+    ["CANCEL", number] if number.bytes.all(byte => byte.is_digit()) => :cancel(parse_size(number))
     ["TIME" | "STATUS" | "SITES" | "PAGES" | "CALLS" | "REPORT", ..] => fail Rejection.bad
-    ["DISABLE" | "ENABLE" | "FORCE" | "AUTO" | "KEY" | "UNKEY", ..] => fail Rejection.bad
+    ["DISABLE" | "ENABLE" | "FORCE" | "AUTO" | "KEY" | "UNKEY" | "CANCEL", ..] => fail Rejection.bad
     else => fail Rejection.unknown
   }
 }

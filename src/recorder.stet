@@ -23,7 +23,11 @@ pub fn run(on_disk: Summary) {
     delay = if recorder.save() { frame_length } else { retry_delay }
   }
 
-  live.change(controller => controller.end_reception())
+  live.change(controller => {
+    controller.end_reception()
+    controller.cancel_all()
+  })
+
   _ = tasks.uncanceled(last_save_timeout, () => recorder.save())
 }
 

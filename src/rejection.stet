@@ -6,6 +6,7 @@ pub type Rejection =
   | early      // A report reaches too far into the future.
   | no_such_site
   | no_such_transmitter
+  | no_such_page
   | disabled    // A disabled site can't be forced.
   | keyed       // The console is on the air already.
   | timed_out   // The console's key timed out, and it hasn't let go since.

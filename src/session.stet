@@ -66,6 +66,11 @@ pub fn Session.respond(edit self, line: [u8]) -> Text {
       )
       "OK {number}"
     }
+    :cancel(number) => {
+      _ = @console()
+      live.change(controller => controller.cancel(number else fail Rejection.no_such_page))
+      "OK"
+    }
   }
 }
 
