@@ -137,6 +137,16 @@ test "a key that chatters within a frame is logged once, and crowds out nothing"
   expect controller.unsaved_calls.size() == 2 and controller.lost_calls == 0
 }
 
+test "an alert of fifty frames gives a key its full time again, and a shorter one doesn't" {
+  var controller = Controller(sample_county())
+  (frames, time_left) = each((49, 590), (50, 600))
+  _ = controller.key("bo", "north")
+  controller.run_for(9)
+  _ = controller.page(:alert, "ann", frames, ["north"])
+  controller.run_for(1 + frames)
+  expect controller.key("bo", "north").until == controller.now + time_left
+}
+
 // ## A plain model of a console's time on the air, which counts frames and has no deadlines
 
 const short_timeout = 6

@@ -957,6 +957,27 @@ test "a shutdown logs the turn that it cuts short" {
   })
 }
 
+test "consoles that page and key at the same moment get each page played whole, once" {
+  with_dispatchers(_ => {
+    sign_in(["cy"])
+    requests = [("ann", "PAGE 5"), ("bo", "ALERT 5"), ("cy", "KEY north\nPAGE 5")]
+    replies = simulate(only: [], () => {
+      tasks.map(requests, ((console, request)) => send(console, request))
+    })
+
+    expect replies.join("\n").lines().sorted()
+      == ["OK 1", "OK 2", "OK 3", "OK north", "PREEMPTED north"]
+    wait(5s)
+    expect send("ann", "PAGES") == "OK 0"
+    done = calls().filter(line => line.ends_with(" ended=done")).join("\n")
+    for console in console_names {
+      for transmitter in ["central", "north", "south"] {
+        expect done.count(" frames=5 transmitter={transmitter} console={console} ") == 1
+      }
+    }
+  })
+}
+
 // ## Steering
 
 // Signs in the dispatcher and these sites. Each reports its runs from so many frames after a common
