@@ -55,7 +55,7 @@ fn Model.end_turn(edit self, at: Size, ended: Str) {
 
 fn Model.end_key(edit self, key: ModelKey, ended: Str) {
   what = "TX frames={key.played} transmitter={key.tower.name} console={key.console.name}"
-  @log.push("{@now - key.played} {what} ended={ended}")
+  @log.push_unique("{@now - key.played} {what} ended={ended}")  // Identical presses share an entry.
   if ended != "unkeyed" { @notices.push("{key.console.name} {ended} {key.tower.name}") }
   @keys.retain(other => other != key)
 }
