@@ -24,6 +24,7 @@ fn key_labels(keys: [Key]) -> List<Text> { keys.map(key => "{key.transmitter}:{k
 
 fn turn_labels(controller: Controller) -> List<Text> {
   turns = controller.paging.alerts.on_air + controller.paging.routine.on_air
+  if turns.is_empty() { return [] }
   numbers = Map.of(turns, turn => (turn.transmitter, turn.page.number))
   controller.county.transmitters.filter_map(name => "{name}:{try numbers.get(name)}")
 }

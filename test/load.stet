@@ -1,6 +1,6 @@
 // Runs the built server for a very large county, on real sockets and the real clock. Every site
-// scripts as far ahead as it may, while two consoles fight over transmitters that overlap. Then a
-// faulty site signs in over and over.
+// scripts as far ahead as it may, while two consoles fight over transmitters that overlap. They
+// page the whole county as often as they may, and then a faulty site signs in over and over.
 import exec
 import io
 import net
@@ -17,7 +17,9 @@ fn token_list(names: [Text]) -> Text { names.map(name => "{name}:{token_of(name)
 fn write_county(sites: [Text]) {
   entries = sites.map(name => `{"name": "` + name + `", "transmitter": "east"}`)
   io.save("county.json", concat([
-    `{"transmitters": ["east", "west"], "overlaps": [["east", "west"]], "sites": [`,
+    `{"transmitters": ["east", "west", "`,
+    sites.join(`", "`),
+    `"], "overlaps": [["east", "west"]], "sites": [`,
     entries.join(","),
     `], "tuning": {"key_timeout_frames": 50}}`,
   ]))
@@ -60,6 +62,26 @@ fn fight(edit connection: Connection, name: Str) {
     ensure(ask(edit connection, "STATUS"), " keyed={name}:{name} ")
     ensure(ask(edit connection, "UNKEY"), "OK")
   }
+}
+
+// Eight pages and eight alerts, each for east, west and a transmitter on every hill.
+fn fill_queues(edit connection: Connection) {
+  connection.send("PAGE 1\nALERT 1\n".repeat(8))
+  for _ in 0..16 { ensure(connection.read_line(4_096).utf8_lossy(), "OK ") }
+}
+
+fn await_last_page(edit connection: Connection) {
+  for _ in 0..300 {
+    count = ask(edit connection, "PAGES").trim_prefix("OK ").to_int() else panic("no listing")
+    if count == 0 { return }
+    for _ in 0..count {
+      ensure(connection.read_line(4_096).utf8_lossy(), "hill-{site_count - 1}")
+    }
+
+    _ = tasks.sleep(100ms)
+  }
+
+  panic("the pages didn't finish")
 }
 
 // Each refused connection holds one of the server's slots until the server stops listening to it.
@@ -121,6 +143,12 @@ fn main() {
     ensure(connection.read_line(4_096).utf8_lossy(), "TIMEOUT east")
     await_status(edit connection, " keyed=- timed_out=east:west unsaved=0 lost=0")
   })
+
+  _ = tasks.map(consoles, name => as_client(port, "CONSOLE", name, connection => {
+    fill_queues(edit connection)
+    await_last_page(edit connection)
+    await_status(edit connection, " keyed=- timed_out=east:west unsaved=0 lost=0")
+  }))
 
   flood(port, "hill-0")
   if exec.stop(server, :term, 10s) is not :exited(0) { panic("the server didn't stop cleanly") }
