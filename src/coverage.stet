@@ -10,10 +10,24 @@ pub type Coverage {
   pub readonly overlaps: ProofOnly<List<Overlap>>,
   neighbors: Map<Name, List<Name>>,
 }
+  claim indexes(@neighbors, @overlaps)
+
+spec fn indexes(neighbors: Map<Name, List<Name>>, overlaps: [Overlap]) -> Bool {
+  every first: Name {
+    every second: Name {
+      (neighbors.get(first) is some(near) and near.has(second))
+        == (overlaps.has((first, second)) or overlaps.has((second, first)))
+    }
+  }
+}
 
 pub fn Coverage.new(overlaps: List<Overlap>) -> Coverage {
+  claim result.overlaps == overlaps
+
   var neighbors = Map<Name, List<Name>>()
-  for (first, second) in overlaps {
+  for at, (first, second) in overlaps {
+    invariant indexes(neighbors, overlaps[..at])
+
     neighbors.get_or_insert(first, []).push(second)
     neighbors.get_or_insert(second, []).push(first)
   }
@@ -23,6 +37,8 @@ pub fn Coverage.new(overlaps: List<Overlap>) -> Coverage {
 
 // Whether the transmitter is one of the others, or overlaps one.
 pub fn Coverage.clashes(self, transmitter: Name, others: Set<Name>) -> Bool {
+  claim result == any other in others { interfere(@overlaps, transmitter, other) }
+
   others.has(transmitter)
     or (@neighbors.get(transmitter) is some(near) and near.any(neighbor => others.has(neighbor)))
 }

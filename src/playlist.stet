@@ -1,6 +1,6 @@
 // Pages of one kind, which take turns on the transmitters. An older page outranks a newer one.
 import ./county { Name, Period }
-import ./coverage { Coverage }
+import ./coverage { Coverage, interfere }
 import ./rejection { Rejection }
 import ./signal { Frame }
 
@@ -25,12 +25,73 @@ pub type Playlist {
   pub readonly unfinished: List<Frozen<Progress>> = [],
   pub readonly on_air: List<Turn> = [],
   pub readonly last_number: PageNumber = 0,
+  pub readonly done: ProofOnly<List<Turn>> = proof_only([]),  // Every turn that was played whole.
+}
+  claim every i, first in @unfinished {
+    first.page.number <= @last_number
+      and every j, second in @unfinished { i >= j or first.page.number < second.page.number }
+  }
+  claim every turn in @done { turn.page.number <= @last_number }
+  // No two turns on the air clash.
+  claim @are_apart(@on_air)
+  // Each is for a page that its transmitter has yet to play, and its time isn't up.
+  claim every turn in @on_air {
+    turn.since <= @now < turn.since + turn.page.frames and any progress in @unfinished {
+      progress.page == turn.page and progress.unplayed.has(turn.transmitter)
+    }
+  }
+  // An unfinished page has a transmitter left, and those left are just those that haven't played
+  // it.
+  claim every progress in @unfinished {
+    not progress.unplayed.is_empty() and every name: Name {
+      progress.unplayed.has(name)
+        == (progress.transmitters.has(name) and not includes(@done, progress.page, name))
+    }
+  }
+  // No transmitter plays a page whole twice.
+  claim every i, first in @done {
+    every j, second in @done {
+      i == j or first.page != second.page or first.transmitter != second.transmitter
+    }
+  }
+  claim every method except [tick] { @now == old @now and @done == old @done }
+  claim every method { @coverage.overlaps == old @coverage.overlaps }
+
+pub spec fn Playlist.clash(self, first: Name, second: Name) -> Bool {
+  interfere(@coverage.overlaps, first, second)
+}
+
+pub spec fn Playlist.are_apart(self, turns: [Turn]) -> Bool {
+  every i, first in turns {
+    every j, second in turns { i == j or not @clash(first.transmitter, second.transmitter) }
+  }
+}
+
+pub spec fn includes(turns: [Turn], page: Page, transmitter: Name) -> Bool {
+  any turn in turns { turn.page == page and turn.transmitter == transmitter }
+}
+
+// Whether it clashes with a turn of an older page, on the air or waiting.
+pub spec fn Playlist.is_outranked(self, page: Page, transmitter: Name) -> Bool {
+  any older in @unfinished {
+    older.page.number < page.number and any other in older.unplayed { @clash(transmitter, other) }
+  }
 }
 
 pub fn Playlist.new(coverage: Frozen<Coverage>) -> Playlist { Playlist { coverage } }
 
 // The page's turns will be tried in the order of `transmitters`.
 pub fn Playlist.add(edit self, page: Page, transmitters: List<Name>) {
+  proved require page.number > @last_number
+  require not transmitters.is_empty()
+  claim fails == ((old @unfinished).count(other => other.page.console == page.console) >= 8)
+  claim if fails {
+    identical(self, old self)
+  } else {
+    @unfinished
+      == old @unfinished + [Frozen.of(Progress { page, transmitters, unplayed: transmitters })]
+  }
+
   queued = @unfinished.count(other => other.page.console == page.console)
   if queued >= max_pages_per_console { fail Rejection.queue_full }
   @unfinished.push(Frozen.of(Progress { page, transmitters, unplayed: transmitters }))
@@ -38,10 +99,20 @@ pub fn Playlist.add(edit self, page: Page, transmitters: List<Name>) {
 }
 
 // The transmitters that are on the air.
-pub fn Playlist.playing(self) -> Set<Name> { Set.of(@on_air.map(turn => turn.transmitter)) }
+pub fn Playlist.playing(self) -> Set<Name> {
+  claim every name: Name {
+    result.has(name) == any turn in @on_air { turn.transmitter == name }
+  }
+
+  Set.of(@on_air.map(turn => turn.transmitter))
+}
 
 // The transmitters that are on the air or waiting.
 pub fn Playlist.wanted(self) -> Set<Name> {
+  claim every name: Name {
+    result.has(name) == any progress in @unfinished { progress.unplayed.has(name) }
+  }
+
   var transmitters = Set<Name>()
   for progress in @unfinished { transmitters.extend(progress.unplayed) }
   transmitters
@@ -49,16 +120,44 @@ pub fn Playlist.wanted(self) -> Set<Name> {
 
 // Moves to the next frame, and returns the turns that have now been played whole.
 pub fn Playlist.tick(edit self) -> List<Turn> {
+  claim @now == old @now + 1 and @done == old @done + result
+
+  // A turn is done just when it has been on the air for the page's whole length.
+  claim every turn: Turn {
+    is_whole = @now == turn.since + turn.page.frames
+    result.has(turn) == ((old @on_air).has(turn) and is_whole)
+      and @on_air.has(turn) == ((old @on_air).has(turn) and not is_whole)
+  }
+
+  // A page finishes only when each of its transmitters has played it.
+  claim every before in old @unfinished {
+    (any progress in @unfinished { progress.page == before.page })
+      or every name in before.transmitters { includes(@done, before.page, name) }
+  }
+
+  claim every progress in @unfinished {
+    any before in old @unfinished {
+      before.page == progress.page and before.transmitters == progress.transmitters
+    }
+  }
+
   now = @now + 1
   done = @on_air.filter(turn => turn.since + turn.page.frames <= now)
   @on_air.retain(turn => turn.since + turn.page.frames > now)
   @unfinished = @unfinished.map(progress => after_turns(progress, done))
   @unfinished.retain(progress => not progress.unplayed.is_empty())
   @now = now
+  @done = proof_only(@done + done)
   done
 }
 
 fn after_turns(progress: Frozen<Progress>, done: [Turn]) -> Frozen<Progress> {
+  claim result.page == progress.page and result.transmitters == progress.transmitters
+  claim every name: Name {
+    result.unplayed.has(name)
+      == (progress.unplayed.has(name) and not includes(done, progress.page, name))
+  }
+
   played = transmitters_of(progress.page, done)
   if played.is_empty() { return progress }
   unplayed = progress.unplayed.filter(transmitter => not played.has(transmitter))
@@ -67,23 +166,119 @@ fn after_turns(progress: Frozen<Progress>, done: [Turn]) -> Frozen<Progress> {
 
 // The transmitters of those turns that are for this page.
 pub fn transmitters_of(page: Page, turns: [Turn]) -> Set<Name> {
+  claim every name: Name { result.has(name) == includes(turns, page, name) }
+
   Set.of(turns.filter(turn => turn.page == page).map(turn => turn.transmitter))
 }
 
 // Starts each waiting turn, unless it clashes with a transmitter that's `reserved`, a turn on the
 // air or an older page's waiting turn.
 pub fn Playlist.start_turns(edit self, reserved: Set<Name>) {
+  claim @unfinished == old @unfinished and every turn in old @on_air { @on_air.has(turn) }
+  claim every turn in @on_air {
+    (old @on_air).has(turn)
+      or (turn.since == @now
+        and not @coverage.clashes(turn.transmitter, reserved)
+        and not @is_outranked(turn.page, turn.transmitter))
+  }
+
+  // No turn waits without a reason.
+  claim every progress in @unfinished {
+    every name in progress.unplayed {
+      @coverage.clashes(name, reserved)
+        or @is_outranked(progress.page, name)
+        or any turn in @on_air { @clash(name, turn.transmitter) }
+    }
+  }
+
   // A turn that's on the air clashes with itself, so it isn't started again.
-  var taken = @playing().union(reserved)
-  for progress in @unfinished {
-    for transmitter in progress.unplayed {
-      if @coverage.clashes(transmitter, taken) { continue }
-      @on_air.push(Turn { page: progress.page, transmitter, since: @now })
-      taken.add(transmitter)
+  @on_air.extend(@free_turns(@playing().union(reserved)))
+}
+
+// The turns that can start, if these transmitters are `busy`.
+fn Playlist.free_turns(self, busy: Set<Name>) -> List<Turn> {
+  claim @are_apart(result) and @are_clear(result, busy, @unfinished.size)
+  claim every progress in @unfinished { @is_held_up(progress, result, busy) }
+
+  var taken = copy busy, turns = List<Turn>()
+  for at, progress in @unfinished {
+    invariant @are_apart(turns) and @are_clear(turns, busy, at)
+    invariant every i in 0..at { @is_held_up(@unfinished[i], turns, busy) }
+    invariant every name: Name {
+      taken.has(name) == (busy.has(name) or any i in 0..at { @unfinished[i].unplayed.has(name) })
     }
 
-    taken.extend(progress.unplayed)
+    turns.extend(@free_turns_of(progress, edit taken))
   }
+
+  turns
+}
+
+// Whether these are new turns of the first so many pages, with nothing busy or older in their way.
+spec fn Playlist.are_clear(self, turns: [Turn], busy: Set<Name>, pages: Int) -> Bool {
+  every turn in turns {
+    turn.since == @now
+      and (every other in busy { not @clash(turn.transmitter, other) })
+      and not @is_outranked(turn.page, turn.transmitter)
+      and any i, progress in @unfinished {
+        i < pages and progress.page == turn.page and progress.unplayed.has(turn.transmitter)
+      }
+  }
+}
+
+// Whether, once these turns have started, no more of the page's could.
+spec fn Playlist.is_held_up(self, progress: Progress, turns: [Turn], busy: Set<Name>) -> Bool {
+  every name in progress.unplayed {
+    (any other in busy { @clash(name, other) })
+      or @is_outranked(progress.page, name)
+      or any turn in turns { @clash(name, turn.transmitter) }
+  }
+}
+
+// One page's turns that can start. Its transmitters are then `taken`, whether they start or wait.
+fn Playlist.free_turns_of(self, progress: Progress, edit taken: Set<Name>) -> List<Turn> {
+  claim @are_apart(result)
+  claim every name: Name {
+    taken.has(name) == ((old taken).has(name) or progress.unplayed.has(name))
+  }
+
+  claim every turn in result {
+    turn.page == progress.page
+      and turn.since == @now
+      and progress.unplayed.has(turn.transmitter)
+      and every other in old taken { not @clash(turn.transmitter, other) }
+  }
+
+  claim every name in progress.unplayed {
+    (any other in old taken { @clash(name, other) })
+      or any turn in result { @clash(name, turn.transmitter) }
+  }
+
+  var turns = List<Turn>()
+  for at, transmitter in progress.unplayed {
+    invariant @are_apart(turns)
+    invariant every name: Name {
+      taken.has(name) == ((old taken).has(name) or any turn in turns { turn.transmitter == name })
+    }
+
+    invariant every turn in turns {
+      turn.page == progress.page
+        and turn.since == @now
+        and progress.unplayed.has(turn.transmitter)
+        and every other in old taken { not @clash(turn.transmitter, other) }
+    }
+
+    invariant every name in progress.unplayed[..at] {
+      any other in taken { @clash(name, other) }
+    }
+
+    if @coverage.clashes(transmitter, taken) { continue }
+    turns.push(Turn { page: progress.page, transmitter, since: @now })
+    taken.add(transmitter)
+  }
+
+  taken.extend(progress.unplayed)
+  turns
 }
 
 // Takes the turns that clash with these transmitters off the air, and returns them. They wait
