@@ -41,6 +41,9 @@ pub type Controller {
     and @keying.now == @now
     and @voter.tuning == @county.tuning
     and @reception.gap_frames == @county.tuning.call_gap_frames
+  claim @paging.alerts.coverage.overlaps == @county.overlaps and @paging.alerts.now == @now
+  // No key clashes with a page. The parts say the same of two keys, and of two pages.
+  claim @paging.is_clear_of(@keying.on_air)
   claim @voter.receivers.size == @county.sites.size and @aligner.site_count == @county.sites.size
   // Each frame is voted on once, just when `align_frames` more have ended.
   claim @aligner.next_frame == max(@now - @county.tuning.align_frames, 0)
@@ -99,6 +102,10 @@ pub type Controller {
   claim every method { @county == old @county }
   // Reports and controls leave the keys alone.
   claim every pub method except [tick, key, unkey, abandon] { @keying == old @keying }
+  // A page plays on, whatever else its console does.
+  claim every pub method except [tick, key, page, cancel, cancel_all] {
+    identical(@paging, old @paging)
+  }
   // A key that timed out stays that way until its console lets go, even if it reconnects.
   claim every pub method except [unkey] {
     every key in old @keying.timed_out { @keying.timed_out.has(key) }
@@ -180,12 +187,19 @@ pub fn Controller.tick(edit self) {
   claim every key in old @keying.on_air {
     if @now >= key.until {
       @keying.timed_out.has(key) and @untold.has(Notice { key, cause: :timed_out })
-    } else if @paging.is_under_alert(key.transmitter) {
+    } else if @paging.alerts.is_in_way_of(key.transmitter) {
       @untold.has(Notice { key, cause: :preempted })
     } else {
       @keying.on_air.has(key)
     }
   }
+
+  // Only its own turns and earlier alerts delay an alert.
+  claim @paging.alerts_are_prompt()
+
+  // No page finishes while part of the county hasn't heard it.
+  claim @paging.alerts.keeps_or_has_played(old @paging.alerts.unfinished)
+    and @paging.routine.keeps_or_has_played(old @paging.routine.unfinished)
 
   @now += 1
   @released_this_frame.clear()
@@ -356,6 +370,19 @@ pub fn Controller.key(edit self, console: Name, named: Str?) -> Key {
     succeeds or Keying.press failed _
   }
 
+  // The interlock is told only of alerts, so a routine page never blocks a reply.
+  claim before Keying.press(_, _, pressed, is_under_alert) {
+    is_under_alert == (old @paging).alerts.is_in_way_of(pressed)
+  }
+
+  // A key cuts off just the routine turns that it clashes with, which still have to be played.
+  claim identical(@paging.alerts, old @paging.alerts)
+    and @paging.routine.unfinished == old @paging.routine.unfinished
+  claim every turn in old @paging.routine.on_air {
+    @paging.routine.on_air.has(turn)
+      == (fails or not @paging.routine.clash(turn.transmitter, result.transmitter))
+  }
+
   transmitter = if named is some(name) { @transmitter_named(name) } else { @steered_transmitter() }
   key = @keying.press(console, transmitter, @paging.is_under_alert(transmitter))
   @log_turns(@paging.give_way(key), :preempted)
@@ -400,6 +427,22 @@ pub fn Controller.page(
   frames: Int,
   named: [Text],
 ) -> PageNumber {
+  // A page that's accepted joins its own kind, with just the transmitters that it asked for.
+  claim if succeeds {
+    list = if kind is :alert { @paging.alerts } else { @paging.routine }
+    list.unfinished.last() is some(added)
+      and added.page.number == result
+      and added.page.frames == frames
+      and every name: Name {
+        added.transmitters.has(name)
+          == (@county.transmitters.has(name) and (named.is_empty() or named.has(name)))
+      }
+  }
+
+  // It displaces no other.
+  claim @paging.alerts.unfinished.starts_with(old @paging.alerts.unfinished)
+    and @paging.routine.unfinished.starts_with(old @paging.routine.unfinished)
+
   if not 1 <= frames <= @county.tuning.key_timeout_frames { fail Rejection.bad }
   if Set.of(named).size < named.size { fail Rejection.bad }
   chosen = Set.of(named.map(name => @transmitter_named(name)))
@@ -408,6 +451,12 @@ pub fn Controller.page(
 }
 
 pub fn Controller.cancel(edit self, number: PageNumber) {
+  // It ends that page, and no other.
+  claim @paging.alerts.unfinished + @paging.routine.unfinished
+    == (old @paging.alerts.unfinished + old @paging.routine.unfinished).filter(
+      progress => progress.page.number != number
+    )
+
   if not @paging.unfinished_numbers().has(number) { fail Rejection.no_such_page }
   @log_turns(@paging.cancel(number), :cancelled)
 }

@@ -35,6 +35,10 @@ claim never uses Controller.unkey except [Session.respond]
 // So a connection that ends can't give its key the full time again, as an UNKEY does.
 claim never uses Keying.release except [Controller.unkey]
 
+// Only a client's request or a shutdown cancels a page.
+claim never uses Controller.cancel except [Session.respond]
+claim never uses Controller.cancel_all except [recorder.run]
+
 data Options is cli.Cli {
   listen: net.Address,  // where sites and consoles connect
   county: cli.File,     // the JSON file that lists the sites and transmitters

@@ -5,6 +5,32 @@ import ./keying { Key, Keying }
 import ./playlist { Kind, Page, PageNumber, Playlist, Turn }
 
 pub type Paging { pub readonly alerts: Playlist, pub readonly routine: Playlist }
+  claim @alerts.coverage.overlaps == @routine.coverage.overlaps and @alerts.now == @routine.now
+  // No routine turn on the air clashes with an alert's.
+  claim every alert in @alerts.on_air {
+    every turn in @routine.on_air { not @alerts.clash(alert.transmitter, turn.transmitter) }
+  }
+  // A later alert is never in the way of an earlier one.
+  claim every turn in @alerts.on_air { not @alerts.is_outranked(turn.page, turn.transmitter) }
+  claim every method { @alerts.coverage.overlaps == old @alerts.coverage.overlaps }
+
+// Whether no turn on the air clashes with any of these keys.
+pub spec fn Paging.is_clear_of(self, keys: [Key]) -> Bool {
+  every key in keys {
+    not @alerts.is_in_way_of(key.transmitter) and not @routine.is_in_way_of(key.transmitter)
+  }
+}
+
+// Whether each of the alerts' turns is on the air, or waits for its own or an earlier alert's.
+pub spec fn Paging.alerts_are_prompt(self) -> Bool {
+  every alert in @alerts.unfinished {
+    every name in alert.unplayed {
+      @alerts.is_outranked(alert.page, name) or any turn in @alerts.on_air {
+        turn.page == alert.page and @alerts.clash(name, turn.transmitter)
+      }
+    }
+  }
+}
 
 pub fn Paging.new(overlaps: List<Overlap>) -> Paging {
   coverage = Frozen.of(Coverage(overlaps))
@@ -39,6 +65,8 @@ pub fn Paging.cancel(edit self, number: PageNumber) -> List<Turn> {
 
 // Whether a key on this transmitter would clash with an alert that's on the air.
 pub fn Paging.is_under_alert(self, transmitter: Name) -> Bool {
+  claim result == @alerts.is_in_way_of(transmitter)
+
   @alerts.coverage.clashes(transmitter, @alerts.playing())
 }
 
@@ -52,16 +80,63 @@ pub data Changeover { done: List<Turn>, preempted_turns: List<Turn>, preempted_k
 
 // Moves to the next frame, in which the keys whose time is up have already ended.
 pub fn Paging.tick(edit self, edit keying: Keying) -> Changeover {
-  done = @alerts.tick() + @routine.tick()
-  @alerts.start_turns(Set())
+  proved require @is_clear_of(keying.on_air)
+  claim @alerts.now == old @alerts.now + 1
+  claim @is_clear_of(keying.on_air) and @alerts_are_prompt()
+  claim @alerts.keeps_or_has_played(old @alerts.unfinished)
+    and @routine.keeps_or_has_played(old @routine.unfinished)
 
-  alerting = @alerts.playing()
-  preempted_turns = @routine.cut_off(alerting)
-  preempted_keys = keying.on_air.filter(key => @alerts.coverage.clashes(key.transmitter, alerting))
-  for key in preempted_keys { _ = keying.interrupt(key) }
+  // Only the keys that clash with an alert are cut off, and none is locked out or given more time.
+  claim every key: Key {
+    is_cut = @alerts.is_in_way_of(key.transmitter)
+    result.preempted_keys.has(key) == ((old keying.on_air).has(key) and is_cut)
+      and keying.on_air.has(key) == ((old keying.on_air).has(key) and not is_cut)
+  }
+
+  claim keying.timed_out == old keying.timed_out and keying.history == old keying.history
+
+  done = @alerts.tick() + @routine.tick()
+  preempted_turns = @start_alerts()
+  preempted_keys = cut_off_keys(edit keying, @alerts)
+  @start_routine(keying.on_air)
+  Changeover { done, preempted_turns, preempted_keys }
+}
+
+// Returns the routine turns that this cuts off.
+fn Paging.start_alerts(edit self) -> List<Turn> {
+  claim @alerts_are_prompt()
+
+  @alerts.start_turns(Set())
+  @routine.cut_off(@alerts.playing())
+}
+
+fn Paging.start_routine(edit self, keys: [Key]) {
+  proved require @is_clear_of(keys)
+  claim @is_clear_of(keys) and identical(@alerts, old @alerts)
 
   var reserved = @alerts.wanted()
-  reserved.extend(keying.on_air.map(key => key.transmitter))
+  reserved.extend(keys.map(key => key.transmitter))
+  prove every turn in @alerts.on_air { reserved.has(turn.transmitter) }
+  prove every key in keys { reserved.has(key.transmitter) }
   @routine.start_turns(reserved)
-  Changeover { done, preempted_turns, preempted_keys }
+}
+
+fn cut_off_keys(edit keying: Keying, alerts: Playlist) -> List<Key> {
+  claim every key: Key {
+    is_cut = alerts.is_in_way_of(key.transmitter)
+    result.has(key) == ((old keying.on_air).has(key) and is_cut)
+      and keying.on_air.has(key) == ((old keying.on_air).has(key) and not is_cut)
+  }
+
+  alerting = alerts.playing()
+  cut = keying.on_air.filter(key => alerts.coverage.clashes(key.transmitter, alerting))
+  for at, key in cut {
+    invariant every other: Key {
+      keying.on_air.has(other) == ((old keying.on_air).has(other) and not cut[..at].has(other))
+    }
+
+    _ = keying.interrupt(key)
+  }
+
+  cut
 }

@@ -27,6 +27,7 @@ pub type Playlist {
   pub readonly last_number: PageNumber = 0,
   pub readonly done: ProofOnly<List<Turn>> = proof_only([]),  // Every turn that was played whole.
 }
+  // Pages are in order of age, and no number is used again.
   claim every i, first in @unfinished {
     first.page.number <= @last_number
       and every j, second in @unfinished { i >= j or first.page.number < second.page.number }
@@ -54,6 +55,10 @@ pub type Playlist {
       i == j or first.page != second.page or first.transmitter != second.transmitter
     }
   }
+  // A turn that left the air never takes up where it stopped.
+  claim every method except [start_turns] {
+    every turn in @on_air { (old @on_air).has(turn) }
+  }
   claim every method except [tick] { @now == old @now and @done == old @done }
   claim every method { @coverage.overlaps == old @coverage.overlaps }
 
@@ -67,6 +72,11 @@ pub spec fn Playlist.are_apart(self, turns: [Turn]) -> Bool {
   }
 }
 
+// Whether it clashes with a turn on the air.
+pub spec fn Playlist.is_in_way_of(self, transmitter: Name) -> Bool {
+  any turn in @on_air { @clash(transmitter, turn.transmitter) }
+}
+
 pub spec fn includes(turns: [Turn], page: Page, transmitter: Name) -> Bool {
   any turn in turns { turn.page == page and turn.transmitter == transmitter }
 }
@@ -75,6 +85,14 @@ pub spec fn includes(turns: [Turn], page: Page, transmitter: Name) -> Bool {
 pub spec fn Playlist.is_outranked(self, page: Page, transmitter: Name) -> Bool {
   any older in @unfinished {
     older.page.number < page.number and any other in older.unplayed { @clash(transmitter, other) }
+  }
+}
+
+// Whether each of these pages is still here, or has been played whole by each of its transmitters.
+pub spec fn Playlist.keeps_or_has_played(self, pages: [Frozen<Progress>]) -> Bool {
+  every before in pages {
+    (any progress in @unfinished { progress.page == before.page })
+      or every name in before.transmitters { includes(@done, before.page, name) }
   }
 }
 
@@ -129,15 +147,12 @@ pub fn Playlist.tick(edit self) -> List<Turn> {
       and @on_air.has(turn) == ((old @on_air).has(turn) and not is_whole)
   }
 
-  // A page finishes only when each of its transmitters has played it.
-  claim every before in old @unfinished {
-    (any progress in @unfinished { progress.page == before.page })
-      or every name in before.transmitters { includes(@done, before.page, name) }
-  }
-
+  claim @keeps_or_has_played(old @unfinished)
   claim every progress in @unfinished {
     any before in old @unfinished {
-      before.page == progress.page and before.transmitters == progress.transmitters
+      before.page == progress.page
+        and before.transmitters == progress.transmitters
+        and every name in progress.unplayed { before.unplayed.has(name) }
     }
   }
 
@@ -178,16 +193,16 @@ pub fn Playlist.start_turns(edit self, reserved: Set<Name>) {
   claim every turn in @on_air {
     (old @on_air).has(turn)
       or (turn.since == @now
-        and not @coverage.clashes(turn.transmitter, reserved)
+        and (every other in reserved { not @clash(turn.transmitter, other) })
         and not @is_outranked(turn.page, turn.transmitter))
   }
 
   // No turn waits without a reason.
   claim every progress in @unfinished {
     every name in progress.unplayed {
-      @coverage.clashes(name, reserved)
+      (any other in reserved { @clash(name, other) })
         or @is_outranked(progress.page, name)
-        or any turn in @on_air { @clash(name, turn.transmitter) }
+        or @is_in_way_of(name)
     }
   }
 
@@ -284,6 +299,13 @@ fn Playlist.free_turns_of(self, progress: Progress, edit taken: Set<Name>) -> Li
 // Takes the turns that clash with these transmitters off the air, and returns them. They wait
 // again.
 pub fn Playlist.cut_off(edit self, others: Set<Name>) -> List<Turn> {
+  claim @unfinished == old @unfinished
+  claim every turn: Turn {
+    is_cut = any other in others { @clash(turn.transmitter, other) }
+    result.has(turn) == ((old @on_air).has(turn) and is_cut)
+      and @on_air.has(turn) == ((old @on_air).has(turn) and not is_cut)
+  }
+
   cut = @on_air.filter(turn => @coverage.clashes(turn.transmitter, others))
   @on_air.retain(turn => not @coverage.clashes(turn.transmitter, others))
   cut

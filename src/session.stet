@@ -33,6 +33,10 @@ pub fn Session.respond(edit self, line: [u8]) -> Text {
   claim before Controller.force(_, _) { old @client is :console(_) }
   claim before Controller.end_force(_) { old @client is :console(_) }
 
+  // Only a console pages, in its own name, or cancels.
+  claim before Controller.page(_, _, console, _, _) { old @client == :console(console) }
+  claim before Controller.cancel(_, _) { old @client is :console(_) }
+
   match protocol.parse(line) {
     :query(query) => answer(query)
     :report(report) => {
