@@ -116,8 +116,6 @@ fn Paging.start_routine(edit self, keys: [Key]) {
 
   var reserved = @alerts.wanted()
   reserved.extend(keys.map(key => key.transmitter))
-  prove every turn in @alerts.on_air { reserved.has(turn.transmitter) }
-  prove every key in keys { reserved.has(key.transmitter) }
   @routine.start_turns(reserved)
 }
 

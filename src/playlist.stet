@@ -41,8 +41,7 @@ pub type Playlist {
       progress.page == turn.page and progress.unplayed.has(turn.transmitter)
     }
   }
-  // An unfinished page has a transmitter left, and those left are just those that haven't played
-  // it.
+  // An unfinished page has a transmitter left, and those left are just those yet to play it.
   claim every progress in @unfinished {
     not progress.unplayed.is_empty() and every name: Name {
       progress.unplayed.has(name)
@@ -72,7 +71,7 @@ pub spec fn Playlist.are_apart(self, turns: [Turn]) -> Bool {
   }
 }
 
-// Whether it clashes with a turn on the air.
+// Whether the transmitter clashes with a turn on the air.
 pub spec fn Playlist.is_in_way_of(self, transmitter: Name) -> Bool {
   any turn in @on_air { @clash(transmitter, turn.transmitter) }
 }
@@ -81,7 +80,7 @@ pub spec fn includes(turns: [Turn], page: Page, transmitter: Name) -> Bool {
   any turn in turns { turn.page == page and turn.transmitter == transmitter }
 }
 
-// Whether it clashes with a turn of an older page, on the air or waiting.
+// Whether the transmitter clashes with a turn of an older page, on the air or waiting.
 pub spec fn Playlist.is_outranked(self, page: Page, transmitter: Name) -> Bool {
   any older in @unfinished {
     older.page.number < page.number and any other in older.unplayed { @clash(transmitter, other) }
@@ -296,8 +295,7 @@ fn Playlist.free_turns_of(self, progress: Progress, edit taken: Set<Name>) -> Li
   turns
 }
 
-// Takes the turns that clash with these transmitters off the air, and returns them. They wait
-// again.
+// Sends the turns that clash with these transmitters back to waiting, and returns them.
 pub fn Playlist.cut_off(edit self, others: Set<Name>) -> List<Turn> {
   claim @unfinished == old @unfinished
   claim every turn: Turn {
