@@ -1,7 +1,8 @@
 # Fire Radio Receiver Voter
 
 A TCP server that picks the clearest of a county's hilltop receivers moment by moment, and steers
-the dispatcher's reply through the right transmitter. Scripted signal quality stands in for audio.
+the dispatcher's reply through the right transmitter. It also plays pages and evacuation alerts across
+the county. Scripted signal quality stands in for audio.
 
 ## Running it
     stet build
@@ -43,7 +44,7 @@ signal *quality* runs from 0 to 100. An optional `"tuning"` object changes any o
 | `margin`, `hold_frames` | 10, 5 | A rival takes over after being at least this much better, for this many frames in a row |
 | `flat_band`, `stuck_frames` | 4, 300 | A receiver is stuck once its usable signal has varied by no more than this, for this many frames |
 | `call_gap_frames` | 10 | The silence that ends a call |
-| `key_timeout_frames` | 600 | The longest that a key stays on the air, even across short breaks in its connection |
+| `key_timeout_frames` | 600 | The longest that a key stays on the air, even across short breaks in its connection, and the longest page |
 
 ## The protocol
 A request is one line of up to 4,096 bytes. The first is `SITE token` or `CONSOLE token`, and if that
@@ -56,13 +57,16 @@ Each site and each console may have 16 connections signed in at once. A further 
 | Who | Request | What it does |
 |-|-|-|
 | anyone | `TIME` | Gives the current frame, by which sites stamp their reports. It's 0 at each start |
-| anyone | `STATUS` | Gives the selected site and why, the steering and the keys |
+| anyone | `STATUS` | Gives the selected site and why, the steering, and the keys and pages on the air |
 | anyone | `SITES` | Lists each site's health (`ok`, `stuck` or `disabled`), quality and count of late frames |
+| anyone | `PAGES` | Lists the unfinished [pages](#pages-and-alerts) by rank |
 | anyone | `CALLS [n]` | Lists the latest 50 calls, or the 50 after number n |
 | site | `REPORT frame quality…` | Reports one quality for each frame from that one on, up to a minute ahead. The frame may be `now`, and `70x30` is thirty frames of 70 |
 | console | `DISABLE site`, `ENABLE site` | Takes a site out of the vote, or puts it back |
 | console | `FORCE site`, `AUTO` | Selects a site whenever it's healthy and usable, or goes back to the vote. `FORCE` also brings back a [stuck site](#stuck-receivers) |
 | console | `KEY [transmitter]`, `UNKEY` | Keys the steered or the named transmitter, or lets go |
+| console | `PAGE frames [transmitter…]`, `ALERT frames [transmitter…]` | Asks for a routine or an urgent page of that length, on the named transmitters or else on all, and gives its number |
+| console | `CANCEL number` | Ends any console's unfinished page at once |
 
     REPORT 5 85x10 75x10 60x10 40x10 25x10
     OK accepted=50 late=0
@@ -79,12 +83,42 @@ A received call lists each site that carried it, for how many frames, and why: i
 nothing was selected, it stayed `better`, it was the `fallback` when another dropped out, or it was
 `forced`.
 
-One line comes unasked. When a key times out, the connection that pressed it is sent
-`TIMEOUT transmitter` between replies, and that console can't key again until it has sent `UNKEY`.
+Two lines come unasked, between replies, to the connection that pressed a key. `TIMEOUT transmitter`
+says that it timed out, and that console can't key again until it has sent `UNKEY`.
+`PREEMPTED transmitter` says that an alert cut it off, which doesn't lock the console out.
 
-A key is released when the connection that pressed it ends, and the console keeps the time that the
-key had left. If it keys again fewer than 50 frames later, on any transmitter, the new key has only
-that time. A longer break, an `UNKEY` from any of its connections or a restart gives it the full time.
+A key is released when an alert cuts it off or the connection that pressed it ends, and the console
+keeps the time that the key had left. If it keys again fewer than 50 frames later, on any transmitter,
+the new key has only that time. A longer break, an `UNKEY` from any of its connections or a restart
+gives it the full time.
+
+## Pages and alerts
+A *page* is a recorded announcement that the voter plays by itself, and an *alert* is an urgent one.
+It plays on if its console unkeys or disconnects, and uses none of its key time. A console may have
+eight unfinished pages of each kind. **A restart forgets unfinished pages,** and numbers start again
+at 1, so send again any that the log doesn't show as `done` on every transmitter.
+
+Each of a page's transmitters plays it in one unbroken *turn*. Turns and keys *clash* if their
+transmitters are the same or overlap. As each frame begins, whatever has had its time ends. Waiting
+turns are then tried by *rank*, alerts first and then older first, and within a page in the county's
+order.
+- A routine turn starts unless it clashes with anything on the air, or with a waiting turn of a page
+  that outranks it. An accepted `KEY` cuts it off at once if they clash.
+- An alert's turn starts by the same rule, but counts only alerts' turns. It cuts off the keys and
+  routine turns that it clashes with, and while it plays, a `KEY` that would clash gets `ERR busy`.
+- A turn that was cut off waits again, and plays from its beginning.
+
+`keyed` in `STATUS` lists the turns on the air after the keys, as in `keyed=north:bo,south:1`. Each
+time a turn leaves the air it's logged, with how long it played, as `done`, `preempted` or `cancelled`.
+
+    PAGES
+    OK 2
+    2 ALERT console=bo frames=4 done=- on_air=north waiting=-
+    1 PAGE console=ann frames=10 done=- on_air=south waiting=north
+
+    CALLS
+    OK 1
+    1 2027-01-08T10:12:03.405468Z PAGE frames=3 transmitter=north console=ann page=1 ended=preempted
 
 ## Stuck receivers
 A firefighter who can't move has a steady signal, and is sidelined like a dead carrier. `FORCE` makes
@@ -135,36 +169,49 @@ neither disabled nor stuck.
 **The reply**
 - Steering follows the whole rule in [Where the reply goes](#where-the-reply-goes), including which
   ten frames count. A key goes on the transmitter that it names, or else on the steered one.
-- Transmitters that the county's file says overlap are never keyed together, and nor is one keyed
-  twice. The interlock refuses a key only for that reason, or if the console hasn't let go of its last.
-- A console is cut off just when it has been on the air for `key_timeout_frames`, over however many
-  presses and lost connections. Only its `UNKEY`, 50 frames off the air or a restart starts that count
-  again, and no command moves the timer's clock. Like the log, the count leaves out a press that
-  begins and ends within one frame.
-- A console that was cut off stays off the air until it unkeys or the server restarts.
+- Transmitters that the county's file says overlap are never on the air together, whether for keys,
+  pages or both, and nor is one used twice. The interlock refuses a key only if it would clash with
+  another key or an alert on the air, or if the console hasn't let go of its last.
+- A console times out just when it has been on the air for `key_timeout_frames`, over however many
+  presses, alerts and lost connections. Only its `UNKEY`, 50 frames off the air or a restart starts
+  that count again, and no command moves the timer's clock. Like the log, the count leaves out a press
+  that begins and ends within one frame.
+- A console that timed out stays off the air until it unkeys or the server restarts.
 - The code that votes, keys and answers clients never opens, reads or writes the saved data.
 - Only tested: that frames keep pace with the clock, even if the disk hangs or the server was frozen;
-  sending the `TIMEOUT` line; and that closing a connection releases its key.
+  sending `TIMEOUT` and `PREEMPTED`; and that closing a connection releases its key.
+
+**Pages**
+- A page that's accepted is for just the transmitters that it asked for. Short of a cancel or a
+  restart, it finishes just when each has played it whole, and none plays it whole twice. `CANCEL`
+  ends the page that it names, and no other.
+- Once a frame has begun, each turn that an alert has left is on the air, or clashes with one of its
+  own that is, or with an earlier alert's. A later alert is never in its way.
+- A routine page never refuses a key or cuts one off, and an alert cuts off just the keys that it
+  clashes with. A key cuts off just the routine turns that it clashes with, and a refused key none.
+- Only tested: when a routine turn starts, the order of a page's own turns, the pages' numbers, and
+  which requests for a page or a cancel are refused.
 
 **The log**
 - Each frame in which a site was selected is in just one received call, under that site's name, and
   a call names no other site. Each such call is passed to the log once, when it ends.
 - The proof stops there. Only tested: the queue of unsaved calls, saving and listing them, their
-  times and reasons, the entries for keys, and the controls that a restart keeps. The tests include
-  crashes, power failures, and a disk that's slow, failing or full.
+  times and reasons, the entries for keys and pages, and the controls that a restart keeps. The tests
+  include crashes, power failures, and a disk that's slow, failing or full.
 - Checked on every save: a logged call is never changed or removed.
 
 **Clients**
-- A client that signed in as a site can report only for that site. Only a console has the controls,
-  and its requests key and unkey only in its own name.
+- A client that signed in as a site can report only for that site. Only a console has the controls or
+  can cancel a page, and its requests key, unkey and page only in its own name.
 - The count of a site's or a console's connections never passes 16, refuses none while it's lower, and
   isn't changed by anyone else's. That a connection is counted from its sign-in until it ends, however
   it ends, is only tested.
 - Only tested: sign-in, checking the county's file, parsing requests and passing on their arguments,
   and the wording of replies.
 
-The vote, the steering, the time-out and the log are also tested against plain models. A script runs
-the built server with 200 sites, two competing consoles and a site that signs in over and over.
+The vote, the steering, the time-out, the pages and the log are also tested against plain models. A
+script runs the built server with 200 sites, two competing consoles, full queues of pages for 202
+transmitters, and a site that signs in over and over.
 
 ## The code
 `aligner`, `flat_run`, `voter`, `steering`, `keying` and `calls` are the rules, and `controller` joins
@@ -172,3 +219,6 @@ them in one value that never waits. `live` ticks it by the clock, and `recorder`
 `archive` in the background. Only `archivist` reaches the disk, on a thread of its own. `talk`,
 `access`, `places`, `protocol`, `session` and `replies` serve a connection. The steering's lemmas are
 in `proofs/steering`, and `airtime` has the terms of the time-out's claims.
+
+`paging` is the rule for who gives way among keys, alerts and routine pages. It keeps a `playlist`
+for each kind of page, and `coverage` says which transmitters clash.
