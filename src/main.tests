@@ -957,17 +957,32 @@ test "a shutdown logs the turn that it cuts short" {
   })
 }
 
+// The first and last numbers among replies that begin and end with one to TIME.
+fn frames_around(replies: Str) -> (Int, Int) {
+  numbers = replies.words().filter_map(word => word.to_int())
+  (numbers[0], numbers[numbers.size - 1])
+}
+
 test "consoles that page and key at the same moment get each page played whole, once" {
   with_dispatchers(_ => {
     sign_in(["cy"])
-    requests = [("ann", "PAGE 5"), ("bo", "ALERT 5"), ("cy", "KEY north\nPAGE 5")]
+    requests = [("ann", "PAGE 5"), ("bo", "ALERT 5"), ("cy", "PAGE 5\nKEY north")]
     replies = simulate(only: [], () => {
-      tasks.map(requests, ((console, request)) => send(console, request))
+      tasks.map(requests, ((console, request)) => send(console, "TIME\n{request}\nTIME"))
     })
 
-    expect replies.join("\n").lines().sorted()
-      == ["OK 1", "OK 2", "OK 3", "OK north", "PREEMPTED north"]
+    expect replies.map(reply => reply.lines()[1]).sorted() == ["OK 1", "OK 2", "OK 3"]
     wait(5s)
+
+    // The requests may straddle the start of a frame, and only then can the alert be first.
+    (alerted, keyed) = (frames_around(replies[1]), frames_around(replies[2]))
+    notices = "{replies[2]}{receive("cy")}".count("PREEMPTED north")
+    if replies[2].contains("\nERR busy\n") {
+      expect keyed.1 > alerted.0 and notices == 0
+    } else {
+      expect replies[2].contains("\nOK north\n") and keyed.0 <= alerted.1 and notices == 1
+    }
+
     expect send("ann", "PAGES") == "OK 0"
     done = calls().filter(line => line.ends_with(" ended=done")).join("\n")
     for console in console_names {
