@@ -1,10 +1,9 @@
 # Notes
 
 ## Open questions
-1. How should a turn be logged when a shutdown takes it off the air? Every turn that leaves the air
-   is logged, but no ending names a shutdown. Today it's `cancelled`, as if by a dispatcher.
-2. Should the time that an alert keeps a console off the air count toward its break? Today it does,
-   exactly as after a lost connection, so an alert of 50 frames gives a stuck key its full time again.
+1. What should `MOVE` do when its transmitter clashes with something else on the air? The ticket
+   doesn't say, and rules 5 and 14 rule out just moving. Today it does as `KEY` does: another
+   console's key or an alert gives `ERR busy`, and a routine turn is cut off.
 
 ## Rules that must always hold
 1. If any healthy receiver can hear me, exactly one is selected, and it's one that can.
@@ -13,7 +12,7 @@
 3. Receivers are compared on what they heard at the same moment, however their reports were delayed.
 4. A stuck receiver is sidelined, so it can't go on holding the channel.
 5. Overlapping transmitters are never on the air together, whether for keys, pages or both.
-6. A stuck key always times out, and stays off the air until it's released.
+6. A stuck key always times out, however often it's moved, and stays off the air until it's released.
 7. The log says which sites carried each call, and keeps every call that it has shown.
 8. When one healthy site carried the last second of a call, up to four frames of tail or noise
    elsewhere don't move my reply, unless I force a site.
@@ -26,6 +25,9 @@
     whole, once.
 14. Only its own turns and earlier alerts ever delay an alert, and a routine page never blocks my
     reply.
+15. `MOVE` never drops my reply. Straight after it, my key is on the transmitter that its `OK` names,
+    or else where it was.
+16. The log counts each frame of a moved reply once, under the transmitter that sent it.
 
 ## Other rules
 The owner has decided these, which SPEC.md leaves open:
@@ -46,7 +48,10 @@ The owner has decided these, which SPEC.md leaves open:
 - The server won't start on damaged data or a failing disk.
 - Only a site or a console with a token may connect, since a console can key a transmitter.
 - A press that begins and ends within one frame costs no time, and identical ones in a frame share
-  one entry in the log.
+  one entry in the log. So do a moved key's identical entries.
+- A shutdown logs the turns on the air as `cancelled`. A crash loses them, like any call in progress.
+- The time that an alert keeps a console off the air counts toward its break, exactly as after a lost
+  connection, so an alert of 50 frames gives a stuck key its full time again.
 
 The program also keeps to these:
 - A connection whose client vanished without closing it keeps its place, and any key, until TCP
@@ -65,14 +70,15 @@ The program also keeps to these:
   at the start of a site's turn, so it doesn't show that a site was forced partway through.
 - A command can change the selected site between two votes. Steering, like the log, counts a frame
   only for the site that was selected when it was voted on.
-- A console holds one key, which stays on its transmitter if the steering moves. Receivers are voted
-  on while it's keyed.
+- A console holds one key, which only its `MOVE` takes to another transmitter, even if the steering
+  moves. Receivers are voted on while it's keyed.
+- The frame in which a key is moved counts under its new transmitter. The old stretch is logged ahead
+  of any routine turns that the move cuts off.
 - Closing the connection that pressed a key releases it, unless it has timed out. `UNKEY` works from
   any of the console's connections, and is `OK` when nothing is keyed.
 - If a key is cut off just before its `UNKEY`, the `TIMEOUT` or `PREEMPTED` line comes ahead of that
   reply. The line is sent even if another of the console's connections has unkeyed since.
 - A page's length and number are written in digits alone, so `CANCEL -1` gives `ERR bad`.
-- A shutdown logs the turns on the air as `cancelled`. A crash loses them, like any call in progress.
 - A restart keeps the log and the disabled and forced sites, apart from sites that have left the
   county's file. It releases every key, and forgets the steering and which receivers were stuck.
 - Calls are numbered in the order that they end, and are listed once they're on disk. One with over 64
