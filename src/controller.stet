@@ -3,7 +3,7 @@ import shared_state { Queue, Visitor }
 import ./aligner { Aligner }
 import ./calls { Call, Ending, Reception, TurnEnding }
 import ./county { County, Name, SiteId }
-import ./keying { Key, Keying }
+import ./keying { Key, KeyId, Keying }
 import ./paging { Paging }
 import ./playlist { Kind, PageNumber, Turn }
 import ./rejection { Rejection }
@@ -403,8 +403,9 @@ pub fn Controller.unkey(edit self, console: Name) {
 
 // The connection that pressed this key has ended, or is done with it. One that timed out still has
 // to be released, or a stuck console could get back on the air by reconnecting.
-pub fn Controller.abandon(edit self, key: Key) {
-  @untold.retain(notice => notice.key != key)
+pub fn Controller.abandon(edit self, id: KeyId) {
+  @untold.retain(notice => notice.key.id != id)
+  key: Key = @keying.on_air.first_where(other => other.id == id) else return
   if @keying.interrupt(key) { @log_release(key, :disconnected) }
 }
 

@@ -69,9 +69,9 @@ test "each key is logged once, with how it ended" {
   controller.run_for(frames - 1)
   if ending is :preempted { _ = controller.page(:alert, "bo", 5, []) }
   controller.tick()
-  if ending is :disconnected { controller.abandon(key) }
+  if ending is :disconnected { controller.abandon(key.id) }
   controller.unkey("ann")
-  controller.abandon(key)
+  controller.abandon(key.id)
   expect controller.calls_to_save()
     == [Call { first: 0, frames, traffic: :sent("ann", "north", ending) }]
 }
@@ -187,7 +187,7 @@ fn Airtime.act(edit self, edit controller: Controller, action: Action) {
       (@is_keyed, @used) = (false, 0)
     }
     :disconnect => {
-      if @pressed is some(key) { controller.abandon(key) }
+      if @pressed is some(key) { controller.abandon(key.id) }
       @is_keyed = false
     }
     :disconnect_and_key => for part in [Action.disconnect, :key] { @act(edit controller, part) }

@@ -1,11 +1,11 @@
 // Shares the controller among the connections, and keeps it in step with the clock.
 import shared_state { SharedState }
 import tasks
-import ./controller { Controller, Cutoff }
-import ./keying { Key }
+import ./controller { Controller, Notice }
+import ./keying { KeyId }
 import ./signal { Frame, frame_length }
 
-// Wakes the connections that are waiting for `cutoff_of`.
+// Wakes the connections that are waiting for `notice_for`.
 pub const key_cut_off = tasks.Notify.new()
 
 pub locked port Live = SharedState<State>
@@ -35,9 +35,9 @@ pub fn change<R: Owned, E>(apply: pure fn(edit Controller) -> R fails E uses not
   shared_state.change(Live, (state, _) => apply(edit state.controller))
 }
 
-pub fn cutoff_of(key: Key) -> Cutoff? {
+pub fn notice_for(id: KeyId) -> Notice? {
   shared_state.read(Live, state => {
-    state.controller.untold.first_where(notice => notice.key == key)?.cause
+    state.controller.untold.first_where(notice => notice.key.id == id)
   })
 }
 

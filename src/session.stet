@@ -3,7 +3,7 @@ import ./access { Client }
 import ./archivist
 import ./controller { Controller }
 import ./county { Name }
-import ./keying { Key }
+import ./keying { KeyId }
 import ./live
 import ./places { Place }
 import ./protocol { Control, Query }
@@ -11,9 +11,9 @@ import ./rejection { Rejection }
 import ./replies
 
 // However a connection ends, even in a panic, this takes its key off the air.
-unique type HeldKey { key: Key } cleanup abandon(key)
+unique type HeldKey { id: KeyId } cleanup abandon(id)
 
-fn abandon(key: Key) { live.change(controller => controller.abandon(key)) }
+fn abandon(id: KeyId) { live.change(controller => controller.abandon(id)) }
 
 pub unique type Session { client: Client, held: HeldKey? = none, place: Place }
   claim every method { @client == old @client }
@@ -56,7 +56,7 @@ pub fn Session.respond(edit self, line: [u8]) -> Text {
     :key(transmitter) => {
       console = @console()
       key = live.change(controller => controller.key(console, transmitter))
-      @replace_key(HeldKey { key }, "OK {key.transmitter}")
+      @replace_key(HeldKey { id: key.id }, "OK {key.transmitter}")
     }
     :unkey => {
       console = @console()
@@ -91,16 +91,16 @@ fn Session.replace_key(edit self, take next: HeldKey?, reply: Str) -> Text {
 }
 
 pub fn Session.has_notice(self) -> Bool {
-  @held is some(held) and live.cutoff_of(held.key) is not none
+  @held is some(held) and live.notice_for(held.id) is not none
 }
 
 // A dispatcher is told at once that a key was cut off, so as not to go on talking to nobody.
 pub fn Session.take_notice(edit self) -> Text? {
-  cause = try live.cutoff_of(try @held?.key)
-  held = try @held.take()
-  match cause {
-    :timed_out => "TIMEOUT {held.key.transmitter}"
-    :preempted => "PREEMPTED {held.key.transmitter}"
+  notice = try live.notice_for(try @held?.id)
+  @held = none
+  match notice.cause {
+    :timed_out => "TIMEOUT {notice.key.transmitter}"
+    :preempted => "PREEMPTED {notice.key.transmitter}"
   }
 }
 
