@@ -11,7 +11,7 @@ const max_legs = 64
 // One site's turn at carrying a call. Its frames leave out those in which nothing was heard.
 pub data Leg { site: Name, reason: Reason, frames: Size }
 
-pub type Ending = unkeyed | timed_out | disconnected | preempted
+pub type Ending = unkeyed | timed_out | disconnected | preempted | moved
 pub type TurnEnding = done | preempted | cancelled
 
 pub type Traffic =

@@ -101,9 +101,9 @@ pub type Controller {
   claim every method except [tick] { @now == old @now }
   claim every method { @county == old @county }
   // Reports and controls leave the keys alone.
-  claim every pub method except [tick, key, unkey, abandon] { @keying == old @keying }
+  claim every pub method except [tick, key, move, unkey, abandon] { @keying == old @keying }
   // A page plays on, whatever else its console does.
-  claim every pub method except [tick, key, page, cancel, cancel_all] {
+  claim every pub method except [tick, key, move, page, cancel, cancel_all] {
     identical(@paging, old @paging)
   }
   // A key that timed out stays that way until its console lets go, even if it reconnects.
@@ -114,8 +114,16 @@ pub type Controller {
   claim every pub method except [abandon] {
     every notice in old @untold { @untold.has(notice) }
   }
-  // Only a press puts a key on the air or starts its timer.
+  // Only a press puts a key on the air or starts its timer,
   claim every pub method except [key] {
+    every key in @keying.on_air {
+      any before in old @keying.on_air {
+        before.id == key.id and before.console == key.console and before.until == key.until
+      }
+    }
+  }
+  // and a key never moves by itself.
+  claim every pub method except [key, move] {
     every key in @keying.on_air { (old @keying.on_air).has(key) }
   }
 
@@ -383,10 +391,27 @@ pub fn Controller.key(edit self, console: Name, named: Str?) -> Key {
       == (fails or not @paging.routine.clash(turn.transmitter, result.transmitter))
   }
 
-  transmitter = if named is some(name) { @transmitter_named(name) } else { @steered_transmitter() }
+  transmitter = @named_or_steered(named)
   key = @keying.press(console, transmitter, @paging.is_under_alert(transmitter))
-  @log_turns(@paging.give_way(key), :preempted)
+  @log_turns(@paging.give_way(transmitter), :preempted)
   key
+}
+
+// Moves the console's key to the transmitter that `key` would choose, and returns that.
+pub fn Controller.move(edit self, console: Name, named: Str?) -> Name {
+  transmitter = @named_or_steered(named)
+  if @keying.move(console, transmitter, @paging.is_under_alert(transmitter)) is some(before) {
+    // The controller's claims don't hold until these have left the air, so nothing is logged yet.
+    preempted = @paging.give_way(transmitter)
+    @log_release(before, :moved)
+    @log_turns(preempted, :preempted)
+  }
+
+  transmitter
+}
+
+fn Controller.named_or_steered(self, named: Str?) -> Name {
+  if named is some(name) { @transmitter_named(name) } else { @steered_transmitter() }
 }
 
 fn Controller.transmitter_named(self, name: Str) -> Name {

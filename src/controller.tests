@@ -70,10 +70,15 @@ test "each key is logged once, with how it ended" {
   if ending is :preempted { _ = controller.page(:alert, "bo", 5, []) }
   controller.tick()
   if ending is :disconnected { controller.abandon(key.id) }
+  if ending is :moved { _ = controller.move("ann", "south") }
   controller.unkey("ann")
   controller.abandon(key.id)
-  expect controller.calls_to_save()
-    == [Call { first: 0, frames, traffic: :sent("ann", "north", ending) }]
+  var expected: List<Call> = [Call { first: 0, frames, traffic: :sent("ann", "north", ending) }]
+  if ending is :moved {
+    expected.push(Call { first: frames, frames: 0, traffic: :sent("ann", "south", :unkeyed) })
+  }
+
+  expect controller.calls_to_save() == expected
 }
 
 test "keys that time out together are both logged" {
@@ -135,6 +140,21 @@ test "a key that chatters within a frame is logged once, and crowds out nothing"
   }
 
   expect controller.unsaved_calls.size() == 2 and controller.lost_calls == 0
+}
+
+test "a key that's moved to and fro within a frame crowds out nothing" {
+  var controller = Controller(sample_county())
+  _ = controller.key("ann", "north")
+  controller.run_for(2)
+  for _ in 0..5_001 {
+    for transmitter in ["south", "north"] { _ = controller.move("ann", transmitter) }
+  }
+
+  expect controller.calls_to_save() == [
+    Call { first: 0, frames: 2, traffic: :sent("ann", "north", :moved) },
+    Call { first: 2, frames: 0, traffic: :sent("ann", "south", :moved) },
+    Call { first: 2, frames: 0, traffic: :sent("ann", "north", :moved) },
+  ]
 }
 
 test "an alert of fifty frames gives a key its full time again, and a shorter one doesn't" {

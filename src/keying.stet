@@ -10,7 +10,8 @@ const long_break_frames = 50
 
 pub type KeyId = Size
 
-// One press of a console's push-to-talk key, which is cut off when frame `until` begins.
+// One press of a console's push-to-talk key, which is cut off when frame `until` begins. It has
+// been on its transmitter from frame `since`, and keeps its id and its `until` if it's moved.
 pub data Key { id: KeyId, console: Name, transmitter: Name, since: Frame, until: Frame }
 
 // The time that a console's key had left when it was interrupted.
@@ -99,7 +100,7 @@ pub fn Keying.press(
 
   if @on_air.any(key => key.console == console) { fail Rejection.keyed }
   if @timed_out.any(key => key.console == console) { fail Rejection.timed_out }
-  if is_under_alert or @is_blocked(transmitter) { fail Rejection.busy }
+  if is_under_alert or @is_blocked(console, transmitter) { fail Rejection.busy }
 
   frames = @breaks.first_where(gap => gap.console == console)?.frames_left else @timeout
   @breaks.retain(gap => gap.console != console)
@@ -110,13 +111,25 @@ pub fn Keying.press(
   key
 }
 
-fn Keying.is_keyed(self, transmitter: Name) -> Bool {
-  @on_air.any(key => key.transmitter == transmitter)
+// Returns the key as it was, or none if it's on that transmitter already.
+pub fn Keying.move(edit self, console: Name, transmitter: Name, is_under_alert: Bool) -> Key? {
+  at = @on_air.find_where(key => key.console == console) else fail Rejection.not_keyed
+  before = @on_air[at]
+  if before.transmitter == transmitter { return none }
+  if is_under_alert or @is_blocked(console, transmitter) { fail Rejection.busy }
+  @on_air[at] = Key { ..before, transmitter, since: @now }
+  before
 }
 
-fn Keying.is_blocked(self, transmitter: Name) -> Bool {
-  @is_keyed(transmitter) or @overlaps.any(((first, second)) => {
-    (first == transmitter and @is_keyed(second)) or (second == transmitter and @is_keyed(first))
+fn Keying.is_keyed_by_another(self, console: Name, transmitter: Name) -> Bool {
+  @on_air.any(key => key.transmitter == transmitter and key.console != console)
+}
+
+// A console's own key never blocks it, since a move leaves the old transmitter in the same step.
+fn Keying.is_blocked(self, console: Name, transmitter: Name) -> Bool {
+  @is_keyed_by_another(console, transmitter) or @overlaps.any(((first, second)) => {
+    (first == transmitter and @is_keyed_by_another(console, second))
+      or (second == transmitter and @is_keyed_by_another(console, first))
   })
 }
 

@@ -38,3 +38,26 @@ test "a key that's pressed over and over times out, and stays off until it's rel
   expect keying.release("ann") is none
   expect keying.press("ann", "south").id != stuck.id
 }
+
+test "a key can move to a transmitter that overlaps its own, but not another console's" {
+  var keying = sample_keying()
+  north = keying.press("ann", "north")
+  south = keying.press("bo", "south")
+  expect keying.move("ann", each("central", "south"), false) fails Rejection.busy
+  expect keying.on_air == [north, south]
+  _ = keying.release("bo")
+  expect keying.move("ann", "central", false) == north
+  expect keying.press("bo", "south") fails Rejection.busy
+}
+
+test "a key that's moved in every frame times out on time, and then can't be moved" {
+  var keying = sample_keying()
+  stuck = keying.press("ann", "north")
+  for transmitter in ["south", "central"] {
+    expect keying.tick() == []
+    _ = keying.move("ann", Name(transmitter), false)
+  }
+
+  expect keying.tick() == [Key { ..stuck, transmitter: "central", since: 2 }]
+  expect keying.move("ann", "north", false) fails Rejection.not_keyed
+}

@@ -70,10 +70,8 @@ pub fn Paging.is_under_alert(self, transmitter: Name) -> Bool {
   @alerts.coverage.clashes(transmitter, @alerts.playing())
 }
 
-// Cuts off the routine turns that clash with a key that has just been pressed, and returns them.
-pub fn Paging.give_way(edit self, key: Key) -> List<Turn> {
-  @routine.cut_off(Set.of([key.transmitter]))
-}
+// Cuts off the routine turns that clash with a newly keyed transmitter, and returns them.
+pub fn Paging.give_way(edit self, keyed: Name) -> List<Turn> { @routine.cut_off(Set.of([keyed])) }
 
 // What the pages took off the air as a frame began.
 pub data Changeover { done: List<Turn>, preempted_turns: List<Turn>, preempted_keys: List<Key> }

@@ -9,6 +9,7 @@ pub type Rejection =
   | no_such_page
   | disabled    // A disabled site can't be forced.
   | keyed       // The console is on the air already.
+  | not_keyed   // The console has no key on the air to move.
   | timed_out   // The console's key timed out, and it hasn't let go since.
   | busy        // A key or an alert is on that transmitter, or on one that overlaps it.
   | queue_full  // The console has eight unfinished pages of that kind.
