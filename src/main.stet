@@ -27,9 +27,10 @@ import ./talk
 // Only the clock moves the frames on.
 claim never uses Controller.tick except [live.catch_up]
 
-// Only a client's request forces a site, presses a key, or ends a time-out.
+// Only a client's request forces a site, presses or moves a key, or ends a time-out.
 claim never uses Controller.force except [Session.respond]
 claim never uses Controller.key except [Session.respond]
+claim never uses Controller.move except [Session.respond]
 claim never uses Controller.unkey except [Session.respond]
 
 // So a connection that ends can't give its key the full time again, as an UNKEY does.

@@ -993,6 +993,122 @@ test "consoles that page and key at the same moment get each page played whole, 
   })
 }
 
+// ## Moving a key
+
+// Signs in two consoles and two sites.
+fn quiet_county() -> Timeline {
+  sign_in(["ann", "bo", "ridge", "lake"])
+  Timeline()
+}
+
+test "a moved reply is logged as two stretches, and a move to where it is changes nothing" {
+  with_server(() => {
+    timeline = quiet_county()
+    expect timeline.send(0, "ann", "KEY north") == "OK north"
+    replies = timeline.send(4, "ann", "MOVE central\nSTATUS")
+    expect replies.starts_with("OK central\n") and replies.contains(" keyed=central:ann ")
+    expect timeline.send(6, "ann", "MOVE central") == "OK central"
+    expect timeline.send(10, "ann", "UNKEY") == "OK"
+    wait(1s)
+    expect calls() == [
+      "1 TX frames=4 transmitter=north console=ann ended=moved",
+      "2 TX frames=6 transmitter=central console=ann ended=unkeyed",
+    ]
+
+    // Each time comes from two clocks, which are read some microseconds apart.
+    shown = send("ann", "CALLS")
+    starts = shown.words().filter_map(word => time.parse(word))
+    expect (starts[1] - starts[0] - 400ms).abs() < 1ms
+
+    send_sigterm()
+    start_again()
+    expect send("ann", "CALLS") == shown
+  })
+}
+
+test "a move that names no transmitter goes to the one that's steered to now" {
+  with_server(() => {
+    timeline = quiet_county()
+    expect send("lake", "REPORT {timeline.first} 80x10") == "OK accepted=10 late=0"
+    expect timeline.send(0, "ann", "KEY") == "OK central"
+    replies = timeline.send(15, "ann", "STATUS\nMOVE")
+    expect replies.contains(" steer=south keyed=central:ann ") and replies.ends_with("\nOK south")
+    expect timeline.send(20, "ann", "UNKEY") == "OK"
+    wait(1s)
+    expect calls() == [
+      "1 TX frames=15 transmitter=central console=ann ended=moved",
+      "2 TX frames=5 transmitter=south console=ann ended=unkeyed",
+      "3 RX frames=10 sites=lake:10:best",
+    ]
+  })
+}
+
+test "a move is refused for its arguments, its client or having no key, and changes nothing" {
+  with_server(() => {
+    sign_in(["ann", "bo", "ridge"])
+    for request in ["MOVE", "MOVE north"] { expect send("ann", request) == "ERR not_keyed" }
+    expect send("ann", "MOVE west") == "ERR no_such_transmitter"
+    expect send("ann", "KEY north") == "OK north"
+    expect send("ann", "MOVE south central") == "ERR bad"
+    expect send("ann", "MOVE west") == "ERR no_such_transmitter"
+    expect send("ridge", "MOVE south") == "ERR forbidden"
+    expect send("bo", "MOVE south") == "ERR not_keyed"
+    wait(1s)
+    expect status("keyed") == "north:ann" and calls() == []
+  })
+}
+
+test "a key that another connection moves still ends with the one that pressed it" {
+  with_server(() => {
+    timeline = quiet_county()
+    expect send("spare", sign_in_line("ann")) == "OK"
+    expect timeline.send(0, "ann", "KEY north") == "OK north"
+    expect timeline.send(3, "spare", "MOVE south") == "OK south"
+    close("spare")
+    timeline.expect_keyed(5, 5, "south:ann")
+    timeline.break_link(8)
+    timeline.expect_keyed(9, 9, "-")
+    wait(1s)
+    expect calls() == [
+      "1 TX frames=3 transmitter=north console=ann ended=moved",
+      "2 TX frames=5 transmitter=south console=ann ended=disconnected",
+    ]
+  })
+}
+
+test "a page that waited behind a key starts once the key has moved away" {
+  with_server(() => {
+    timeline = quiet_county()
+    expect timeline.send_behind_key("PAGE 5 north") == "OK 1"
+    expect timeline.send(4, "bo", "MOVE south") == "OK south"
+    timeline.expect_keyed(5, 9, "south:bo,north:1")
+    expect timeline.send(10, "ann", "PAGES") == "OK 0"
+  })
+}
+
+test "identical moves within a frame share an entry" {
+  with_server(() => {
+    timeline = quiet_county()
+    expect timeline.send(0, "ann", "KEY north\nMOVE south\nMOVE north\nMOVE south")
+      == "OK north\nOK south\nOK north\nOK south"
+    expect timeline.send(3, "ann", "UNKEY") == "OK"
+    wait(1s)
+    expect calls() == [
+      "1 TX frames=0 transmitter=north console=ann ended=moved",
+      "2 TX frames=0 transmitter=south console=ann ended=moved",
+      "3 TX frames=3 transmitter=south console=ann ended=unkeyed",
+    ]
+  })
+}
+
+test "a moved key keeps its place in STATUS" {
+  with_county(county_file.replace(`"north", "south"]`, `"north", "south", "east"]`), () => {
+    sign_in(["ann", "bo"])
+    expect send("ann", "KEY north") == "OK north" and send("bo", "KEY south") == "OK south"
+    expect send("ann", "MOVE east") == "OK east" and status("keyed") == "east:ann,south:bo"
+  })
+}
+
 // ## Steering
 
 // Signs in the dispatcher and these sites. Each reports its runs from so many frames after a common

@@ -25,6 +25,7 @@ pub type Request =
   | report(Report)
   | control(Control)
   | key(transmitter: Text?)
+  | move(transmitter: Text?)
   | unkey
   | page(PageRequest)
   | cancel(PageNumber?)  // none for a number that's too large to be a page's
@@ -54,12 +55,15 @@ pub fn parse(line: [u8]) -> Request {
     ["AUTO"] => :control(:auto)
     ["KEY"] => :key(none)
     ["KEY", transmitter] => :key(transmitter)
+    ["MOVE"] => :move(none)
+    ["MOVE", transmitter] => :move(transmitter)
     ["UNKEY"] => :unkey
     ["PAGE", ..] => :page(parse_page(:routine, words[1..]) else fail Rejection.bad)
     ["ALERT", ..] => :page(parse_page(:alert, words[1..]) else fail Rejection.bad)
     ["CANCEL", number] if number.bytes.all(byte => byte.is_digit()) => :cancel(parse_size(number))
     ["TIME" | "STATUS" | "SITES" | "PAGES" | "CALLS" | "REPORT", ..] => fail Rejection.bad
-    ["DISABLE" | "ENABLE" | "FORCE" | "AUTO" | "KEY" | "UNKEY" | "CANCEL", ..] => fail Rejection.bad
+    ["DISABLE" | "ENABLE" | "FORCE" | "AUTO", ..] => fail Rejection.bad
+    ["KEY" | "MOVE" | "UNKEY" | "CANCEL", ..] => fail Rejection.bad
     else => fail Rejection.unknown
   }
 }

@@ -23,9 +23,10 @@ pub fn Session.new(client: Client) -> Session { Session { client, place: places.
 
 // Returns the reply.
 pub fn Session.respond(edit self, line: [u8]) -> Text {
-  // A site reports only for itself, and a console presses and releases only its own key.
+  // A site reports only for itself, and a console presses, moves and releases only its own key.
   claim before Controller.report(_, site, _, _) { old @client == :site(site) }
   claim before Controller.key(_, console, _) { old @client == :console(console) }
+  claim before Controller.move(_, console, _) { old @client == :console(console) }
   claim before Controller.unkey(_, console) { old @client == :console(console) }
 
   // Only a console has the controls.
@@ -57,6 +58,11 @@ pub fn Session.respond(edit self, line: [u8]) -> Text {
       console = @console()
       key = live.change(controller => controller.key(console, transmitter))
       @replace_key(HeldKey { id: key.id }, "OK {key.transmitter}")
+    }
+    :move(transmitter) => {
+      console = @console()
+      moved_to = live.change(controller => controller.move(console, transmitter))
+      "OK {moved_to}"
     }
     :unkey => {
       console = @console()
