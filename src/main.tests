@@ -1101,11 +1101,86 @@ test "identical moves within a frame share an entry" {
   })
 }
 
+// The sample county, with a fourth transmitter that overlaps no other.
+fn county_with_east() -> List<u8> {
+  county_file.replace(`"north", "south"]`, `"north", "south", "east"]`)
+}
+
 test "a moved key keeps its place in STATUS" {
-  with_county(county_file.replace(`"north", "south"]`, `"north", "south", "east"]`), () => {
+  with_county(county_with_east(), () => {
     sign_in(["ann", "bo"])
     expect send("ann", "KEY north") == "OK north" and send("bo", "KEY south") == "OK south"
     expect send("ann", "MOVE east") == "OK east" and status("keyed") == "east:ann,south:bo"
+  })
+}
+
+test "a move toward another console's key or an alert is refused, and cuts off nothing" {
+  with_dispatchers(timeline => {
+    expect timeline.send(0, "bo", "KEY north") == "OK north"
+    (request, south) = each(("KEY south", "south:ann"), ("ALERT 10 south", "south:1"))
+    expect timeline.send(2, "ann", request).starts_with("OK ")
+    expect timeline.send(4, "bo", "MOVE\nMOVE central\nMOVE south\nMOVE north")
+      == "ERR busy\n".repeat(3) + "OK north"
+    timeline.expect_keyed(6, 6, "north:bo,{south}")
+    expect calls() == []
+  })
+}
+
+test "a move cuts off a routine turn, which plays again whole" {
+  with_dispatchers(timeline => {
+    expect timeline.send_behind_key("PAGE 6 south") == "OK 1"
+    replies = timeline.send(4, "bo", "MOVE central\nSTATUS")
+    expect replies.starts_with("OK central\n") and replies.contains(" keyed=central:bo ")
+    expect timeline.send(8, "bo", "UNKEY") == "OK"
+    wait(1s)
+    expect calls() == [
+      "1 TX frames=4 transmitter=north console=bo ended=moved",
+      "2 PAGE frames=3 transmitter=south console=ann page=1 ended=preempted",
+      "3 TX frames=4 transmitter=central console=bo ended=unkeyed",
+      "4 PAGE frames=6 transmitter=south console=ann page=1 ended=done",
+    ]
+  })
+}
+
+test "a moved key times out on time, and only the connection that pressed it is told" {
+  with_dispatchers(timeline => {
+    expect send("spare", sign_in_line("bo")) == "OK"
+    expect timeline.send(0, "bo", "KEY north") == "OK north"
+    expect timeline.send(15, each("bo", "spare"), "MOVE south") == "OK south"
+    expect timeline.await_timeout("bo", "south") == 20
+    expect send("spare", "MOVE north\nKEY") == "ERR not_keyed\nERR timed_out"
+    expect status("keyed") == "-" and status("timed_out") == "south:bo"
+    expect calls() == [
+      "1 TX frames=15 transmitter=north console=bo ended=moved",
+      "2 TX frames=5 transmitter=south console=bo ended=timed_out",
+    ]
+  })
+}
+
+test "an alert cuts off a moved key where it is now, and the key keeps the time that it had left" {
+  with_dispatchers(timeline => {
+    expect timeline.send(0, "bo", "KEY north") == "OK north"
+    expect timeline.send(4, "bo", "MOVE south") == "OK south"
+    expect timeline.send(5, "ann", "ALERT 2 north") == "OK 1"
+    expect timeline.send(9, "ann", "ALERT 2 south") == "OK 2"
+    expect receive("bo") == "PREEMPTED south\n"
+    expect timeline.send(14, "bo", "MOVE north\nKEY north") == "ERR not_keyed\nOK north"
+    expect timeline.await_timeout("bo", "north") == 24
+  })
+}
+
+test "consoles that move at the same moment never overlap, and neither loses its key" {
+  with_county(county_with_east(), () => {
+    sign_in(["ann", "bo"])
+    expect send("ann", "KEY north") == "OK north" and send("bo", "KEY east") == "OK east"
+    moves = [("ann", "central"), ("bo", "south")]
+    replies = simulate(only: [], () => {
+      tasks.map(moves, ((console, transmitter)) => send(console, "MOVE {transmitter}"))
+    })
+
+    keyed = status("keyed")
+    expect (replies == ["OK central", "ERR busy"] and keyed == "central:ann,east:bo")
+      or (replies == ["ERR busy", "OK south"] and keyed == "north:ann,south:bo")
   })
 }
 
