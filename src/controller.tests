@@ -242,3 +242,47 @@ test "however its link breaks, a key is on the air for just its time" (steps: Li
     }
   }
 }
+
+// ## The log of moved replies, against what was on the air
+
+type Tower = central | north | south
+type Deed = key(Tower) | move(Tower) | unkey | disconnect | alert(Tower)
+type Frames = Int where 0 <= it <= 3
+
+data Scene { is_ann: Bool, deed: Deed, frames: Frames }
+
+fn Controller.carry_out(edit self, console: Name, deed: Deed) {
+  match deed {
+    :key(tower) => _ = @key(console, tower.name)
+    :move(tower) => _ = @move(console, tower.name)
+    :unkey => @unkey(console)
+    :disconnect => {
+      for key in @keying.on_air.filter(key => key.console == console) { @abandon(key.id) }
+    }
+    :alert(tower) => _ = @page(:alert, console, 1, [tower.name])
+  }
+}
+
+test "the log counts each frame that was sent once, under its transmitter" (scenes: [Scene; 24]) {
+  tuning = Tuning { key_timeout_frames: short_timeout }
+  var controller = Controller(County { ..sample_county(), tuning })
+  var sent = List<(Int, Name, Name)>(), logged = List<(Int, Name, Name)>()
+  for scene in scenes {
+    controller.carry_out(if scene.is_ann { "ann" } else { "bo" }, scene.deed) catch _ {}
+    for _ in 0..scene.frames {
+      for key in controller.keying.on_air {
+        sent.push((controller.now, key.transmitter, key.console))
+      }
+
+      controller.tick()
+    }
+  }
+
+  for console in ["ann", "bo"] { controller.unkey(console) }
+  for call in controller.calls_to_save() {
+    :sent(console, transmitter, _) = call.traffic else continue
+    for offset in 0..call.frames { logged.push((call.first + offset, transmitter, console)) }
+  }
+
+  expect logged.sorted() == sent.sorted()
+}

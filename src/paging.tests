@@ -53,9 +53,13 @@ fn Model.end_turn(edit self, at: Size, ended: Str) {
   @turns[at].played = 0
 }
 
-fn Model.end_key(edit self, key: ModelKey, ended: Str) {
+fn Model.log_key(edit self, key: ModelKey, ended: Str) {
   what = "TX frames={key.played} transmitter={key.tower.name} console={key.console.name}"
   @log.push_unique("{@now - key.played} {what} ended={ended}")  // Identical presses share an entry.
+}
+
+fn Model.end_key(edit self, key: ModelKey, ended: Str) {
+  @log_key(key, ended)
   if ended != "unkeyed" { @notices.push("{key.console.name} {ended} {key.tower.name}") }
   @keys.retain(other => other != key)
 }
@@ -64,6 +68,12 @@ fn Model.cut_turns(edit self, tower: Tower) {
   for at in 0..@turns.size {
     if @clash(@turns[at].tower, tower) { @end_turn(at, "preempted") }
   }
+}
+
+fn Model.is_busy(self, console: Dispatcher, tower: Tower) -> Bool {
+  alerts = @turns.filter(turn => turn.page.is_alert and turn.stage == :on_air)
+  keys = @keys.filter(key => key.console != console)
+  (alerts.map(turn => turn.tower) + keys.map(key => key.tower)).any(other => @clash(other, tower))
 }
 
 fn Model.may_start(self, turn: ModelTurn) -> Bool {
@@ -106,6 +116,7 @@ type Action =
   | alert(Length, List<Tower>)
   | cancel(pages_ago: Recent)
   | key(Tower)
+  | move(Tower)
   | unkey
 
 fn Model.add(
@@ -144,11 +155,20 @@ fn Model.act(edit self, console: Dispatcher, action: Action) -> Text {
     :key(tower) => {
       if @keys.any(key => key.console == console) { return "keyed" }
       if @used[Int(console)] == timeout { return "timed_out" }
-      alerts = @turns.filter(turn => turn.page.is_alert and turn.stage == :on_air)
-      busy = alerts.map(turn => turn.tower) + @keys.map(key => key.tower)
-      if busy.any(other => @clash(other, tower)) { return "busy" }
+      if @is_busy(console, tower) { return "busy" }
       @cut_turns(tower)
       @keys.push(ModelKey { console, tower })
+    }
+    :move(tower) => {
+      at = @keys.find_where(key => key.console == console) else return "not_keyed"
+      if @is_busy(console, tower) { return "busy" }
+      if @keys[at].tower != tower {
+        @log_key(@keys[at], "moved")
+        @cut_turns(tower)
+        @keys[at] = ModelKey { console, tower }
+      }
+
+      return tower.name
     }
     :unkey => {
       for key in @keys.filter(key => key.console == console) { @end_key(key, "unkeyed") }
@@ -192,6 +212,7 @@ fn act(edit controller: Controller, console: Name, action: Action, accepted: Siz
     :alert(frames, named) => return "{controller.page(:alert, console, frames, names(named))}"
     :cancel(pages_ago) => controller.cancel(max(accepted - pages_ago, 0))
     :key(tower) => _ = controller.key(console, tower.name)
+    :move(tower) => return controller.move(console, tower.name)
     :unkey => controller.unkey(console)
   }
 
