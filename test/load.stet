@@ -1,6 +1,7 @@
 // Runs the built server for a very large county, on real sockets and the real clock. Every site
 // scripts as far ahead as it may, while two consoles fight over transmitters that overlap. They
-// page the whole county as often as they may, and then a faulty site signs in over and over.
+// move their keys over every hill, and page the whole county as often as they may. Then a faulty
+// site signs in over and over.
 import exec
 import io
 import net
@@ -10,6 +11,7 @@ import server/listener { Connection }
 
 const site_count = 200
 const presses = 10_000
+const laps = 10
 
 fn token_of(name: Str) -> Text { "the-load-test-token-of-{name}" }
 fn token_list(names: [Text]) -> Text { names.map(name => "{name}:{token_of(name)}").join(",") }
@@ -60,6 +62,21 @@ fn fight(edit connection: Connection, name: Str) {
   for _ in 0..presses {
     if ask(edit connection, "KEY {name}") == "ERR busy" { continue }
     ensure(ask(edit connection, "STATUS"), " keyed={name}:{name} ")
+    ensure(ask(edit connection, "UNKEY"), "OK")
+  }
+}
+
+// Whether or not the other console is in the way, a move never drops the key.
+fn roam(edit connection: Connection, name: Str, hills: [Text]) {
+  for _ in 0..laps {
+    while ask(edit connection, "KEY {name}") == "ERR busy" {}
+    var keyed = Text(name)
+    for hill in hills {
+      reply = ask(edit connection, "MOVE {hill}")
+      if reply == "OK {hill}" { keyed = hill } else { ensure(reply, "ERR busy") }
+      ensure(ask(edit connection, "STATUS"), "{keyed}:{name}")
+    }
+
     ensure(ask(edit connection, "UNKEY"), "OK")
   }
 }
@@ -135,6 +152,11 @@ fn main() {
   _ = tasks.map(
     consoles,
     name => as_client(port, "CONSOLE", name, connection => fight(edit connection, name)),
+  )
+
+  _ = tasks.map(
+    consoles,
+    name => as_client(port, "CONSOLE", name, connection => roam(edit connection, name, sites)),
   )
 
   as_client(port, "CONSOLE", "west", connection => {
