@@ -399,6 +399,54 @@ pub fn Controller.key(edit self, console: Name, named: Str?) -> Key {
 
 // Moves the console's key to the transmitter that `key` would choose, and returns that.
 pub fn Controller.move(edit self, console: Name, named: Str?) -> Name {
+  spec held = (old @keying.on_air).first_where(key => key.console == console)
+
+  // A move never drops a reply. The key is on the transmitter that's returned, or where it was.
+  claim @keying.on_air.size == (old @keying.on_air).size and every at, key in old @keying.on_air {
+    if succeeds and key.console == console and key.transmitter != result {
+      @keying.on_air[at] == Key { ..key, transmitter: result, since: @now }
+    } else {
+      @keying.on_air[at] == key
+    }
+  }
+
+  claim if succeeds {
+    held is not none
+      and if named is some(name) {
+        result == name and @county.transmitters.has(result)
+      } else {
+        @steering.steers_to(@county, @voter, result)
+      }
+  }
+
+  // If the county has the transmitter, only the interlock can refuse, and it's told only of alerts.
+  claim if named is not some(name) or @county.transmitters.any(known => known == name) {
+    succeeds or Keying.move failed _
+  }
+
+  claim before Keying.move(_, _, wanted, is_under_alert) {
+    is_under_alert == (old @paging).alerts.is_in_way_of(wanted)
+  }
+
+  // It cuts off just the routine turns that it clashes with, which still have to be played.
+  claim identical(@paging.alerts, old @paging.alerts)
+    and @paging.routine.unfinished == old @paging.routine.unfinished
+  claim every turn in old @paging.routine.on_air {
+    @paging.routine.on_air.has(turn)
+      == (fails or not @paging.routine.clash(turn.transmitter, result))
+  }
+
+  // The frames on the old transmitter are logged up to the one with which the new stretch begins.
+  claim if succeeds and held is some(key) and key.transmitter != result {
+    @released_this_frame.has(Call {
+      first: key.since,
+      frames: @now - key.since,
+      traffic: :sent(console, key.transmitter, :moved),
+    })
+  } else {
+    identical(self, old self)
+  }
+
   transmitter = @named_or_steered(named)
   if @keying.move(console, transmitter, @paging.is_under_alert(transmitter)) is some(before) {
     // The controller's claims don't hold until these have left the air, so nothing is logged yet.

@@ -113,6 +113,26 @@ pub fn Keying.press(
 
 // Returns the key as it was, or none if it's on that transmitter already.
 pub fn Keying.move(edit self, console: Name, transmitter: Name, is_under_alert: Bool) -> Key? {
+  // A key can move exactly when no other console's key and no alert would interfere.
+  spec held = (old @on_air).first_where(key => key.console == console)
+  spec is_clear = every key in old @on_air {
+    key.console == console or not interfere(old @overlaps, key.transmitter, transmitter)
+  }
+
+  claim succeeds
+    == (held is some(key) and (key.transmitter == transmitter or (is_clear and not is_under_alert)))
+
+  // It keeps its place and its deadline, and no other key changes.
+  claim if succeeds and held is some(before) and before.transmitter != transmitter {
+    result == before and @on_air.size == (old @on_air).size and every at, key in old @on_air {
+      @on_air[at] == if key == before { Key { ..before, transmitter, since: @now } } else { key }
+    }
+  } else {
+    @on_air == old @on_air and (fails or result is none)
+  }
+
+  claim @timed_out == old @timed_out and @history == old @history
+
   at = @on_air.find_where(key => key.console == console) else fail Rejection.not_keyed
   before = @on_air[at]
   if before.transmitter == transmitter { return none }
