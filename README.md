@@ -65,6 +65,7 @@ Each site and each console may have 16 connections signed in at once. A further 
 | console | `DISABLE site`, `ENABLE site` | Takes a site out of the vote, or puts it back |
 | console | `FORCE site`, `AUTO` | Selects a site whenever it's healthy and usable, or goes back to the vote. `FORCE` also brings back a [stuck site](#stuck-receivers) |
 | console | `KEY [transmitter]`, `UNKEY` | Keys the steered or the named transmitter, or lets go |
+| console | `MOVE [transmitter]` | [Moves the console's key](#moving-a-reply) to the steered or the named transmitter |
 | console | `PAGE frames [transmitter…]`, `ALERT frames [transmitter…]` | Asks for a routine or an urgent page of that length, on the named transmitters or else on all, and gives its number |
 | console | `CANCEL number` | Ends any console's unfinished page at once |
 
@@ -92,6 +93,22 @@ keeps the time that the key had left. If it keys again fewer than 50 frames late
 the new key has only that time. A longer break, an `UNKEY` from any of its connections or a restart
 gives it the full time.
 
+## Moving a reply
+`MOVE` takes the console's key to another transmitter in one step, and answers `OK transmitter`. It
+works from any of the console's connections, and the key still belongs to the one that pressed it.
+The key keeps its place in `keyed` and the time that it had left, and a later `TIMEOUT` or `PREEMPTED`
+names its new transmitter. Moving it to where it is already changes nothing.
+
+An unknown name gets `ERR no_such_transmitter`, and after that a console with no key on the air gets
+`ERR not_keyed`. Like `KEY`, a move gets `ERR busy` if it would clash with another console's key or an
+alert, and cuts off the routine turns that it clashes with. A refused move leaves the key where it
+was. Each stretch on one transmitter has its own entry in the log.
+
+    CALLS
+    OK 2
+    1 2027-01-08T11:02:15.305468Z TX frames=4 transmitter=north console=ann ended=moved
+    2 2027-01-08T11:02:15.705468Z TX frames=6 transmitter=central console=ann ended=unkeyed
+
 ## Pages and alerts
 A *page* is a recorded announcement that the voter plays by itself, and an *alert* is an urgent one.
 It plays on if its console unkeys or disconnects, and uses none of its key time. A console may have
@@ -103,9 +120,10 @@ transmitters are the same or overlap. As each frame begins, whatever has had its
 turns are then tried by *rank*, alerts first and then older first, and within a page in the county's
 order.
 - A routine turn starts unless it clashes with anything on the air, or with a waiting turn of a page
-  that outranks it. An accepted `KEY` cuts it off at once if they clash.
+  that outranks it. An accepted `KEY` or `MOVE` cuts it off at once if they clash.
 - An alert's turn starts by the same rule, but counts only alerts' turns. It cuts off the keys and
-  routine turns that it clashes with, and while it plays, a `KEY` that would clash gets `ERR busy`.
+  routine turns that it clashes with, and while it plays, a `KEY` or `MOVE` that would clash gets
+  `ERR busy`.
 - A turn that was cut off waits again, and plays from its beginning.
 
 `keyed` in `STATUS` lists the turns on the air after the keys, as in `keyed=north:bo,south:1`. Each
@@ -141,7 +159,7 @@ those, and a tie goes to the tied transmitter whose site carried a frame last.
 
 Signal quality can't say for certain where the caller is. A very short call may not move the
 steering, and enough noise will: five frames can be enough after a call that one site carried. A
-dispatcher who knows better can name a transmitter in `KEY`.
+dispatcher who knows better can name a transmitter in `KEY` or `MOVE`.
 
 ## What's proved, and what's tested
 The proofs hold for any county and any order of reports and commands. They count time in frames, and
@@ -172,10 +190,15 @@ neither disabled nor stuck.
 - Transmitters that the county's file says overlap are never on the air together, whether for keys,
   pages or both, and nor is one used twice. The interlock refuses a key only if it would clash with
   another key or an alert on the air, or if the console hasn't let go of its last.
+- `MOVE` never drops a reply. Straight after it, the key is on the named or else the steered
+  transmitter, or where it was if the move was refused. It keeps its place and its deadline, and no
+  other key changes. The interlock refuses to move a key on the air only if it would clash with
+  another console's key or an alert. A move that's refused, or is to where the key is, changes
+  nothing, and a key never moves by itself.
 - A console times out just when it has been on the air for `key_timeout_frames`, over however many
-  presses, alerts and lost connections. Only its `UNKEY`, 50 frames off the air or a restart starts
-  that count again, and no command moves the timer's clock. Like the log, the count leaves out a press
-  that begins and ends within one frame.
+  presses, moves, alerts and lost connections. Only its `UNKEY`, 50 frames off the air or a restart
+  starts that count again, and no command moves the timer's clock. Like the log, the count leaves out
+  a press that begins and ends within one frame.
 - A console that timed out stays off the air until it unkeys or the server restarts.
 - The code that votes, keys and answers clients never opens, reads or writes the saved data.
 - Only tested: that frames keep pace with the clock, even if the disk hangs or the server was frozen;
@@ -188,21 +211,25 @@ neither disabled nor stuck.
 - Once a frame has begun, each turn that an alert has left is on the air, or clashes with one of its
   own that is, or with an earlier alert's. A later alert is never in its way.
 - A routine page never refuses a key or cuts one off, and an alert cuts off just the keys that it
-  clashes with. A key cuts off just the routine turns that it clashes with, and a refused key none.
+  clashes with. A key that's pressed or moved cuts off just the routine turns that it clashes with,
+  and one that's refused none.
 - Only tested: when a routine turn starts, the order of a page's own turns, the pages' numbers, and
   which requests for a page or a cancel are refused.
 
 **The log**
 - Each frame in which a site was selected is in just one received call, under that site's name, and
   a call names no other site. Each such call is passed to the log once, when it ends.
+- A move makes an entry for the key's frames on its old transmitter, which ends just where its new
+  stretch begins. That the log then counts each frame of a moved reply once is only tested, against
+  what was on the air in each frame.
 - The proof stops there. Only tested: the queue of unsaved calls, saving and listing them, their
-  times and reasons, the entries for keys and pages, and the controls that a restart keeps. The tests
-  include crashes, power failures, and a disk that's slow, failing or full.
+  times and reasons, the other entries for keys and pages, and the controls that a restart keeps. The
+  tests include crashes, power failures, and a disk that's slow, failing or full.
 - Checked on every save: a logged call is never changed or removed.
 
 **Clients**
 - A client that signed in as a site can report only for that site. Only a console has the controls or
-  can cancel a page, and its requests key, unkey and page only in its own name.
+  can cancel a page, and its requests key, move, unkey and page only in its own name.
 - The count of a site's or a console's connections never passes 16, refuses none while it's lower, and
   isn't changed by anyone else's. That a connection is counted from its sign-in until it ends, however
   it ends, is only tested.
@@ -210,8 +237,8 @@ neither disabled nor stuck.
   and the wording of replies.
 
 The vote, the steering, the time-out, the pages and the log are also tested against plain models. A
-script runs the built server with 200 sites, two competing consoles, full queues of pages for 202
-transmitters, and a site that signs in over and over.
+script runs the built server with 200 sites, two consoles that compete and move their keys, full
+queues of pages for 202 transmitters, and a site that signs in over and over.
 
 ## The code
 `aligner`, `flat_run`, `voter`, `steering`, `keying` and `calls` are the rules, and `controller` joins
