@@ -162,9 +162,13 @@ steering, and enough noise will: five frames can be enough after a call that one
 dispatcher who knows better can name a transmitter in `KEY` or `MOVE`.
 
 ## What's proved, and what's tested
-The proofs hold for any county and any order of reports and commands. They count time in frames, and
-are about calls that return, so they don't rule out a panic. A *healthy* receiver is one that's
-neither disabled nor stuck.
+Each rule below is proved unless it says otherwise, for any county and any order of reports and
+commands. The proofs count time in frames, and don't rule out a panic. They say what each command does
+inside the voter. That a request runs just the command that it names, with the arguments that it
+gives, and gets the right reply, is only tested.
+
+A *healthy* receiver is one that's neither disabled nor stuck. Its signal is what it reported in time
+for the latest frame that was voted on.
 
 **The vote**
 - Exactly one receiver is selected whenever any healthy one has a usable signal, and it's one of
@@ -188,44 +192,47 @@ neither disabled nor stuck.
 - Steering follows the whole rule in [Where the reply goes](#where-the-reply-goes), including which
   ten frames count. A key goes on the transmitter that it names, or else on the steered one.
 - Transmitters that the county's file says overlap are never on the air together, whether for keys,
-  pages or both, and nor is one used twice. The interlock refuses a key only if it would clash with
-  another key or an alert on the air, or if the console hasn't let go of its last.
+  pages or both, and no transmitter carries two things at once.
+- A key on one of the county's transmitters is refused only if it would clash with another key or an
+  alert on the air, or if the console hasn't let go of its last key.
 - `MOVE` never drops a reply. Straight after it, the key is on the named or else the steered
   transmitter, or where it was if the move was refused. It keeps its place and its deadline, and no
-  other key changes. The interlock refuses to move a key on the air only if it would clash with
-  another console's key or an alert. A move that's refused, or is to where the key is, changes
-  nothing, and a key never moves by itself.
+  other key changes. A key never moves by itself.
+- A move to one of the county's transmitters is refused only if it would clash with another console's
+  key or an alert, or if the console has no key on the air. A refused move changes nothing, and nor
+  does a move to where the key already is.
 - A console times out just when it has been on the air for `key_timeout_frames`, over however many
   presses, moves, alerts and lost connections. Only its `UNKEY`, 50 frames off the air or a restart
   starts that count again, and no command moves the timer's clock. Like the log, the count leaves out
   a press that begins and ends within one frame.
-- A console that timed out stays off the air until it unkeys or the server restarts.
+- A console that timed out can't key again until it unkeys or the server restarts.
 - The code that votes, keys and answers clients never opens, reads or writes the saved data.
 - Only tested: that frames keep pace with the clock, even if the disk hangs or the server was frozen;
-  sending `TIMEOUT` and `PREEMPTED`; and that closing a connection releases its key.
+  sending `TIMEOUT` and `PREEMPTED`; and that closing a connection releases its key, and no other.
 
 **Pages**
 - A page that's accepted is for just the transmitters that it asked for. Short of a cancel or a
   restart, it finishes just when each has played it whole, and none plays it whole twice. `CANCEL`
   ends the page that it names, and no other.
-- Once a frame has begun, each turn that an alert has left is on the air, or clashes with one of its
-  own that is, or with an earlier alert's. A later alert is never in its way.
+- As each frame begins, an alert's waiting turn starts unless it clashes with one of that alert's own
+  turns on the air, or with an earlier alert's turn. A later alert is never in its way.
 - A routine page never refuses a key or cuts one off, and an alert cuts off just the keys that it
   clashes with. A key that's pressed or moved cuts off just the routine turns that it clashes with,
   and one that's refused none.
-- Only tested: when a routine turn starts, the order of a page's own turns, the pages' numbers, and
-  which requests for a page or a cancel are refused.
+- It isn't proved that a page or an alert ever finishes. Only tested: that a turn plays on while
+  nothing clashes with it, when a routine turn starts, the order of a page's own turns, the pages'
+  numbers, and which requests for a page or a cancel are refused.
 
 **The log**
 - Each frame in which a site was selected is in just one received call, under that site's name, and
   a call names no other site. Each such call is passed to the log once, when it ends.
-- A move makes an entry for the key's frames on its old transmitter, which ends just where its new
-  stretch begins. That the log then counts each frame of a moved reply once is only tested, against
-  what was on the air in each frame.
-- The proof stops there. Only tested: the queue of unsaved calls, saving and listing them, their
-  times and reasons, the other entries for keys and pages, and the controls that a restart keeps. The
-  tests include crashes, power failures, and a disk that's slow, failing or full.
-- Checked on every save: a logged call is never changed or removed.
+- The log counts each frame of a moved reply once. Only part of that is proved: a move works out the
+  right entry for the stretch that it ends. That this entry reaches the log, and the entry for the
+  last stretch, are only tested.
+- Only tested: the queue of unsaved calls, saving and listing them, their times and reasons, the other
+  entries for keys and pages, and the controls that a restart keeps. The tests include crashes, power
+  failures, and a disk that's slow, failing or full.
+- Checked on every save, and not proved: the save changes or removes no logged call.
 
 **Clients**
 - A client that signed in as a site can report only for that site. Only a console has the controls or
@@ -233,8 +240,7 @@ neither disabled nor stuck.
 - The count of a site's or a console's connections never passes 16, refuses none while it's lower, and
   isn't changed by anyone else's. That a connection is counted from its sign-in until it ends, however
   it ends, is only tested.
-- Only tested: sign-in, checking the county's file, parsing requests and passing on their arguments,
-  and the wording of replies.
+- Only tested: sign-in, and checking the county's file.
 
 The vote, the steering, the time-out, the pages and the log are also tested against plain models. A
 script runs the built server with 200 sites, two consoles that compete and move their keys, full
