@@ -56,3 +56,56 @@ These gaps behave as README.md and NOTES.md describe, and the owner has already 
 
 A build from before `MOVE` refuses to start on a log that has a `moved` entry, and leaves it unharmed.
 README.md doesn't warn of this.
+
+## 2027-01-08, a second look (6f5c487)
+One bug found, in the case that the first review didn't try.
+
+### Bug
+1. **A client that vanishes can keep its place for over 15 minutes.**
+   - Input: on the sample county, Bo signs in 16 times and sends `KEY north` on one connection. That
+     connection then goes silent without closing, and Bo tries a new sign-in every five seconds. (On
+     loopback, a socket filter that drops every packet, set on the client by `SO_ATTACH_FILTER`, stands
+     in for the lost link.)
+   - Right answer: `OK` within 200 s. NOTES.md says that such a connection keeps its place "until TCP
+     keepalive drops it after 100 to 200 s".
+   - What it did: the key timed out after 60 s, as it should, but Bo was refused until **1,005 s**.
+     Another console, whose 16 connections each stopped receiving just before the reply to a `STATUS`,
+     was shut out for **940 s**. One whose 16 vanished while idle got back in after 195 s, as promised.
+
+   So it happens to a console that loses its link while keyed or partway through a poll. It shuts a
+   client out only once all 16 of its places are taken.
+
+### What else was tried, on the built server
+- 60 runs of 400 frames, with random tuning and reports that came early, out of order, late or never.
+  The selected site, the steering and all 1,014 calls agreed with a model written for this review.
+- Shutdowns during a key, a call and a page, with a client that floods, stops reading, vanishes or
+  leaves half a line. Each logged all three and kept the controls, within four seconds.
+- Slow writes and syncs during a shutdown, a handover by `STET_TAKE_OVER`, one data folder inside
+  another, a folder with other files in it, and a county whose sites were reordered or removed.
+- Tokens that look like HTTP or aren't ASCII, numbers up to 2^63 - 1, and a half-closed connection.
+- A site that redials with a wrong token 200 times a second, on a server with 448 slots, and 800
+  connections that read the log flat out. Consoles still signed in or keyed within 50 ms.
+- Seven minutes with 200 sites and 18,000 sign-ins. No file was left open, and memory stayed under 25 MB.
+- Not tried: a change of the machine's date, a suspended machine, backups, and the limit on wrong
+  tokens, which doesn't apply on loopback.
+
+### For the owner to decide, worst first
+1. **While the disk hangs, a console that polls the log can hold up its own `UNKEY`.** Ann keyed north,
+   and sent `STATUS` and `CALLS` twice a second without waiting for replies. Her `UNKEY` at 10 s took
+   effect at 21 s, and meanwhile Bo's `KEY central` gave `ERR busy`. Replies are held back too: after
+   `KEY north` and six `CALLS` in one write, with a time-out of 2 s, both `OK north` and `TIMEOUT north`
+   came at 6 s. Each `CALLS` kept to its one second, so this isn't counted as a bug. Should `CALLS` fail
+   at once while the disk is known to hang, or should README.md say to read the log on another connection?
+2. **A clear site on a lossy link loses the whole call, and the reply.** For 50 frames the ridge reported
+   21, and the lake reported 90 but missed every fifth frame. The log had
+   `lake:4:best,ridge:46:fallback`, `KEY` gave `OK north`, and `SITES` showed the lake as `ok` with
+   `late=0`. This follows from the rules on dropping out and on `hold_frames`. Should one missing report
+   count as dropping out?
+3. **The first review's point 3 also holds for a disk that's only slow.** With each write taking 3 s, a
+   shutdown lost three calls and a `DISABLE`, and exited with 0. At 1.5 s it lost nothing. SIGHUP, which
+   closing the terminal sends, ends the server like a crash.
+4. **One start with a site missing from the county's file enables that site for good.** The lake was
+   disabled, the server ran for half a second without it, and with the right file the lake was `ok`.
+   NOTES.md allows this. Should the start warn of a control that it drops?
+5. **A token with a space in it is accepted at the start, and can never sign in.** With
+   `ann:correct horse battery staple`, Ann got `ERR denied`. Should the start refuse it?
