@@ -1,10 +1,16 @@
 // These tests run the real main on a simulated network, disk and clock.
 import tasks
 import time
+import server/rules
+import server/saved_state
+import server/saved_state_disk
 import server/scenarios {
   DiskFault, checkpoint, close, move_clock, power_loss, send_sigterm, set_disk_fault, start, wait,
   write_bytes, write_file,
 }
+import ./archive { Entry }
+import ./calls { Traffic }
+import ./county { Name }
 import ./fixtures { county_file }
 
 with scenarios
@@ -1510,5 +1516,64 @@ test "whatever fails, a call that was shown is kept, and none is logged twice" {
     start_again()
     expect calls().size <= 1
     if shown.starts_with("OK 1") { expect send("ann", "CALLS") == shown }
+  })
+}
+
+// ## Damage
+
+// Stops the server and adds these entries to its log, which is then put in a table file.
+fn stop_and_log(traffic: [Traffic]) {
+  send_sigterm()
+  scenarios.main_host().run_function(() => {
+    entries = traffic.map(what => Entry { started: Moment.epoch(), frames: 5, traffic: what })
+    with saved_state.Store = saved_state_disk.open_in(database, "data") {
+      database.change(rules.no_caller(), (saved, _) => saved.add_calls(0, entries))
+      database.erase_removed_data()
+      saved_state_disk.close_engine()
+    }
+  })
+}
+
+fn many_replies(count: Size) -> List<Traffic> {
+  List.filled_by(count, n => :sent("ann", Name("hill-{n * n}"), :unkeyed))
+}
+
+fn biggest_table_file() -> (Text, List<u8>) {
+  scenarios.main_host().edit_disk(disk => {
+    tables = disk.files.keys().filter(path => path.ends_with(".table"))
+    biggest: Text = tables.max_by(path => disk.files[path].size) else panic("there's no table file")
+    (biggest, disk.files[biggest])
+  })
+}
+
+fn with_bit_changed(bytes: [u8], bit: Size) -> List<u8> {
+  var changed = copy bytes
+  changed[bit / 8] ^= u8(1) << (bit % 8)
+  changed
+}
+
+fn whole_log() -> List<Text> {
+  var lines = List<Text>()
+  loop {
+    page = calls("CALLS {lines.size}")
+    if page.is_empty() { return lines }
+    lines.append(page)
+  }
+}
+
+test "the server won't start with a bit changed in the middle of a table file" {
+  with_server(() => {
+    stop_and_log(many_replies(1_500))
+    (path, sound) = biggest_table_file()
+    damaged = with_bit_changed(sound, sound.size * 4)
+    write_file(path, damaged)
+    since = checkpoint()
+    start([])
+    expect since.exit_codes() == [4] and since.output() == "" and since.was_logged("damaged")
+    expect scenarios.read_file_bytes(path) == damaged
+
+    write_file(path, sound)
+    start_again()
+    expect whole_log().size == 1_500
   })
 }
