@@ -1,4 +1,5 @@
 // These tests run the real main on a simulated network, disk and clock.
+import sim
 import tasks
 import time
 import server/rules
@@ -1575,5 +1576,33 @@ test "the server won't start with a bit changed in the middle of a table file" {
     write_file(path, sound)
     start_again()
     expect whole_log().size == 1_500
+  })
+}
+
+type Percent = Int where 0 <= it <= 100
+type Nearby = Int where 0 <= it < 256
+
+test "whichever bit of a table file is changed, a server that starts can list the whole log" (
+  place: Percent,
+  nearby: Nearby,
+) {
+  set_time_limit(120s)
+  sim.allow_panics(1)  // That's how the store ends a task of its own that reads a damaged row.
+  with_server(() => {
+    stop_and_log(many_replies(1_500))
+    (path, sound) = biggest_table_file()
+    damaged = with_bit_changed(sound, (sound.size * 8 - 256) * place / 100 + nearby)
+    write_file(path, damaged)
+    since = checkpoint()
+    start([])
+    if not since.exit_codes().is_empty() {
+      expect since.exit_codes() == [4] and since.output() == "" and since.was_logged("damaged")
+      expect scenarios.read_file_bytes(path) == damaged
+    } else {
+      sign_in(["ann"])
+      expect whole_log() == List.filled_by(1_500, n => {
+        "{n + 1} TX frames=5 transmitter=hill-{n * n} console=ann ended=unkeyed"
+      })
+    }
   })
 }
