@@ -45,7 +45,7 @@ The owner has decided these, which SPEC.md leaves open:
 - The radios don't stop when the log can't be saved. Calls and controls are saved in the background,
   normally within a frame. So a crash loses the calls in progress and what isn't saved yet, even a
   control that was answered with `OK`.
-- The server won't start on damaged data or a failing disk.
+- The server won't start on damaged data or a failing disk, or if any logged entry can't be read.
 - Only a site or a console with a token may connect, since a console can key a transmitter.
 - A press that begins and ends within one frame costs no time, and identical ones in a frame share
   one entry in the log. So do a moved key's identical entries.

@@ -26,7 +26,9 @@ Then, from bash in another terminal:
 Connections aren't encrypted, so keep the server on a private network. Send its standard error to a
 pipe and not to a file, or a disk that hangs under that file stops the server at its next message.
 
-The server won't start on damaged data or a failing disk. To get the radios back meanwhile:
+Each start reads the whole log before it listens, which takes about half a second for a million
+short entries on a fast disk. The server won't start on damaged data, for which it exits with 4, or on
+a failing disk. To get the radios back meanwhile:
 1. Keep the old data folder as it is, since it has the log.
 2. Start the server with `--data` naming a new folder on a sound disk, and with `DATA_THERE` unset.
    Its log starts again at call 1.

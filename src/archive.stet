@@ -1,4 +1,5 @@
 // What's kept on disk.
+import error
 import server/saved_state
 import server/store
 import ./calls { Traffic }
@@ -30,8 +31,14 @@ pub Archive is saved_state.Stored {
 // What a new run of the server starts from.
 pub data Summary { last_call: CallNumber, controls: Controls }
 
-pub fn Archive.summary(self) -> Summary {
-  Summary { last_call: @calls.size(), controls: @controls }
+// Fails if any entry can't be read. The store finds damage only in the rows that it's asked for.
+pub fn read_summary() -> Summary {
+  store.read_state(database.state(), archive => {
+    archive.calls.scan_from(0, (_, _) => true)
+    Summary { last_call: archive.calls.size(), controls: archive.controls }
+  }) catch e {
+    fail error.with_context(e, "checking the log")
+  }
 }
 
 // Adds the calls that follow number `last`. It's safe to repeat, since a save that seemed to fail

@@ -78,7 +78,7 @@ fn main() {
   roster = access.read_roster(county)
   data: Path = options.data?.path() else "data"
   with saved_state.Store = saved_state_disk.open_in(database, data) {
-    on_disk = database.state().summary()
+    on_disk = archive.read_summary()
     var controller = Controller(county)
     controller.restore(on_disk.controls)
     with Live = live.new(controller),

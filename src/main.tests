@@ -1553,6 +1553,9 @@ fn with_bit_changed(bytes: [u8], bit: Size) -> List<u8> {
   changed
 }
 
+// A panic, which it catches, is how the store ends a task of its own that reads a damaged row.
+fn allow_damaged_read() { sim.allow_panics(1) }
+
 fn whole_log() -> List<Text> {
   var lines = List<Text>()
   loop {
@@ -1563,6 +1566,7 @@ fn whole_log() -> List<Text> {
 }
 
 test "the server won't start with a bit changed in the middle of a table file" {
+  allow_damaged_read()
   with_server(() => {
     stop_and_log(many_replies(1_500))
     (path, sound) = biggest_table_file()
@@ -1574,7 +1578,8 @@ test "the server won't start with a bit changed in the middle of a table file" {
     expect scenarios.read_file_bytes(path) == damaged
 
     write_file(path, sound)
-    start_again()
+    start([])
+    sign_in(["ann"])
     expect whole_log().size == 1_500
   })
 }
@@ -1587,7 +1592,7 @@ test "whichever bit of a table file is changed, a server that starts can list th
   nearby: Nearby,
 ) {
   set_time_limit(120s)
-  sim.allow_panics(1)  // That's how the store ends a task of its own that reads a damaged row.
+  allow_damaged_read()
   with_server(() => {
     stop_and_log(many_replies(1_500))
     (path, sound) = biggest_table_file()
