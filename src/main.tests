@@ -13,6 +13,7 @@ import ./archive { Entry }
 import ./calls { Traffic }
 import ./county { Name }
 import ./fixtures { county_file }
+import ./playlist { Page }
 
 with scenarios
 
@@ -997,6 +998,64 @@ test "consoles that page and key at the same moment get each page played whole, 
         expect done.count(" frames=5 transmitter={transmitter} console={console} ") == 1
       }
     }
+  })
+}
+
+// ## Page numbers
+
+test "an alert that a crash lost doesn't have the number of one that's logged as done" {
+  with_server(() => {
+    sign_in(["ann"])
+    expect send("ann", "ALERT 5") == "OK 1"
+    wait(2s)
+    send_sigterm()
+    start_again()
+    expect send("ann", "ALERT 50") == "OK 2"
+    wait(1s)
+    scenarios.kill()
+    start_again()
+    expect calls().map(line => line.ends_with(" page=1 ended=done")) == [true, true, true]
+    expect send("ann", "PAGE 5") == "OK 3" and send("ann", "CANCEL 2") == "ERR no_such_page"
+  })
+}
+
+// The lines of standard error that name an unfinished page.
+fn unfinished_pages(since: scenarios.Checkpoint) -> List<Text> {
+  since.log_lines().filter(line => line.contains("unfinished"))
+}
+
+test "a shutdown names the unfinished pages, and their numbers aren't given again" {
+  with_server(() => {
+    sign_in(["ann", "bo"])
+    expect send("ann", "ALERT 100 north") == "OK 1" and send("bo", "ALERT 5 north") == "OK 2"
+    wait(500ms)
+    since = checkpoint()
+    send_sigterm()
+    expect since.exit_codes() == [0]
+    expect unfinished_pages(since)
+      == [`alert 1 from "ann" is unfinished`, `alert 2 from "bo" is unfinished`]
+
+    start_again()
+    [turn] = calls() else panic("there should be one entry")
+    expect turn.starts_with("1 ALERT ") and turn.ends_with(" console=ann page=1 ended=cancelled")
+    expect send("ann", "PAGE 5") == "OK 3"
+  })
+}
+
+test "numbers go on from the highest in the log of a build that started them again at 1" {
+  with_server(() => {
+    numbers = [1, 2, 3, 1]
+    stop_and_log(numbers.map(number => {
+      Traffic.played(Page { number, kind: :routine, console: "ann", frames: 5 }, "north", :done)
+    }))
+
+    start([])
+    sign_in(["ann"])
+    expect calls() == List.filled_by(4, at => {
+      "{at + 1} PAGE frames=5 transmitter=north console=ann page={numbers[at]} ended=done"
+    })
+
+    expect send("ann", "PAGE 5") == "OK 4"
   })
 }
 
