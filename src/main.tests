@@ -1059,6 +1059,60 @@ test "numbers go on from the highest in the log of a build that started them aga
   })
 }
 
+type FewPages = Int where 0 <= it <= 3
+type Stop = shutdown | crash | power_cut
+
+// One run of the server. Its short pages are logged if it pauses, and its long ones don't finish.
+data Shift {
+  pages: FewPages,
+  are_alerts: Bool,
+  are_long: Bool,
+  has_sound_disk: Bool,
+  pauses: Bool,
+  stop: Stop,
+}
+
+fn stop_by(stop: Stop) {
+  match stop {
+    :shutdown => send_sigterm()
+    :crash => scenarios.kill()
+    :power_cut => power_loss()
+  }
+}
+
+fn highest_logged_page() -> Int {
+  words = whole_log().join(" ")
+  words.words().filter_map(word => (try word.strip_prefix("page=")).to_int()).max() else 0
+}
+
+test "however the server stops, a number that was logged or could be saved isn't given again" (
+  shifts: [Shift; 4],
+) {
+  set_time_limit(120s)
+  with_server(() => {
+    sign_in(["ann"])
+    var given = 0, kept = 0
+    for shift in shifts {
+      if not shift.has_sound_disk { set_disk_fault(:full, optional: true) }
+      request =
+        "{if shift.are_alerts { "ALERT" } else { "PAGE" }} {if shift.are_long { 90 } else { 1 }}"
+      for page in 0..shift.pages {
+        number = send("ann", request).trim_prefix("OK ").to_int() else panic("it was refused")
+        expect if page == 0 { kept < number <= given + 1 } else { number == given + 1 }
+        given = number
+      }
+
+      if shift.pauses { wait(1s) }
+      could_save = shift.has_sound_disk and (shift.pauses or shift.stop is :shutdown)
+      if could_save and shift.pages > 0 { kept = given }
+      stop_by(shift.stop)
+      set_disk_fault(:ok)
+      start_again()
+      kept = max(kept, highest_logged_page())
+    }
+  })
+}
+
 // ## Moving a key
 
 // Signs in two consoles and two sites.
