@@ -28,6 +28,7 @@
 15. `MOVE` never drops my reply. Straight after it, my key is on the transmitter that its `OK` names,
     or else where it was.
 16. The log counts each frame of a moved reply once, under the transmitter that sent it.
+17. A page number that's in the log is never given to another page.
 
 ## Other rules
 The owner has decided these, which SPEC.md leaves open:
@@ -42,9 +43,9 @@ The owner has decided these, which SPEC.md leaves open:
 - One odd frame, or a second with no usable signal, brings a stuck receiver back, since that may be a
   mayday.
 - If only stuck or disabled receivers have a signal, nothing is selected.
-- The radios don't stop when the log can't be saved. Calls and controls are saved in the background,
-  normally within a frame. So a crash loses the calls in progress and what isn't saved yet, even a
-  control that was answered with `OK`.
+- The radios don't stop when the log can't be saved. Calls, controls and the latest page's number are
+  saved in the background, normally within a frame. So a crash loses the calls in progress and what
+  isn't saved yet, even a control that was answered with `OK`.
 - The server won't start on damaged data or a failing disk, or if any logged entry can't be read.
 - Only a site or a console with a token may connect, since a console can key a transmitter.
 - A press that begins and ends within one frame costs no time, and identical ones in a frame share

@@ -31,7 +31,7 @@ short entries on a fast disk. The server won't start on damaged data, for which 
 a failing disk. To get the radios back meanwhile:
 1. Keep the old data folder as it is, since it has the log.
 2. Start the server with `--data` naming a new folder on a sound disk, and with `DATA_THERE` unset.
-   Its log starts again at call 1.
+   Its log starts again at call 1, and its pages at number 1.
 3. Set the controls again with `DISABLE` and `FORCE`, since the new folder has none.
 
 ## The county's file
@@ -114,8 +114,13 @@ was. Each stretch on one transmitter has its own entry in the log.
 ## Pages and alerts
 A *page* is a recorded announcement that the voter plays by itself, and an *alert* is an urgent one.
 It plays on if its console unkeys or disconnects, and uses none of its key time. A console may have
-eight unfinished pages of each kind. **A restart forgets unfinished pages,** and numbers start again
-at 1, so send again any that the log doesn't show as `done` on every transmitter.
+eight unfinished pages of each kind.
+
+**A restart forgets unfinished pages,** so send again any that the log doesn't show as `done` on every
+transmitter. A shutdown names each on standard error, as in `alert 2 from bo is unfinished`. Numbers
+go on across restarts, from the highest that was given or logged. One that isn't in the log can be
+given again only if a crash or a failing disk kept it from being saved, since a page never waits for
+the disk. A build that started again at 1 won't open data in which a number has been saved.
 
 Each of a page's transmitters plays it in one unbroken *turn*. Turns and keys *clash* if their
 transmitters are the same or overlap. As each frame begins, whatever has had its time ends. Waiting

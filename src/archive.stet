@@ -4,6 +4,7 @@ import server/saved_state
 import server/store
 import ./calls { Traffic }
 import ./controller { Controls }
+import ./playlist { PageNumber }
 
 const page_size = 50
 
@@ -14,6 +15,7 @@ pub data Entry { started: Moment, frames: Size, traffic: Traffic }
 
 pub type Archive {
   pub controls: Controls = Controls {},
+  pub last_page: PageNumber = 0,  // A page that never played has no entry to show its number.
   calls: store.Table<CallNumber, Entry, store.OnDisk> = store.Table(),
 }
 
@@ -25,17 +27,23 @@ pub Archive is saved_state.Stored {
   fn rules(before: Archive, after: Archive, edit tx: saved_state.Tx) {
     calls_are_fixed = after.calls.all_old_rows(before.calls, _ => false)
     tx.guard_rule("a logged call is never changed or removed", calls_are_fixed)
+    tx.guard_rule("a page's number is never given back", after.last_page >= before.last_page)
   }
 }
 
 // What a new run of the server starts from.
-pub data Summary { last_call: CallNumber, controls: Controls }
+pub data Summary { last_call: CallNumber, last_page: PageNumber, controls: Controls }
 
 // Fails if any entry can't be read. The store finds damage only in the rows that it's asked for.
 pub fn read_summary() -> Summary {
   store.read_state(database.state(), archive => {
-    archive.calls.scan_from(0, (_, _) => true)
-    Summary { last_call: archive.calls.size(), controls: archive.controls }
+    // Older builds kept page numbers only in the log, and started them again at each restart.
+    var last_page = archive.last_page
+    for row in archive.calls.all() {
+      if row.value().traffic is :played(page, _, _) { last_page = max(last_page, page.number) }
+    }
+
+    Summary { last_call: archive.calls.size(), last_page, controls: archive.controls }
   }) catch e {
     fail error.with_context(e, "checking the log")
   }

@@ -17,3 +17,9 @@ test "a logged call can't be changed or removed" {
   saved_state.run_rules(before, after, edit tx)
   expect tx.broken_rule is not none
 }
+
+test "the latest page's number can't go down" {
+  var tx = saved_state.fake_tx("", Moment.epoch())
+  saved_state.run_rules(Archive { last_page: 2 }, Archive { last_page: 1 }, edit tx)
+  expect tx.broken_rule is not none
+}

@@ -5,7 +5,7 @@ import ./calls { Call, Ending, Reception, TurnEnding }
 import ./county { County, Name, SiteId }
 import ./keying { Key, KeyId, Keying }
 import ./paging { Paging }
-import ./playlist { Kind, PageNumber, Turn }
+import ./playlist { Kind, Page, PageNumber, Turn }
 import ./rejection { Rejection }
 import ./signal { Frame, Quality, max_script_frames }
 import ./steering { Steering }
@@ -106,6 +106,8 @@ pub type Controller {
   claim every pub method except [tick, key, move, page, cancel, cancel_all] {
     identical(@paging, old @paging)
   }
+  // Only a new page changes which number comes next.
+  claim every pub method except [page] { @paging.last_number == old @paging.last_number }
   // A key that timed out stays that way until its console lets go, even if it reconnects.
   claim every pub method except [unkey] {
     every key in old @keying.timed_out { @keying.timed_out.has(key) }
@@ -127,8 +129,9 @@ pub type Controller {
     every key in @keying.on_air { (old @keying.on_air).has(key) }
   }
 
-pub fn Controller.new(county: County) -> Controller {
+pub fn Controller.new(county: County, last_page: PageNumber = 0) -> Controller {
   claim result.county.value == county
+    and result.paging.last_number == last_page
     and result.now == 0
     and result.steering.history.is_empty()
     and result.logged == result.reception.ended
@@ -141,7 +144,7 @@ pub fn Controller.new(county: County) -> Controller {
     county: Frozen.of(county),
     voter: Voter(site_count, county.tuning),
     keying: Keying(county.overlaps, county.tuning.key_timeout_frames),
-    paging: Paging(county.overlaps),
+    paging: Paging(county.overlaps, last_page),
     late_frames: List.filled(site_count, 0),
     aligner: Aligner(site_count),
     reception: Reception(county.tuning.call_gap_frames),
@@ -513,6 +516,13 @@ pub fn Controller.page(
       }
   }
 
+  // Its number is the next one, and a refused page uses none up.
+  claim if succeeds {
+    result == old @paging.last_number + 1 and @paging.last_number == result
+  } else {
+    @paging.last_number == old @paging.last_number
+  }
+
   // It displaces no other.
   claim @paging.alerts.unfinished.starts_with(old @paging.alerts.unfinished)
     and @paging.routine.unfinished.starts_with(old @paging.routine.unfinished)
@@ -531,13 +541,19 @@ pub fn Controller.cancel(edit self, number: PageNumber) {
       progress => progress.page.number != number
     )
 
-  if not @paging.unfinished_numbers().has(number) { fail Rejection.no_such_page }
+  if not @paging.unfinished_pages().any(page => page.number == number) {
+    fail Rejection.no_such_page
+  }
+
   @log_turns(@paging.cancel(number), :cancelled)
 }
 
-// A shutdown does this, so that the turns that it cuts short are logged.
-pub fn Controller.cancel_all(edit self) {
-  for number in @paging.unfinished_numbers() { @log_turns(@paging.cancel(number), :cancelled) }
+// A shutdown does this, so that the turns that it cuts short are logged. Returns the pages that it
+// ends.
+pub fn Controller.cancel_all(edit self) -> List<Page> {
+  pages = @paging.unfinished_pages()
+  for page in pages { @log_turns(@paging.cancel(page.number), :cancelled) }
+  pages
 }
 
 fn Controller.log_turns(edit self, turns: [Turn], ending: TurnEnding) {

@@ -79,7 +79,7 @@ fn main() {
   data: Path = options.data?.path() else "data"
   with saved_state.Store = saved_state_disk.open_in(database, data) {
     on_disk = archive.read_summary()
-    var controller = Controller(county)
+    var controller = Controller(county, on_disk.last_page)
     controller.restore(on_disk.controls)
     with Live = live.new(controller),
         Places = Occupancy(),

@@ -948,10 +948,11 @@ test "a page is refused for its arguments, its client or a full queue, and a res
       == List.filled_by(8, n => "OK {n + 1}\n").join("") + "ERR queue_full\nERR no_such_transmitter"
     expect send("ann", "ALERT 20") == "OK 9" and send("bo", "PAGE 20") == "OK 10"
 
+    wait(100ms)
     if each(true, false) { send_sigterm() } else { power_loss() }
     start_again()
     expect send("ann", "PAGES") == "OK 0" and status("keyed") == "-"
-    expect send("ann", "PAGE 5") == "OK 1"
+    expect send("ann", "PAGE 5") == "OK 11"
   })
 }
 
@@ -1033,12 +1034,29 @@ test "a shutdown names the unfinished pages, and their numbers aren't given agai
     send_sigterm()
     expect since.exit_codes() == [0]
     expect unfinished_pages(since)
-      == [`alert 1 from "ann" is unfinished`, `alert 2 from "bo" is unfinished`]
+      == ["alert 1 from ann is unfinished", "alert 2 from bo is unfinished"]
 
     start_again()
     [turn] = calls() else panic("there should be one entry")
     expect turn.starts_with("1 ALERT ") and turn.ends_with(" console=ann page=1 ended=cancelled")
     expect send("ann", "PAGE 5") == "OK 3"
+  })
+}
+
+test "a page doesn't wait for the disk, and a shutdown names no page that has ended" {
+  with_server(() => {
+    sign_in(["ann", "bo"])
+    set_disk_fault(:stalled("data"))
+    wait(10s)
+    replies = send("bo", "PAGE 1\nPAGE 100\nPAGE 100\nCANCEL 2")
+    wait(1s)
+    keyed = status("keyed")
+    set_disk_fault(:ok)
+    expect (replies, keyed) == ("OK 1\nOK 2\nOK 3\nOK", "central:3")
+
+    since = checkpoint()
+    send_sigterm()
+    expect unfinished_pages(since) == ["routine page 3 from bo is unfinished"]
   })
 }
 

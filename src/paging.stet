@@ -4,7 +4,12 @@ import ./coverage { Coverage }
 import ./keying { Key, Keying }
 import ./playlist { Kind, Page, PageNumber, Playlist, Turn }
 
-pub type Paging { pub readonly alerts: Playlist, pub readonly routine: Playlist }
+pub type Paging {
+  pub readonly alerts: Playlist,
+  pub readonly routine: Playlist,
+  pub readonly last_number: PageNumber,  // the highest that was given, even before a restart
+}
+  claim @alerts.last_number <= @last_number and @routine.last_number <= @last_number
   claim @alerts.coverage.overlaps == @routine.coverage.overlaps and @alerts.now == @routine.now
   // No routine turn on the air clashes with an alert's.
   claim every alert in @alerts.on_air {
@@ -32,9 +37,9 @@ pub spec fn Paging.alerts_are_prompt(self) -> Bool {
   }
 }
 
-pub fn Paging.new(overlaps: List<Overlap>) -> Paging {
+pub fn Paging.new(overlaps: List<Overlap>, last_number: PageNumber) -> Paging {
   coverage = Frozen.of(Coverage(overlaps))
-  Paging { alerts: Playlist(coverage), routine: Playlist(coverage) }
+  Paging { alerts: Playlist(coverage), routine: Playlist(coverage), last_number }
 }
 
 pub fn Paging.add(
@@ -44,18 +49,19 @@ pub fn Paging.add(
   frames: Period,
   transmitters: List<Name>,
 ) -> PageNumber {
-  number = max(@alerts.last_number, @routine.last_number) + 1
+  number = @last_number + 1
   page = Page { number, kind, console, frames }
   match kind {
     :alert => @alerts.add(page, transmitters)
     :routine => @routine.add(page, transmitters)
   }
 
+  @last_number = number
   number
 }
 
-pub fn Paging.unfinished_numbers(self) -> List<PageNumber> {
-  (@alerts.unfinished + @routine.unfinished).map(progress => progress.page.number)
+pub fn Paging.unfinished_pages(self) -> List<Page> {
+  (@alerts.unfinished + @routine.unfinished).map(progress => progress.page)
 }
 
 // Returns the turns that this takes off the air.
