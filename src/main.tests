@@ -591,12 +591,65 @@ test "a read of the log doesn't hold up a console's UNKEY while the disk doesn't
   with_server(() => {
     sign_in(["bo"])
     expect send("bo", "KEY") == "OK central"
-    set_disk_fault(:stalled("data"))
-    wait(10s)
+    hang_disk()
     replies = write_bytes("bo", "CALLS\nUNKEY\n", 2s).bytes().utf8_lossy()
     set_disk_fault(:ok)
     expect replies == "ERR down\nOK\n"
   })
+}
+
+// Returns once the store's upkeep has met the hang.
+fn hang_disk() {
+  set_disk_fault(:stalled("data"))
+  wait(10s)
+}
+
+fn send_without_waiting(connection: Str, requests: Str) -> Text {
+  write_bytes(connection, requests, 0s).bytes().utf8_lossy()
+}
+
+test "a console that polls the log through a hang is off the air two seconds after its UNKEY" {
+  with_server(() => {
+    sign_in(["ann", "bo"])
+    hang_disk()
+    expect send("ann", "DISABLE quarry") == "OK"
+    var replies = send_without_waiting("ann", "KEY north\n")
+    for _ in 0..10 {
+      replies.add(send_without_waiting("ann", "STATUS\nCALLS\n"))
+      wait(500ms)
+    }
+
+    replies.add(send_without_waiting("ann", "UNKEY\n"))
+    wait(2s)
+    keyed = send("bo", "KEY central")
+    replies.add(receive("ann"))
+    set_disk_fault(:ok)
+    expect keyed == "OK central"
+    expect replies.lines().map(line => line.cut('=').0).join(",")
+      == "OK north,{"OK frame,ERR down,".repeat(10)}OK"
+
+    expect scenarios.becomes_true(1s, () => status("unsaved") == "0")
+    [reply] = calls() else panic("there should be one call")
+    expect reply.ends_with(" transmitter=north console=ann ended=unkeyed")
+  })
+}
+
+test "a time-out isn't held up behind reads of the log while the disk hangs" {
+  with_county(
+    county_file.replace(`"sites"`, `"tuning": { "key_timeout_frames": 30 }, "sites"`),
+    () => {
+      sign_in(["ann"])
+      hang_disk()
+      sent = Clock.now()
+      replies = write_bytes("ann", "KEY north\n{"CALLS\n".repeat(6)}", 2s).bytes().utf8_lossy()
+      wait(sent + 2.8s - Clock.now())
+      early = write_bytes("ann", "", 50ms).bytes().utf8_lossy()
+      notice = write_bytes("ann", "", 200ms).bytes().utf8_lossy()
+      set_disk_fault(:ok)
+      expect (replies, early, notice)
+        == ("OK north\n{"ERR down\n".repeat(6)}", "", "TIMEOUT north\n")
+    },
+  )
 }
 
 test "a server that was frozen for a while doesn't give a key longer" {
@@ -1046,8 +1099,7 @@ test "a shutdown names the unfinished pages, and their numbers aren't given agai
 test "a page doesn't wait for the disk, and a shutdown names no page that has ended" {
   with_server(() => {
     sign_in(["ann", "bo"])
-    set_disk_fault(:stalled("data"))
-    wait(10s)
+    hang_disk()
     replies = send("bo", "PAGE 1\nPAGE 100\nPAGE 100\nCANCEL 2")
     wait(1s)
     keyed = status("keyed")
