@@ -652,6 +652,67 @@ test "a time-out isn't held up behind reads of the log while the disk hangs" {
   )
 }
 
+// Each kind of request, and how its reply begins while the disk hangs.
+table Poll | request: Str   | reply: Str {
+  latest   | "CALLS"        | "ERR down"
+  oldest   | "CALLS 0"      | "ERR down"
+  status   | "STATUS"       | "OK frame="
+  control  | "DISABLE lake" | "OK"
+  unkey    | "UNKEY"        | "OK"
+  cancel   | "CANCEL 1"     | "ERR no_such_page"
+}
+
+type Repeats = Int where 1 <= it <= 40
+type Seconds = Int where 0 <= it <= 5
+
+// Requests that a console sends in one write, and how long it's quiet after their replies.
+data Burst { polls: [Poll; 3], repeats: Repeats, rest: Seconds }
+
+// Returns how long the console waited for its replies in all, or none if any was wrong or missing.
+fn time_spent_waiting(console: Str, bursts: [Burst]) -> Duration? {
+  var waited = 0s
+  for burst in bursts {
+    polls = List.filled_by(3 * burst.repeats, at => burst.polls[at % 3])
+    requests = polls.map(poll => "{poll.request}\n").join("")
+    sent = Clock.now()
+    replies = scenarios
+      .write_bytes_until(console, requests, 3s, reply => {
+        reply.bytes().count(byte => byte == '\n') == polls.size
+      })
+      .bytes()
+      .utf8_lossy()
+
+    waited += Clock.now() - sent - 100ms  // A read returns a frame after the last byte.
+    lines = replies.lines()
+    if lines.size != polls.size { return none }
+    for at, poll in polls {
+      if not lines[at].starts_with(poll.reply) { return none }
+    }
+
+    wait(1s * burst.rest)
+  }
+
+  waited
+}
+
+test "whatever consoles send, a hang delays each by under two seconds, and then the log is back" (
+  hangs: [[[Burst; 3]; 2]; 2],
+) {
+  set_time_limit(120s)
+  with_server(() => {
+    sign_in(["ann", "bo"])
+    for scripts in hangs {
+      hang_disk()
+      waits = tasks.map_index(2, n => time_spent_waiting(console_names[n], scripts[n]))
+      set_disk_fault(:ok)
+      expect waits.all(waited => waited is some(total) and total < 2s)
+
+      wait(100ms)
+      expect send("ann", "CALLS\n".repeat(99) + "CALLS") == "OK 0\n".repeat(99) + "OK 0"
+    }
+  })
+}
+
 test "a server that was frozen for a while doesn't give a key longer" {
   with_server(() => {
     sign_in(["bo"])
