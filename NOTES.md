@@ -29,6 +29,7 @@
     or else where it was.
 16. The log counts each frame of a moved reply once, under the transmitter that sent it.
 17. A page number that's in the log is never given to another page.
+18. A disk that hangs never keeps me on the air for two seconds past my `UNKEY`.
 
 ## Other rules
 The owner has decided these, which SPEC.md leaves open:
@@ -85,4 +86,4 @@ The program also keeps to these:
 - Calls are numbered in the order that they end, and are listed once they're on disk. One with over 64
   turns goes on as a new call.
 - While the disk fails, up to 10,000 calls wait (`unsaved` in `STATUS`), and later ones are only
-  counted (`lost`). `CALLS` gives `ERR down` if the disk hasn't answered in a second.
+  counted (`lost`).

@@ -86,6 +86,11 @@ A received call lists each site that carried it, for how many frames, and why: i
 nothing was selected, it stayed `better`, it was the `fallback` when another dropped out, or it was
 `forced`.
 
+`CALLS` gets `ERR down` if the disk hasn't answered in a second, and from then on gets it at once,
+until the disk does answer. So a hang holds a connection up for one second in all. A disk that's
+merely slow can hold it up for as much as a second at each `CALLS`, so the surest place to read the
+log is on a connection that doesn't key.
+
 Two lines come unasked, between replies, to the connection that pressed a key. `TIMEOUT transmitter`
 says that it timed out, and that console can't key again until it has sent `UNKEY`.
 `PREEMPTED transmitter` says that an alert cut it off, which doesn't lock the console out.

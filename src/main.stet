@@ -14,7 +14,7 @@ import server/saved_state
 import server/saved_state_disk
 import ./access
 import ./archive { Summary, database }
-import ./archivist { Reads, Saves }
+import ./archivist { Hang, Hangs, Reads, Saves }
 import ./controller { Controller }
 import ./county { County }
 import ./keying { Keying }
@@ -64,7 +64,9 @@ fn serve(address: net.Address, roster: access.Roster, on_disk: Summary) {
     port => Console.line("listening on {address.line_with_port(port)}"),
     connection => talk.handle_connection(edit connection, roster),
     talk.send_goodbye,
-    background: () => { _ = tasks.all(live.keep_time, () => recorder.run(on_disk)) },
+    background: () => {
+      _ = tasks.all(live.keep_time, archivist.watch_hangs, () => recorder.run(on_disk))
+    },
   )
   if not has_listened { tasks.quit(1) }
 }
@@ -83,6 +85,7 @@ fn main() {
     controller.restore(on_disk.controls)
     with Live = live.new(controller),
         Places = Occupancy(),
+        Hangs = Hang(),
         Saves = mailbox.new(),
         Reads = mailbox.new() {
       cores.each(2, core => {

@@ -707,7 +707,7 @@ test "whatever consoles send, a hang delays each by under two seconds, and then 
       set_disk_fault(:ok)
       expect waits.all(waited => waited is some(total) and total < 2s)
 
-      wait(100ms)
+      wait(1.1s)  // The simulated disk takes up to a second to let a stalled call go.
       expect send("ann", "CALLS\n".repeat(99) + "CALLS") == "OK 0\n".repeat(99) + "OK 0"
     }
   })

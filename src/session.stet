@@ -116,14 +116,7 @@ fn answer(query: Query) -> Text {
     :status => live.read(replies.status)
     :sites => live.read(replies.sites)
     :pages => live.read(replies.pages)
-    :calls(after) => {
-      page = archivist.read_calls(after) catch e {
-        Log.line("can't read the calls: {e}")
-        fail Rejection.down
-      }
-
-      replies.calls(page)
-    }
+    :calls(after) => replies.calls(archivist.read_calls(after) else fail Rejection.down)
   }
 }
 
