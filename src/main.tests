@@ -1764,6 +1764,47 @@ test "whatever fails, a call that was shown is kept, and none is logged twice" {
   })
 }
 
+// ## Shutting down on a bad disk
+
+// Returns the exit codes, and what standard error says may be lost.
+fn shut_down() -> (List<Int>, List<Text>) {
+  since = checkpoint()
+  send_sigterm()
+  (since.exit_codes(), since.log_lines().filter(line => line.contains("may be lost")))
+}
+
+fn key_and_disable_lake() {
+  timeline = Timeline()
+  expect timeline.send(0, "ann", "KEY north") == "OK north"
+  expect timeline.send(3, "ann", "UNKEY\nDISABLE lake") == "OK\nOK"
+}
+
+fn is_lake_disabled() -> Bool { lake_health(send("ann", "SITES")) == ["disabled"] }
+
+test "a shutdown that may have lost a call and a control says so, and exits with 1" {
+  with_server(() => {
+    sign_in(["ann"])
+    set_disk_fault(each(DiskFault.full, :error, :slow(3s)))
+    key_and_disable_lake()
+    expect shut_down() == ([1], ["1 call and the controls may be lost"])
+  })
+}
+
+test "a shutdown exits with 0 if the disk has recovered" {
+  with_server(() => {
+    sign_in(["ann"])
+    set_disk_fault(each(DiskFault.full, :error))
+    key_and_disable_lake()
+    wait(1s)
+    set_disk_fault(:ok)
+    expect scenarios.becomes_true(10s, () => status("unsaved") == "0")
+    expect shut_down() == ([0], [])
+    start_again()
+    expect calls() == ["1 TX frames=3 transmitter=north console=ann ended=unkeyed"]
+    expect is_lake_disabled()
+  })
+}
+
 // ## Damage
 
 // Stops the server and adds these entries to its log, which is then put in a table file.
