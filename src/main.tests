@@ -1805,6 +1805,65 @@ test "a shutdown exits with 0 if the disk has recovered" {
   })
 }
 
+type DiskState = sound | full | failing | slow | very_slow
+type Deed = tap | disable | enable | page | rest | disk(DiskState)
+
+table fault_of(state: DiskState) -> DiskFault {
+  :sound     => :ok
+  :full      => :full
+  :failing   => :error
+  :slow      => :slow(800ms)
+  :very_slow => :slow(3s)
+}
+
+test "whatever the disk does, a shutdown loses nothing that it doesn't own up to" (
+  deeds: [Deed; 8],
+  recovers: Bool,
+) {
+  set_time_limit(120s)
+  with_server(() => {
+    sign_in(["ann"])
+    var taps = 0, pages = 0, is_disabled = false
+    for deed in deeds {
+      match deed {
+        :tap => {
+          tap_key("ann")
+          taps += 1
+        }
+        :disable | :enable => {
+          expect send("ann", "{deed.name.upper_ascii()} lake") == "OK"
+          is_disabled = deed is :disable
+        }
+        :page => {
+          pages += 1
+          expect send("ann", "PAGE 5\nCANCEL {pages}") == "OK {pages}\nOK"
+        }
+        :rest => wait(2s)
+        :disk(state) => set_disk_fault(fault_of(state), optional: true)
+      }
+    }
+
+    if recovers {
+      set_disk_fault(:ok)
+      wait(30s)
+    }
+
+    began = Clock.now()
+    (codes, losses) = shut_down()
+    expect codes == if losses.is_empty() { [0] } else { [1] }
+    expect losses.is_empty() or (not recovers and Clock.now() - began < 2.5s)
+
+    set_disk_fault(:ok)
+    scenarios.main_host().edit_disk(disk => disk.restart(0))  // The power fails too.
+    start_again()
+    said = losses.join("")
+    missing = taps - calls().count(line => line.contains(" TX "))
+    expect 0 <= missing <= (said.cut(' ').0.to_int() else 0)
+    expect is_lake_disabled() == is_disabled or said.contains("the controls may be lost")
+    expect send("ann", "PAGE 5") == "OK {pages + 1}" or said.contains("page number may be lost")
+  })
+}
+
 // ## Damage
 
 // Stops the server and adds these entries to its log, which is then put in a table file.
