@@ -4,6 +4,9 @@
 1. What should `MOVE` do when its transmitter clashes with something else on the air? The ticket
    doesn't say, and rules 5 and 14 rule out just moving. Today it does as `KEY` does: another
    console's key or an alert gives `ERR busy`, and a routine turn is cut off.
+2. Should a shutdown exit with 1 for calls that a full queue turned away (`lost` in `STATUS`)? They
+   never waited to be saved. Today they count among those that may be lost, unless the disk recovered
+   and saved the queue before the shutdown.
 
 ## Rules that must always hold
 1. If any healthy receiver can hear me, exactly one is selected, and it's one that can.
@@ -30,6 +33,7 @@
 16. The log counts each frame of a moved reply once, under the transmitter that sent it.
 17. A page number that's in the log is never given to another page.
 18. A disk that hangs never keeps me on the air for two seconds past my `UNKEY`.
+19. If a shutdown exits with 0, nothing that was waiting to be saved is lost.
 
 ## Other rules
 The owner has decided these, which SPEC.md leaves open:
@@ -87,3 +91,5 @@ The program also keeps to these:
   turns goes on as a new call.
 - While the disk fails, up to 10,000 calls wait (`unsaved` in `STATUS`), and later ones are only
   counted (`lost`).
+- A page number that may not be saved also makes a shutdown exit with 1. A shutdown that has saved
+  everything still waits for a disk that hangs, to close its files.

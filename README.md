@@ -34,6 +34,11 @@ a failing disk. To get the radios back meanwhile:
    Its log starts again at call 1, and its pages at number 1.
 3. Set the controls again with `DISABLE` and `FORCE`, since the new folder has none.
 
+SIGTERM shuts the server down, and gives the disk two seconds for the last save. If all is saved, it
+closes its files and exits with 0. If it can't be sure, it exits with 1 at once, and standard error
+says what's in doubt, as in `1 call and the controls may be lost`. After that, check the controls
+at the next start.
+
 ## The county's file
 [county.json](county.json) lists the transmitters, the pairs of them whose coverage overlaps, and the
 receiver sites, each with the transmitter that answers it. Time is counted in *frames* of 100 ms, and

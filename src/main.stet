@@ -52,6 +52,11 @@ fn read_county(file: cli.File) -> County {
   county
 }
 
+fn record(on_disk: Summary) {
+  // This quits without closing the store, which would wait for a disk that may never answer.
+  if not recorder.run(on_disk) { tasks.quit(1) }
+}
+
 fn serve(address: net.Address, roster: access.Roster, on_disk: Summary) {
   // A call on a file holds up its whole thread until the disk answers, and the radios can't wait.
   claim never uses files
@@ -65,7 +70,7 @@ fn serve(address: net.Address, roster: access.Roster, on_disk: Summary) {
     connection => talk.handle_connection(edit connection, roster),
     talk.send_goodbye,
     background: () => {
-      _ = tasks.all(live.keep_time, archivist.watch_hangs, () => recorder.run(on_disk))
+      _ = tasks.all(live.keep_time, archivist.watch_hangs, () => record(on_disk))
     },
   )
   if not has_listened { tasks.quit(1) }

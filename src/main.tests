@@ -1203,14 +1203,6 @@ data Shift {
   stop: Stop,
 }
 
-fn stop_by(stop: Stop) {
-  match stop {
-    :shutdown => send_sigterm()
-    :crash => scenarios.kill()
-    :power_cut => power_loss()
-  }
-}
-
 fn highest_logged_page() -> Int {
   words = whole_log().join(" ")
   words.words().filter_map(word => (try word.strip_prefix("page=")).to_int()).max() else 0
@@ -1236,7 +1228,14 @@ test "however the server stops, a number that was logged or could be saved isn't
       if shift.pauses { wait(1s) }
       could_save = shift.has_sound_disk and (shift.pauses or shift.stop is :shutdown)
       if could_save and shift.pages > 0 { kept = given }
-      stop_by(shift.stop)
+      match shift.stop {
+        :shutdown => {
+          expect shut_down().0 == if could_save or shift.pages == 0 { [0] } else { [1] }
+        }
+        :crash => scenarios.kill()
+        :power_cut => power_loss()
+      }
+
       set_disk_fault(:ok)
       start_again()
       kept = max(kept, highest_logged_page())
@@ -1719,11 +1718,12 @@ test "a shutdown's last save doesn't wait behind a slow one" {
   with_server(() => {
     sign_in(["ann"])
     wait(3s)
-    set_disk_fault(:slow(each(800ms, 3s, 20s)))
+    (sync_time, exit_code) = each((800ms, 0), (3s, 1), (20s, 1))
+    set_disk_fault(:slow(sync_time))
     tap_key("ann")
     wait(200ms)
     tap_key("ann")
-    send_sigterm()
+    expect shut_down().0 == [exit_code]
     set_disk_fault(:ok)
     start_again()
     expect calls() == [tap_entry(1), tap_entry(2)]
@@ -1788,6 +1788,58 @@ test "a shutdown that may have lost a call and a control says so, and exits with
     key_and_disable_lake()
     expect shut_down() == ([1], ["1 call and the controls may be lost"])
   })
+}
+
+test "a shutdown doesn't wait for a disk that hangs, and doubts only what has changed" {
+  with_server(() => {
+    sign_in(["ann"])
+    hang_disk()
+    (requests, losses) = each<(Text, List<Text>)>(
+      ("KEY", ["1 call may be lost, but the controls are saved"]),
+      ("FORCE lake", ["0 calls and the controls may be lost"]),
+      (
+        "PAGE 5\nCANCEL 1",
+        ["0 calls may be lost, but the controls are saved", "the latest page number may be lost"],
+      ),
+    )
+    _ = send("ann", requests)
+    began = Clock.now()
+    outcome = shut_down()
+    set_disk_fault(:ok)
+    expect outcome == ([1], losses) and Clock.now() - began < 2.5s
+  })
+}
+
+test "a shutdown counts the calls that a full queue turned away, unless a save has worked since" {
+  set_time_limit(120s)
+  hills = List.filled_by(100, n => "hill-{n}")
+  with_county(
+    county_file.replace(`"north", "south"]`, `"north", "south", "` + hills.join(`", "`) + `"]`),
+    () => {
+      sign_in(["ann"])
+      set_disk_fault(:error)
+      for _ in 0..101 {
+        _ = send("ann", "PAGE 1 {hills.join(" ")}")
+        wait(100ms)
+      }
+
+      expect status("unsaved") == "10000" and status("lost") == "100"
+      if each(true, false) {
+        expect shut_down()
+          == (
+            [1],
+            [
+              "10100 calls may be lost, but the controls are saved",
+              "the latest page number may be lost",
+            ],
+          )
+      } else {
+        set_disk_fault(:ok)
+        wait(10s)
+        expect shut_down() == ([0], [])
+      }
+    },
+  )
 }
 
 test "a shutdown exits with 0 if the disk has recovered" {

@@ -2,7 +2,8 @@
 import tasks
 import ./archive { CallNumber, Entry, Summary }
 import ./archivist { Batch }
-import ./controller { Controls }
+import ./calls { Call }
+import ./controller { Controller, Controls }
 import ./live
 import ./playlist { Page, PageNumber }
 import ./signal { frame_length }
@@ -14,29 +15,64 @@ const last_save_timeout = 2s
 type Recorder {
   last_call: CallNumber,
   last_page: PageNumber,
-  controls: Controls?,  // none after a failed save, which may have worked
+  controls: Controls?,  // none after a failed save of other controls, which may have worked
 }
 
-// Runs until it's canceled, and then saves what's left.
-pub fn run(on_disk: Summary) {
+// What the disk should have, as of one moment.
+data Snapshot { calls: List<Call>, controls: Controls, last_page: PageNumber }
+
+fn snapshot_of(controller: Controller) -> Snapshot {
+  Snapshot {
+    calls: controller.calls_to_save(),
+    controls: controller.controls(),
+    last_page: controller.paging.last_number,
+  }
+}
+
+// Runs until it's canceled, and then saves what's left. Returns false if any of that may be lost.
+pub fn run(on_disk: Summary) -> Bool {
   var recorder = Recorder {
     last_call: on_disk.last_call,
     last_page: on_disk.last_page,
     controls: on_disk.controls,
   }
 
-  var delay = frame_length
+  var delay = frame_length, lost_earlier = 0
   while tasks.sleep(delay) is :woke {
-    delay = if recorder.save() { frame_length } else { retry_delay }
+    is_saved = recorder.save(live.read(snapshot_of))
+    if is_saved {
+      lost_earlier = live.read(controller => controller.lost_calls)
+    }
+
+    delay = if is_saved { frame_length } else { retry_delay }
   }
 
-  unfinished = live.change(controller => {
+  recorder.shut_down(lost_earlier)
+}
+
+// The calls that a full queue has turned away count as lost, apart from those of a failure that the
+// disk recovered from.
+fn Recorder.shut_down(edit self, lost_earlier: Size) -> Bool {
+  (unfinished, last, turned_away) = live.change(controller => {
     controller.end_reception()
-    controller.cancel_all()
+    pages = controller.cancel_all()
+    (pages, snapshot_of(controller), controller.lost_calls - lost_earlier)
   })
 
   for page in unfinished { report_unfinished(page) }
-  _ = tasks.uncanceled(last_save_timeout, () => recorder.save())
+  is_saved = tasks.uncanceled(last_save_timeout, () => @save(last))
+  if is_saved and turned_away == 0 { return true }
+
+  count = turned_away + if is_saved { 0 } else { last.calls.size }
+  calls_in_doubt: LogLine = if count == 1 { "1 call" } else { "{count} calls" }
+  if @controls == last.controls {
+    Log.line("{calls_in_doubt} may be lost, but the controls are saved")
+  } else {
+    Log.line("{calls_in_doubt} and the controls may be lost")
+  }
+
+  if @last_page != last.last_page { Log.line("the latest page number may be lost") }
+  false
 }
 
 fn report_unfinished(page: Page) {
@@ -45,11 +81,8 @@ fn report_unfinished(page: Page) {
 }
 
 // Returns false if it has to be tried again.
-fn Recorder.save(edit self) -> Bool {
-  (calls, controls, last_page) = live.read(controller => {
-    (controller.calls_to_save(), controller.controls(), controller.paging.last_number)
-  })
-
+fn Recorder.save(edit self, snapshot: Snapshot) -> Bool {
+  Snapshot { calls, controls, last_page } = snapshot
   if calls.is_empty() and @controls == controls and @last_page == last_page { return true }
 
   entries = calls.map(call => {
@@ -57,7 +90,7 @@ fn Recorder.save(edit self) -> Bool {
   })
 
   archivist.save(Batch { last: @last_call, entries, controls, last_page }) catch e {
-    @controls = none
+    if @controls != controls { @controls = none }
     Log.line("can't save, with {calls.size} calls waiting: {e}")
     return false
   }
