@@ -60,8 +60,9 @@ The owner has decided these, which SPEC.md leaves open:
   connection, so an alert of 50 frames gives a stuck key its full time again.
 
 The program also keeps to these:
-- A connection whose client vanished without closing it keeps its place, and any key, until TCP
-  keepalive drops it after 100 to 200 s. `UNKEY` or the time-out ends the key sooner.
+- A connection whose client vanished without closing it keeps its place, and any key, for about 150 s.
+  `UNKEY` or the time-out ends the key sooner. A client that leaves so many replies unread that its
+  system takes no more is also dropped, after 60 to 150 s.
 - A site that doesn't report a frame in time has no signal in it. A second report for a frame
   replaces the first, and a script plays on after its site disconnects.
 - A tie in the vote goes to the site that's listed first. After any change of site, every rival

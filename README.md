@@ -59,7 +59,9 @@ isn't answered with `OK`, the connection closes. A reply is `OK …` or `ERR wor
 ([the words](src/rejection.stet)), and a listing is `OK n` followed by n lines. A dash means "none".
 
 Each site and each console may have 16 connections signed in at once. A further sign-in gets
-`ERR too_many`, which doesn't count as a wrong token.
+`ERR too_many`, which doesn't count as a wrong token. A client that vanishes gives up its place within
+200 s of the loss, or of the first line that it then failed to receive. A live connection may stay
+quiet for any time, and survives a ten-second break in its link.
 
 | Who | Request | What it does |
 |-|-|-|

@@ -192,6 +192,16 @@ test "a client that stops reading gets its place back once the server gives up o
   })
 }
 
+// A scene's network doesn't act on this option. slow/vanish.py shows what it does on a real one.
+test "the system is told to drop a site or a console that stops acknowledging" {
+  with_server(() => {
+    sign_in(["ann", "ridge"])
+    expect Sockets.set_option.calls.count(call => {
+      call.args.what is :user_timeout and call.args.value == :time(150s) and call.result is :done
+    }) == 2
+  })
+}
+
 type Crowd = Int where 6 <= it <= 18
 type Farewell = hang_up | hang_up_mid_line | hang_up_unanswered | too_long
 

@@ -1,5 +1,6 @@
 // Handles one connection: it signs the client in, and then replies to each line.
 import net
+import sockets
 import server/listener
 import ./access { Client, Roster }
 import ./live
@@ -7,6 +8,10 @@ import ./protocol
 import ./session { Session }
 
 const max_line_size = 4_096
+
+// A vanished client's place has to be free in 200 s. Keepalive first probes a quiet connection
+// after 100 s, so this leaves a live one time to answer through a break in its link.
+const max_unacknowledged_time = 150s
 
 pub const options: listener.Options = listener.Options {
   request_read_timeout: 30s,
@@ -19,8 +24,9 @@ pub fn handle_connection(edit connection: listener.Connection, roster: Roster) {
     return refuse(edit connection, reason)
   }
 
+  drop_if_vanished(connection.socket)
   connection.send("OK\n")
-  connection.idle_timeout = forever  // A night can be quiet. TCP keepalive drops a dead client.
+  connection.idle_timeout = forever  // A night can be quiet.
   loop {
     if session.take_notice() is some(notice) { connection.send("{notice}\n") }
     connection.mark_idle()  // A shutdown doesn't wait for a connection that is between requests.
@@ -35,6 +41,13 @@ fn sign_in(edit connection: listener.Connection, roster: Roster) -> Client {
   connection.mark_idle()
   line = connection.read_line(max_line_size)
   roster.identify(connection.socket, protocol.parse_sign_in(line) else fail access.Refusal.denied)
+}
+
+// Keepalive alone isn't enough, since it stops while a line is waiting to be acknowledged.
+fn drop_if_vanished(socket: net.Conn) {
+  if Sockets.set_option(socket, :user_timeout, :time(max_unacknowledged_time)) is :failed(reason) {
+    Log.line("a client may keep its place if it vanishes: {reason.name}")
+  }
 }
 
 fn refuse(edit connection: listener.Connection, reason: access.Refusal) {
