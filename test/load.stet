@@ -1,7 +1,7 @@
 // Runs the built server for a very large county, on real sockets and the real clock. Every site
 // scripts as far ahead as it may, while two consoles fight over transmitters that overlap. They
-// move their keys over every hill, and page the whole county as often as they may. Then a faulty
-// site signs in over and over.
+// move their keys over every hill, page the whole county as often as they may, and read the log in
+// bulk. Then a faulty site signs in over and over.
 import exec
 import io
 import net
@@ -12,6 +12,7 @@ import server/listener { Connection }
 const site_count = 200
 const presses = 10_000
 const laps = 10
+const reads = 2_000
 
 fn token_of(name: Str) -> Text { "the-load-test-token-of-{name}" }
 fn token_list(names: [Text]) -> Text { names.map(name => "{name}:{token_of(name)}").join(",") }
@@ -101,6 +102,14 @@ fn await_last_page(edit connection: Connection) {
   panic("the pages didn't finish")
 }
 
+fn read_log_in_bulk(edit connection: Connection) {
+  connection.send(List.filled_by(reads, after => "CALLS {after}\n").join(""))
+  for after in 0..reads {
+    ensure(connection.read_line(4_096).utf8_lossy(), "OK 50")
+    for n in 1..=50 { ensure(connection.read_line(4_096).utf8_lossy(), "{after + n} ") }
+  }
+}
+
 // Each refused connection holds one of the server's slots until the server stops listening to it.
 fn flood(port: net.Port, name: Str) {
   var held = List<net.Conn>()
@@ -170,6 +179,7 @@ fn main() {
     fill_queues(edit connection)
     await_last_page(edit connection)
     await_status(edit connection, " keyed=- timed_out=east:west unsaved=0 lost=0")
+    read_log_in_bulk(edit connection)
   }))
 
   flood(port, "hill-0")
