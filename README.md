@@ -26,9 +26,10 @@ Then, from bash in another terminal:
 Connections aren't encrypted, so keep the server on a private network. Send its standard error to a
 pipe and not to a file, or a disk that hangs under that file stops the server at its next message.
 
-Each start reads the whole log before it listens, which takes about half a second for a million
-short entries on a fast disk. The server won't start on damaged data, for which it exits with 4, or on
-a failing disk. To get the radios back meanwhile:
+Each start reads the whole log before it listens, so a long log makes it slower. On a fast disk, a
+million entries take under a second if they're short, and about eight seconds if each is a call of 64
+turns. The server won't start on damaged data, for which it exits with 4, or on a failing disk. To get
+the radios back meanwhile:
 1. Keep the old data folder as it is, since it has the log.
 2. Start the server with `--data` naming a new folder on a sound disk, and with `DATA_THERE` unset.
    Its log starts again at call 1, and its pages at number 1.
@@ -227,7 +228,8 @@ for the latest frame that was voted on.
 - A console that timed out can't key again until it unkeys or the server restarts.
 - The code that votes, keys and answers clients never opens, reads or writes the saved data.
 - Only tested: that frames keep pace with the clock, even if the disk hangs or the server was frozen;
-  sending `TIMEOUT` and `PREEMPTED`; and that closing a connection releases its key, and no other.
+  sending `TIMEOUT` and `PREEMPTED`; how long a hang holds up a console; and that closing a connection
+  releases its key, and no other.
 
 **Pages**
 - A page that's accepted is for just the transmitters that it asked for. Short of a cancel or a
@@ -238,9 +240,11 @@ for the latest frame that was voted on.
 - A routine page never refuses a key or cuts one off, and an alert cuts off just the keys that it
   clashes with. A key that's pressed or moved cuts off just the routine turns that it clashes with,
   and one that's refused none.
+- A page's number is one above the last, counting from the number that the server started with. A
+  refused page uses none up. Saving that number, and finding it again at a start, are only tested.
 - It isn't proved that a page or an alert ever finishes. Only tested: that a turn plays on while
-  nothing clashes with it, when a routine turn starts, the order of a page's own turns, the pages'
-  numbers, and which requests for a page or a cancel are refused.
+  nothing clashes with it, when a routine turn starts, the order of a page's own turns, which
+  requests for a page or a cancel are refused, and the pages that a shutdown names.
 
 **The log**
 - Each frame in which a site was selected is in just one received call, under that site's name, and
@@ -251,7 +255,10 @@ for the latest frame that was voted on.
 - Only tested: the queue of unsaved calls, saving and listing them, their times and reasons, the other
   entries for keys and pages, and the controls that a restart keeps. The tests include crashes, power
   failures, and a disk that's slow, failing or full.
-- Checked on every save, and not proved: the save changes or removes no logged call.
+- Only tested: that a start refuses a damaged log, and a shutdown's exit code and what it says may be
+  lost.
+- Checked on every save, and not proved: the save changes or removes no logged call, and doesn't lower
+  the latest page's number.
 
 **Clients**
 - A client that signed in as a site can report only for that site. Only a console has the controls or
@@ -259,7 +266,8 @@ for the latest frame that was voted on.
 - The count of a site's or a console's connections never passes 16, refuses none while it's lower, and
   isn't changed by anyone else's. That a connection is counted from its sign-in until it ends, however
   it ends, is only tested.
-- Only tested: sign-in, and checking the county's file.
+- Only tested: sign-in, and checking the county's file. That a vanished client is dropped is tested
+  by `slow/vanish.py tmp/main`, which takes four minutes and so is run by hand.
 
 The vote, the steering, the time-out, the pages and the log are also tested against plain models. A
 script runs the built server with 200 sites, two consoles that compete and move their keys, full
@@ -268,9 +276,9 @@ queues of pages for 202 transmitters, and a site that signs in over and over.
 ## The code
 `aligner`, `flat_run`, `voter`, `steering`, `keying` and `calls` are the rules, and `controller` joins
 them in one value that never waits. `live` ticks it by the clock, and `recorder` saves from it to
-`archive` in the background. Only `archivist` reaches the disk, on a thread of its own. `talk`,
-`access`, `places`, `protocol`, `session` and `replies` serve a connection. The steering's lemmas are
-in `proofs/steering`, and `airtime` has the terms of the time-out's claims.
+`archive` in the background. After the start, only `archivist` reaches the disk, on a thread of its
+own. `talk`, `access`, `places`, `protocol`, `session` and `replies` serve a connection. The
+steering's lemmas are in `proofs/steering`, and `airtime` has the terms of the time-out's claims.
 
 `paging` is the rule for who gives way among keys, alerts and routine pages. It keeps a `playlist`
 for each kind of page, and `coverage` says which transmitters clash.
