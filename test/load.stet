@@ -106,7 +106,9 @@ fn read_log_in_bulk(edit connection: Connection) {
   connection.send(List.filled_by(reads, after => "CALLS {after}\n").join(""))
   for after in 0..reads {
     ensure(connection.read_line(4_096).utf8_lossy(), "OK 50")
-    for n in 1..=50 { ensure(connection.read_line(4_096).utf8_lossy(), "{after + n} ") }
+    for n in 1..=50 {
+      ensure(connection.read_line(4_096).utf8_lossy(), "{after + n} ")
+    }
   }
 }
 
