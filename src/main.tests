@@ -2,67 +2,25 @@
 import sim
 import tasks
 import time
-import server/rules
-import server/saved_state
-import server/saved_state_disk
 import server/scenarios {
   DiskFault, checkpoint, close, move_clock, power_loss, send_sigterm, set_disk_fault, start, wait,
   write_bytes, write_file,
 }
-import ./archive { Entry }
 import ./calls { Traffic }
 import ./county { Name }
 import ./fixtures { county_file }
 import ./playlist { Page }
+import ./scenes/helpers/client {
+  air_in, logged_calls, current_frame, lake_health, receive, report, script, send,
+  send_without_waiting, sign_in, sign_in_line, status, tap_entry, tap_key, whole_log,
+}
+import ./scenes/helpers/server {
+  console_names, county_with_east, hang_disk, shut_down, site_names, start_again, stop_and_log,
+  token_of, with_county, with_hasty_server, with_server,
+}
+import ./scenes/helpers/timeline { Timeline, quiet_county, with_dispatchers }
 
 with scenarios
-
-const site_names: List<Text> = ["ridge", "quarry", "town", "lake"]
-const console_names: List<Text> = ["ann", "bo", "cy"]
-
-fn token_of(name: Str) -> Text { "the-test-token-of-{name}" }
-fn token_list(names: [Text]) -> Text { names.map(name => "{name}:{token_of(name)}").join(",") }
-
-fn with_server(scenario: fn()) { with_county(county_file, scenario) }
-
-// The same, but a receiver sticks and a key times out in twenty frames.
-fn with_hasty_server(scenario: fn()) {
-  tuning = `"tuning": { "stuck_frames": 20, "key_timeout_frames": 20 }, "sites"`
-  with_county(county_file.replace(`"sites"`, tuning), scenario)
-}
-
-fn with_county(file: [u8], scenario: fn()) {
-  site_tokens = "SITE_TOKENS={token_list(site_names)}"
-  console_tokens = "CONSOLE_TOKENS={token_list(console_names)}"
-  scenarios.run(
-    main,
-    settings: [
-      "--listen",
-      "127.0.0.1:8090",
-      "--county",
-      "county.json",
-      site_tokens,
-      console_tokens,
-    ],
-    files: [("county.json", file)],
-    scenario,
-  )
-}
-
-// Sends a request on the named connection, which stays open, and returns the reply.
-fn send(connection: Str, request: Str) -> Text {
-  write_bytes(connection, "{request}\n", 1s).bytes().utf8_lossy().trim_end()
-}
-
-// Opens a new connection for each of these sites and consoles, under its name.
-fn sign_in(names: [Str]) {
-  for name in names { expect send(name, sign_in_line(name)) == "OK" }
-}
-
-fn sign_in_line(name: Str) -> Text {
-  role = if site_names.has(name) { "SITE" } else { "CONSOLE" }
-  "{role} {token_of(name)}"
-}
 
 test "a client that doesn't sign in is disconnected, and its later lines aren't run" {
   with_server(() => {
@@ -253,16 +211,6 @@ test "however connections come and go, a client gets in just while it has under 
 
 // ## Voting
 
-fn current_frame() -> Int {
-  send("ann", "TIME").trim_prefix("OK ").to_int() else panic("TIME didn't give a number")
-}
-
-// The value of one field of STATUS.
-fn status(field: Str) -> Text {
-  reply = send("ann", "STATUS")
-  reply.words().filter_map(word => word.strip_prefix("{field}=")).join("")
-}
-
 test "a scripted call moves to the site that becomes clearer" {
   with_server(() => {
     sign_in(["ann", "ridge", "lake"])
@@ -321,7 +269,7 @@ test "a report for now is for the frame that TIME gives" {
     reply = send("ridge", "TIME\nREPORT now 60x5")
     _ = send("lake", "REPORT {reply.words().list()[1]} 50x5")
     wait(3s)
-    expect calls() == ["1 RX frames=5 sites=ridge:5:best"]
+    expect logged_calls() == ["1 RX frames=5 sites=ridge:5:best"]
   })
 }
 
@@ -347,9 +295,6 @@ test "a dead carrier that stays flat stays sidelined, whatever was heard just be
 }
 
 // ## Controls
-
-// Scripts a site's signal from now on.
-fn script(site: Str, runs: Str) { expect send(site, "REPORT now {runs}").ends_with(" late=0") }
 
 test "a console disables a noisy site and forces another" {
   with_server(() => {
@@ -399,38 +344,12 @@ test "a restart keeps the controls, and keys nothing" {
 
 // ## Forcing a stuck site
 
-// Counts frames from `first`, which is a little ahead when the timeline is made.
-type Timeline { first: Int, start: Moment }
-
-fn Timeline.new() -> Timeline {
-  start = Clock.now() + 1s
-  Timeline { first: current_frame() + 10, start }
-}
-
-fn Timeline.wait_until(self, frame: Int) { wait(@start + 100ms * frame - Clock.now()) }
-
-// Sends requests that all have to be answered in that frame, and returns their replies.
-fn Timeline.send(self, frame: Int, connection: Str, requests: Str) -> Text {
-  @wait_until(frame)
-  replies = send(connection, "TIME\n{requests}\nTIME")
-  time_line = "OK {@first + frame}"
-  expect replies.starts_with("{time_line}\n") and replies.ends_with("\n{time_line}")
-  replies.trim_prefix("{time_line}\n").trim_suffix("\n{time_line}")
-}
-
 // The lake hears a firefighter who doesn't move for ten seconds.
 fn steady_call() -> Timeline {
   sign_in(["ann", "lake"])
   timeline = Timeline()
   expect send("lake", "REPORT {timeline.first} 98x100") == "OK accepted=100 late=0"
   timeline
-}
-
-// The lake's health, in each listing of the sites.
-fn lake_health(replies: Str) -> List<Text> {
-  replies.lines().filter_map(line => {
-    Text(try (try line.strip_prefix("lake transmitter=south health=")).words().first())
-  })
 }
 
 test "forcing a stuck site brings it back at once, until it has stayed flat for the full time" {
@@ -445,7 +364,8 @@ test "forcing a stuck site brings it back at once, until it has stayed flat for 
     expect lake_health(later) == ["stuck"]
     expect later.contains(" selected=- reason=- forced=lake steer=central ")
     wait(2s)
-    expect calls() == ["1 RX frames=19 sites=lake:19:best", "2 RX frames=19 sites=lake:19:forced"]
+    expect logged_calls()
+      == ["1 RX frames=19 sites=lake:19:best", "2 RX frames=19 sites=lake:19:forced"]
   })
 }
 
@@ -456,7 +376,7 @@ test "a dispatcher who repeats FORCE keeps a steady caller without a break" {
     expect timeline.send(49, "ann", "STATUS").contains(" selected=lake ")
     expect lake_health(timeline.send(50, "ann", "SITES")) == ["stuck"]
     wait(2s)
-    expect calls() == ["1 RX frames=46 sites=lake:46:best"]
+    expect logged_calls() == ["1 RX frames=46 sites=lake:46:best"]
   })
 }
 
@@ -476,8 +396,6 @@ test "no other control brings a stuck site back, and FORCE brings back only the 
 }
 
 // ## Transmitting
-
-fn receive(connection: Str) -> Text { write_bytes(connection, "", 100ms).bytes().utf8_lossy() }
 
 test "a reply goes out where the call came in, and blocks the transmitters that overlap" {
   with_server(() => {
@@ -590,7 +508,7 @@ test "the radios work, and a key times out on time, while the disk doesn't answe
     expect (selected, notice) == ("lake", "TIMEOUT central\n")
 
     wait(1s)
-    expect calls() == [
+    expect logged_calls() == [
       "1 RX frames=20 sites=lake:20:best",
       "2 TX frames=600 transmitter=central console=bo ended=timed_out",
     ]
@@ -606,16 +524,6 @@ test "a read of the log doesn't hold up a console's UNKEY while the disk doesn't
     set_disk_fault(:ok)
     expect replies == "ERR down\nOK\n"
   })
-}
-
-// Returns once the store's upkeep has met the hang.
-fn hang_disk() {
-  set_disk_fault(:stalled("data"))
-  wait(10s)
-}
-
-fn send_without_waiting(connection: Str, requests: Str) -> Text {
-  write_bytes(connection, requests, 0s).bytes().utf8_lossy()
 }
 
 test "a console that polls the log through a hang is off the air two seconds after its UNKEY" {
@@ -639,7 +547,7 @@ test "a console that polls the log through a hang is off the air two seconds aft
       == "OK north,{"OK frame,ERR down,".repeat(10)}OK"
 
     expect scenarios.becomes_true(1s, () => status("unsaved") == "0")
-    [reply] = calls() else panic("there should be one call")
+    [reply] = logged_calls() else panic("there should be one call")
     expect reply.ends_with(" transmitter=north console=ann ended=unkeyed")
   })
 }
@@ -793,26 +701,13 @@ fn interrupted_key(frame: Int) -> Timeline {
   timeline
 }
 
-// Closes Ann's connection in that frame, and signs her in on another.
-fn Timeline.break_link(self, frame: Int) {
-  @wait_until(frame)
-  close("ann")
-  sign_in(["ann"])
-}
-
-// Waits for the console's TIMEOUT line, and returns the frame in which it came.
-fn Timeline.await_timeout(self, console: Str, transmitter: Str) -> Int {
-  expect write_bytes(console, "", 5s).bytes() == "TIMEOUT {transmitter}\n"
-  current_frame() - @first - 1  // A read returns a frame after the last byte.
-}
-
 test "a key that's pressed again after a short break has only the time that was left" {
   with_hasty_server(() => {
     timeline = interrupted_key(15)
     expect timeline.send(18, "ann", "KEY north") == "OK north"
     expect timeline.await_timeout("ann", "north") == 23
     expect send("ann", "KEY") == "ERR timed_out"
-    expect calls() == [
+    expect logged_calls() == [
       "1 TX frames=15 transmitter=central console=ann ended=disconnected",
       "2 TX frames=5 transmitter=north console=ann ended=timed_out",
     ]
@@ -890,27 +785,6 @@ test "a line that's too long is a break like any other" {
 
 // ## Pages
 
-// Runs a hasty server, with two consoles and two sites signed in.
-fn with_dispatchers(scenario: fn(Timeline)) {
-  with_hasty_server(() => {
-    sign_in(["ann", "bo", "ridge", "lake"])
-    scenario(Timeline())
-  })
-}
-
-// The fields `keyed` and `timed_out` of a STATUS among these replies.
-fn air_in(replies: Str) -> Text {
-  replies.words().filter(word => word.cut('=').0 is "keyed" | "timed_out").join(" ")
-}
-
-// Checks STATUS in each of these frames. A read takes just over a frame, so two sites take turns.
-fn Timeline.expect_keyed(self, first: Int, last: Int, keyed: Str, timed_out: Str = "-") {
-  _ = tasks.map_index(last - first + 1, offset => {
-    reply = @send(first + offset, if offset % 2 == 0 { "ridge" } else { "lake" }, "STATUS")
-    expect air_in(reply) == "keyed={keyed} timed_out={timed_out}"
-  })
-}
-
 test "a page reaches the whole county in turns, though its console disconnects" {
   with_dispatchers(timeline => {
     expect timeline.send(0, "ann", "PAGE 10\nPAGES")
@@ -921,7 +795,7 @@ test "a page reaches the whole county in turns, though its console disconnects" 
     replies = timeline.send(21, "bo", "STATUS\nPAGES")
     expect replies.contains(" keyed=- ") and replies.ends_with("\nOK 0")
     sign_in(["ann"])
-    expect calls() == [
+    expect logged_calls() == [
       "1 PAGE frames=10 transmitter=central console=ann page=1 ended=done",
       "2 PAGE frames=10 transmitter=north console=ann page=1 ended=done",
       "3 PAGE frames=10 transmitter=south console=ann page=1 ended=done",
@@ -941,28 +815,13 @@ test "a key cuts off a routine turn, which plays again whole, and a refused key 
       == "OK 1\n1 PAGE console=ann frames=10 done=south on_air=north waiting=-"
     expect timeline.send(19, "ann", "PAGES") == "OK 0"
     wait(1s)
-    expect calls() == [
+    expect logged_calls() == [
       "1 PAGE frames=4 transmitter=north console=ann page=1 ended=preempted",
       "2 TX frames=3 transmitter=north console=bo ended=unkeyed",
       "3 PAGE frames=10 transmitter=south console=ann page=1 ended=done",
       "4 PAGE frames=10 transmitter=north console=ann page=1 ended=done",
     ]
   })
-}
-
-// Bo keys north as the timeline starts, and Ann sends these requests later in that frame.
-fn Timeline.send_behind_key(self, requests: Str) -> Text {
-  (keyed, replies) = tasks.all(
-    () => @send(0, "bo", "KEY north"),
-    () => {
-      @wait_until(0)
-      wait(1ms)
-      @send(0, "ann", requests)
-    },
-  )
-
-  expect keyed == "OK north"
-  replies
 }
 
 test "routine pages wait in order behind a key, and a console that timed out may page" {
@@ -990,7 +849,7 @@ test "an alert cuts off a key, which is told, and keeps the time that it had lef
     for frame in [9, 17] { expect timeline.send(frame, "bo", "KEY north") == "ERR busy" }
     expect timeline.send(18, "bo", "KEY north") == "OK north"
     expect timeline.await_timeout("bo", "north") == 30
-    expect calls() == [
+    expect logged_calls() == [
       "1 TX frames=8 transmitter=north console=bo ended=preempted",
       "2 ALERT frames=5 transmitter=central console=ann page=1 ended=done",
       "3 ALERT frames=5 transmitter=north console=ann page=1 ended=done",
@@ -1047,7 +906,7 @@ test "any console can cancel a page, which leaves the air at once" {
     expect replies.contains(" keyed=- ")
     timeline.expect_keyed(5, 5, "south:2")
     wait(3s)
-    expect calls() == [
+    expect logged_calls() == [
       "1 ALERT frames=3 transmitter=central console=ann page=1 ended=cancelled",
       "2 PAGE frames=5 transmitter=south console=ann page=2 ended=done",
     ]
@@ -1086,7 +945,8 @@ test "a shutdown logs the turn that it cuts short" {
     timeline.wait_until(4)
     send_sigterm()
     start_again()
-    expect calls() == ["1 ALERT frames=3 transmitter=central console=ann page=1 ended=cancelled"]
+    expect logged_calls()
+      == ["1 ALERT frames=3 transmitter=central console=ann page=1 ended=cancelled"]
   })
 }
 
@@ -1117,7 +977,7 @@ test "consoles that page and key at the same moment get each page played whole, 
     }
 
     expect send("ann", "PAGES") == "OK 0"
-    done = calls().filter(line => line.ends_with(" ended=done")).join("\n")
+    done = logged_calls().filter(line => line.ends_with(" ended=done")).join("\n")
     for console in console_names {
       for transmitter in ["central", "north", "south"] {
         expect done.count(" frames=5 transmitter={transmitter} console={console} ") == 1
@@ -1139,7 +999,7 @@ test "an alert that a crash lost doesn't have the number of one that's logged as
     wait(1s)
     scenarios.kill()
     start_again()
-    expect calls().map(line => line.ends_with(" page=1 ended=done")) == [true, true, true]
+    expect logged_calls().map(line => line.ends_with(" page=1 ended=done")) == [true, true, true]
     expect send("ann", "PAGE 5") == "OK 3" and send("ann", "CANCEL 2") == "ERR no_such_page"
   })
 }
@@ -1161,7 +1021,7 @@ test "a shutdown names the unfinished pages, and their numbers aren't given agai
       == ["alert 1 from ann is unfinished", "alert 2 from bo is unfinished"]
 
     start_again()
-    [turn] = calls() else panic("there should be one entry")
+    [turn] = logged_calls() else panic("there should be one entry")
     expect turn.starts_with("1 ALERT ") and turn.ends_with(" console=ann page=1 ended=cancelled")
     expect send("ann", "PAGE 5") == "OK 3"
   })
@@ -1192,7 +1052,7 @@ test "numbers go on from the highest in the log of a build that started them aga
 
     start([])
     sign_in(["ann"])
-    expect calls() == List.filled_by(4, at => {
+    expect logged_calls() == List.filled_by(4, at => {
       "{at + 1} PAGE frames=5 transmitter=north console=ann page={numbers[at]} ended=done"
     })
 
@@ -1255,12 +1115,6 @@ test "however the server stops, a number that was logged or could be saved isn't
 
 // ## Moving a key
 
-// Signs in two consoles and two sites.
-fn quiet_county() -> Timeline {
-  sign_in(["ann", "bo", "ridge", "lake"])
-  Timeline()
-}
-
 test "a moved reply is logged as two stretches, and a move to where it is changes nothing" {
   with_server(() => {
     timeline = quiet_county()
@@ -1270,7 +1124,7 @@ test "a moved reply is logged as two stretches, and a move to where it is change
     expect timeline.send(6, "ann", "MOVE central") == "OK central"
     expect timeline.send(10, "ann", "UNKEY") == "OK"
     wait(1s)
-    expect calls() == [
+    expect logged_calls() == [
       "1 TX frames=4 transmitter=north console=ann ended=moved",
       "2 TX frames=6 transmitter=central console=ann ended=unkeyed",
     ]
@@ -1295,7 +1149,7 @@ test "a move that names no transmitter goes to the one that's steered to now" {
     expect replies.contains(" steer=south keyed=central:ann ") and replies.ends_with("\nOK south")
     expect timeline.send(20, "ann", "UNKEY") == "OK"
     wait(1s)
-    expect calls() == [
+    expect logged_calls() == [
       "1 TX frames=15 transmitter=central console=ann ended=moved",
       "2 TX frames=5 transmitter=south console=ann ended=unkeyed",
       "3 RX frames=10 sites=lake:10:best",
@@ -1314,7 +1168,7 @@ test "a move is refused for its arguments, its client or having no key, and chan
     expect send("ridge", "MOVE south") == "ERR forbidden"
     expect send("bo", "MOVE south") == "ERR not_keyed"
     wait(1s)
-    expect status("keyed") == "north:ann" and calls() == []
+    expect status("keyed") == "north:ann" and logged_calls() == []
   })
 }
 
@@ -1329,7 +1183,7 @@ test "a key that another connection moves still ends with the one that pressed i
     timeline.break_link(8)
     timeline.expect_keyed(9, 9, "-")
     wait(1s)
-    expect calls() == [
+    expect logged_calls() == [
       "1 TX frames=3 transmitter=north console=ann ended=moved",
       "2 TX frames=5 transmitter=south console=ann ended=disconnected",
     ]
@@ -1353,17 +1207,12 @@ test "identical moves within a frame share an entry" {
       == "OK north\nOK south\nOK north\nOK south"
     expect timeline.send(3, "ann", "UNKEY") == "OK"
     wait(1s)
-    expect calls() == [
+    expect logged_calls() == [
       "1 TX frames=0 transmitter=north console=ann ended=moved",
       "2 TX frames=0 transmitter=south console=ann ended=moved",
       "3 TX frames=3 transmitter=south console=ann ended=unkeyed",
     ]
   })
-}
-
-// The sample county, with a fourth transmitter that overlaps no other.
-fn county_with_east() -> List<u8> {
-  county_file.replace(`"north", "south"]`, `"north", "south", "east"]`)
 }
 
 test "a moved key keeps its place in STATUS" {
@@ -1382,7 +1231,7 @@ test "a move toward another console's key or an alert is refused, and cuts off n
     expect timeline.send(4, "bo", "MOVE\nMOVE central\nMOVE south\nMOVE north")
       == "ERR busy\n".repeat(3) + "OK north"
     timeline.expect_keyed(6, 6, "north:bo,{south}")
-    expect calls() == []
+    expect logged_calls() == []
   })
 }
 
@@ -1393,7 +1242,7 @@ test "a move cuts off a routine turn, which plays again whole" {
     expect replies.starts_with("OK central\n") and replies.contains(" keyed=central:bo ")
     expect timeline.send(8, "bo", "UNKEY") == "OK"
     wait(1s)
-    expect calls() == [
+    expect logged_calls() == [
       "1 TX frames=4 transmitter=north console=bo ended=moved",
       "2 PAGE frames=3 transmitter=south console=ann page=1 ended=preempted",
       "3 TX frames=4 transmitter=central console=bo ended=unkeyed",
@@ -1410,7 +1259,7 @@ test "a moved key times out on time, and only the connection that pressed it is 
     expect timeline.await_timeout("bo", "south") == 20
     expect send("spare", "MOVE north\nKEY") == "ERR not_keyed\nERR timed_out"
     expect status("keyed") == "-" and status("timed_out") == "south:bo"
-    expect calls() == [
+    expect logged_calls() == [
       "1 TX frames=15 transmitter=north console=bo ended=moved",
       "2 TX frames=5 transmitter=south console=bo ended=timed_out",
     ]
@@ -1446,24 +1295,13 @@ test "consoles that move at the same moment never overlap, and neither loses its
 
 // ## Steering
 
-// Signs in the dispatcher and these sites. Each reports its runs from so many frames after a common
-// first one, which is a little ahead.
-fn report(scripts: [(Str, Int, Str)]) {
-  sign_in(["ann"])
-  first = current_frame() + 5
-  for (site, offset, runs) in scripts {
-    sign_in([site])
-    expect send(site, "REPORT {first + offset} {runs}").ends_with(" late=0")
-  }
-}
-
 const lake_call: (Str, Int, Str) = ("lake", 0, "90x10 80x10")
 
 test "a receiver that closes a frame late doesn't take the reply" {
   with_server(() => {
     report([lake_call, ("ridge", 0, "22x21")])
     wait(5s)
-    expect calls() == ["1 RX frames=21 sites=lake:20:best,ridge:1:fallback"]
+    expect logged_calls() == ["1 RX frames=21 sites=lake:20:best,ridge:1:fallback"]
     expect send("ann", "KEY") == "OK south"
   })
 }
@@ -1492,7 +1330,7 @@ test "the reply goes to where a moving caller ended up" {
       ("lake", 0, "10x10 45x10 65x10 75x10 90x10"),
     ])
     wait(8s)
-    expect calls() == ["1 RX frames=50 sites=ridge:34:best,lake:16:better"]
+    expect logged_calls() == ["1 RX frames=50 sites=ridge:34:best,lake:16:better"]
     expect send("ann", "KEY") == "OK south"
   })
 }
@@ -1545,30 +1383,6 @@ test "forcing a site steers to it at once" {
 
 // ## The log
 
-// The lines of a page of calls, without their times.
-fn calls(request: Str = "CALLS") -> List<Text> {
-  reply = send("ann", request)
-  lines = reply.lines()
-  expect lines[0] == "OK {lines.size - 1}"
-  lines[1..].map(line => {
-    words = line.words().list()
-    "{words[0]} {words[2..].join(" ")}"
-  })
-}
-
-fn start_again() {
-  start([])
-  close("ann")
-  sign_in(["ann"])
-}
-
-// Logs a transmission that's shorter than a frame.
-fn tap_key(console: Str) { _ = send(console, "KEY\nUNKEY") }
-
-fn tap_entry(number: Int) -> Text {
-  "{number} TX frames=0 transmitter=central console=ann ended=unkeyed"
-}
-
 test "the log says which sites carried a call and when, and survives a power failure" {
   with_server(() => {
     sign_in(["ann", "ridge", "lake"])
@@ -1577,7 +1391,7 @@ test "the log says which sites carried a call and when, and survives a power fai
     _ = send("ridge", "REPORT {first} 80x20 40x20")
     _ = send("lake", "REPORT {first} 60x40")
     wait(12s)
-    expect calls() == ["1 RX frames=40 sites=ridge:24:best,lake:16:better"]
+    expect logged_calls() == ["1 RX frames=40 sites=ridge:24:best,lake:16:better"]
     shown = send("ann", "CALLS")
     started = time.parse(shown.words().list()[3]) else panic("the call has no time")
     expect (started - expected_start).abs() <= 200ms
@@ -1587,7 +1401,7 @@ test "the log says which sites carried a call and when, and survives a power fai
     expect send("ann", "CALLS") == shown
     tap_key("ann")
     wait(1s)
-    expect calls("CALLS 1") == [tap_entry(2)]
+    expect logged_calls("CALLS 1") == [tap_entry(2)]
   })
 }
 
@@ -1625,19 +1439,19 @@ test "the log agrees with a model when all the sites report at once" (turns: [Tu
     })
 
     wait(22s)
-    expect calls() == modeled_calls(turns)
+    expect logged_calls() == modeled_calls(turns)
   })
 }
 
 test "the log is read fifty calls at a time" {
   with_server(() => {
     sign_in(["ann"])
-    expect calls() == []
+    expect logged_calls() == []
     for _ in 0..60 { tap_key("ann") }
     wait(1s)
-    expect calls() == List.filled_by(50, i => tap_entry(11 + i))
-    expect calls("CALLS 0") == List.filled_by(50, i => tap_entry(1 + i))
-    expect calls("CALLS 59") == [tap_entry(60)] and calls("CALLS 99") == []
+    expect logged_calls() == List.filled_by(50, i => tap_entry(11 + i))
+    expect logged_calls("CALLS 0") == List.filled_by(50, i => tap_entry(1 + i))
+    expect logged_calls("CALLS 59") == [tap_entry(60)] and logged_calls("CALLS 99") == []
     expect send("ann", "CALLS -1") == "ERR bad"
   })
 }
@@ -1653,7 +1467,7 @@ test "a full page of the longest calls can be read" {
     }
 
     wait(10s)
-    expect calls().map(call => call.split(',').count()) == List.filled(50, 64)
+    expect logged_calls().map(call => call.split(',').count()) == List.filled(50, 64)
   })
 }
 
@@ -1665,7 +1479,7 @@ test "a shutdown logs the calls that it cuts short" {
     expect send("ann", "KEY") == "OK south"
     send_sigterm()
     start_again()
-    [reply, call] = calls() else panic("there should be two calls")
+    [reply, call] = logged_calls() else panic("there should be two calls")
     expect reply.ends_with("transmitter=south console=ann ended=disconnected")
     expect call.contains("sites=lake:")
   })
@@ -1680,11 +1494,11 @@ test "the radios work while the disk is full, and their calls are logged afterwa
     wait(1s)
     expect status("selected") == "lake"
     wait(5s)
-    expect status("unsaved") == "2" and calls() == []
+    expect status("unsaved") == "2" and logged_calls() == []
 
     set_disk_fault(:ok)
     wait(30s)
-    expect calls() == [tap_entry(1), "2 RX frames=20 sites=lake:20:best"]
+    expect logged_calls() == [tap_entry(1), "2 RX frames=20 sites=lake:20:best"]
     expect status("unsaved") == "0" and status("lost") == "0"
   })
 }
@@ -1699,7 +1513,7 @@ test "calls that end while a save is slow or failing are logged once each, with 
     wait(60s)
     script("lake", "70x6")
     wait(3s)
-    expect calls() == [1, 2, 3, 4, 5, 6].map(n => "{n} RX frames={n} sites=lake:{n}:best")
+    expect logged_calls() == [1, 2, 3, 4, 5, 6].map(n => "{n} RX frames={n} sites=lake:{n}:best")
     expect status("unsaved") == "0" and status("lost") == "0"
 
     // Each time comes from two clocks, which are read some microseconds apart.
@@ -1720,7 +1534,7 @@ test "a save that only seemed to fail doesn't log its call twice" {
     expect since.was_logged("can't save, with 1 calls waiting")
     set_disk_fault(:ok)
     start_again()
-    expect calls() == [tap_entry(1)]
+    expect logged_calls() == [tap_entry(1)]
   })
 }
 
@@ -1736,7 +1550,7 @@ test "a shutdown's last save doesn't wait behind a slow one" {
     expect shut_down().0 == [exit_code]
     set_disk_fault(:ok)
     start_again()
-    expect calls() == [tap_entry(1), tap_entry(2)]
+    expect logged_calls() == [tap_entry(1), tap_entry(2)]
   })
 }
 
@@ -1769,19 +1583,12 @@ test "whatever fails, a call that was shown is kept, and none is logged twice" {
     wait(10s)
     power_loss()
     start_again()
-    expect calls().size <= 1
+    expect logged_calls().size <= 1
     if shown.starts_with("OK 1") { expect send("ann", "CALLS") == shown }
   })
 }
 
 // ## Shutting down on a bad disk
-
-// Returns the exit codes, and what standard error says may be lost.
-fn shut_down() -> (List<Int>, List<Text>) {
-  since = checkpoint()
-  send_sigterm()
-  (since.exit_codes(), since.log_lines().filter(line => line.contains("may be lost")))
-}
 
 fn key_and_disable_lake() {
   timeline = Timeline()
@@ -1862,7 +1669,7 @@ test "a shutdown exits with 0 if the disk has recovered" {
     expect scenarios.becomes_true(10s, () => status("unsaved") == "0")
     expect shut_down() == ([0], [])
     start_again()
-    expect calls() == ["1 TX frames=3 transmitter=north console=ann ended=unkeyed"]
+    expect logged_calls() == ["1 TX frames=3 transmitter=north console=ann ended=unkeyed"]
     expect is_lake_disabled()
   })
 }
@@ -1919,7 +1726,7 @@ test "whatever the disk does, a shutdown loses nothing that it doesn't own up to
     scenarios.main_host().edit_disk(disk => disk.restart(0))  // The power fails too.
     start_again()
     said = losses.join("")
-    missing = taps - calls().count(line => line.contains(" TX "))
+    missing = taps - logged_calls().count(line => line.contains(" TX "))
     expect 0 <= missing <= (said.cut(' ').0.to_int() else 0)
     expect is_lake_disabled() == is_disabled or said.contains("the controls may be lost")
     expect send("ann", "PAGE 5") == "OK {pages + 1}" or said.contains("page number may be lost")
@@ -1927,19 +1734,6 @@ test "whatever the disk does, a shutdown loses nothing that it doesn't own up to
 }
 
 // ## Damage
-
-// Stops the server and adds these entries to its log, which is then put in a table file.
-fn stop_and_log(traffic: [Traffic]) {
-  send_sigterm()
-  scenarios.main_host().run_function(() => {
-    entries = traffic.map(what => Entry { started: Moment.epoch(), frames: 5, traffic: what })
-    with saved_state.Store = saved_state_disk.open_in(database, "data") {
-      database.change(rules.no_caller(), (saved, _) => saved.add_calls(0, entries))
-      database.erase_removed_data()
-      saved_state_disk.close_engine()
-    }
-  })
-}
 
 fn many_replies(count: Size) -> List<Traffic> {
   List.filled_by(count, n => :sent("ann", Name("hill-{n * n}"), :unkeyed))
@@ -1961,15 +1755,6 @@ fn with_bit_changed(bytes: [u8], bit: Size) -> List<u8> {
 
 // A panic, which it catches, is how the store ends a task of its own that reads a damaged row.
 fn allow_damaged_read() { sim.allow_panics(1) }
-
-fn whole_log() -> List<Text> {
-  var lines = List<Text>()
-  loop {
-    page = calls("CALLS {lines.size}")
-    if page.is_empty() { return lines }
-    lines.append(page)
-  }
-}
 
 test "the server won't start with a bit changed in the middle of a table file" {
   allow_damaged_read()

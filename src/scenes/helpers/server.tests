@@ -1,0 +1,79 @@
+// Starts and stops the real main, on a simulated network, disk and clock.
+import server/rules
+import server/saved_state
+import server/saved_state_disk
+import server/scenarios { checkpoint, close, send_sigterm, set_disk_fault, start, wait }
+import /src/archive { Entry, database }
+import /src/calls { Traffic }
+import /src/fixtures { county_file }
+import /src/main
+import ./client { sign_in }
+
+pub const site_names: List<Text> = ["ridge", "quarry", "town", "lake"]
+pub const console_names: List<Text> = ["ann", "bo", "cy"]
+
+pub fn token_of(name: Str) -> Text { "the-test-token-of-{name}" }
+pub fn token_list(names: [Text]) -> Text { names.map(name => "{name}:{token_of(name)}").join(",") }
+
+pub fn with_server(scenario: fn()) { with_county(county_file, scenario) }
+
+// The same, but a receiver sticks and a key times out in twenty frames.
+pub fn with_hasty_server(scenario: fn()) {
+  tuning = `"tuning": { "stuck_frames": 20, "key_timeout_frames": 20 }, "sites"`
+  with_county(county_file.replace(`"sites"`, tuning), scenario)
+}
+
+// The sample county, with a fourth transmitter that overlaps no other.
+pub fn county_with_east() -> List<u8> {
+  county_file.replace(`"north", "south"]`, `"north", "south", "east"]`)
+}
+
+pub fn with_county(file: [u8], scenario: fn()) {
+  site_tokens = "SITE_TOKENS={token_list(site_names)}"
+  console_tokens = "CONSOLE_TOKENS={token_list(console_names)}"
+  scenarios.run(
+    main.main,
+    settings: [
+      "--listen",
+      "127.0.0.1:8090",
+      "--county",
+      "county.json",
+      site_tokens,
+      console_tokens,
+    ],
+    files: [("county.json", file)],
+    scenario,
+  )
+}
+
+pub fn start_again() {
+  start([])
+  close("ann")
+  sign_in(["ann"])
+}
+
+// Returns the exit codes, and what standard error says may be lost.
+pub fn shut_down() -> (List<Int>, List<Text>) {
+  since = checkpoint()
+  send_sigterm()
+  (since.exit_codes(), since.log_lines().filter(line => line.contains("may be lost")))
+}
+
+// Returns once the store's upkeep has met the hang.
+pub fn hang_disk() {
+  set_disk_fault(:stalled("data"))
+  wait(10s)
+}
+
+// Stops the server and adds these entries to its log, which is then put in a table file.
+pub fn stop_and_log(traffic: [Traffic]) {
+  send_sigterm()
+  scenarios.main_host().run_function(() => {
+    entries = traffic.map(what => Entry { started: Moment.epoch(), frames: 5, traffic: what })
+    with saved_state.Store = saved_state_disk.open_in(database, "data") {
+      database.change(rules.no_caller(), (saved, _) => saved.add_calls(0, entries))
+      database.erase_removed_data()
+      saved_state_disk.close_engine()
+    }
+  })
+}
