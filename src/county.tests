@@ -46,6 +46,16 @@ test "a county with no tuning gets the defaults that README.md gives" {
   }
 }
 
+test "the file's tuning changes just the settings that it names" {
+  file = """
+    \{
+      "transmitters": [], "overlaps": [], "sites": [],
+      "tuning": \{ "stuck_frames": 20, "key_timeout_frames": 30 }
+    }
+    """
+  expect json.decode<County>(file).tuning == Tuning { stuck_frames: 20, key_timeout_frames: 30 }
+}
+
 test "a name is one short word" {
   expect is_name(each("a", "Hill-2"))
   expect not is_name(each("", "-", "2nd", "big hill", "a=b", "a,b", "é"))

@@ -7,16 +7,16 @@ import server/scenarios {
   write_bytes, write_file,
 }
 import ./calls { Traffic }
-import ./county { Name }
-import ./fixtures { county_file }
+import ./county { County, Name, Tuning }
+import ./fixtures { county_file, sample_county }
 import ./playlist { Page }
 import ./scenes/helpers/client {
   air_in, logged_calls, current_frame, lake_health, receive, report, script, send,
   send_without_waiting, sign_in, sign_in_line, status, tap_entry, tap_key, whole_log,
 }
 import ./scenes/helpers/server {
-  console_names, county_with_east, hang_disk, shut_down, site_names, start_again, stop_and_log,
-  token_of, with_county, with_hasty_server, with_server,
+  console_names, county_with, hasty_county, hang_disk, shut_down, site_names, start_again,
+  stop_and_log, token_of, with_server,
 }
 import ./scenes/helpers/timeline { Timeline, quiet_county, with_dispatchers }
 
@@ -353,7 +353,7 @@ fn steady_call() -> Timeline {
 }
 
 test "forcing a stuck site brings it back at once, until it has stayed flat for the full time" {
-  with_hasty_server(() => {
+  with_server(county: hasty_county(), () => {
     timeline = steady_call()
     replies = timeline.send(40, "ann", "SITES\nFORCE lake\nSITES\nSTATUS")
     expect lake_health(replies) == ["stuck", "ok"] and replies.lines().has("OK")
@@ -370,7 +370,7 @@ test "forcing a stuck site brings it back at once, until it has stayed flat for 
 }
 
 test "a dispatcher who repeats FORCE keeps a steady caller without a break" {
-  with_hasty_server(() => {
+  with_server(county: hasty_county(), () => {
     timeline = steady_call()
     for frame in [15, 30] { expect timeline.send(frame, "ann", "FORCE lake") == "OK" }
     expect timeline.send(49, "ann", "STATUS").contains(" selected=lake ")
@@ -381,7 +381,7 @@ test "a dispatcher who repeats FORCE keeps a steady caller without a break" {
 }
 
 test "no other control brings a stuck site back, and FORCE brings back only the one it names" {
-  with_hasty_server(() => {
+  with_server(county: hasty_county(), () => {
     timeline = steady_call()
     sign_in(["town"])
     expect send("town", "REPORT {timeline.first} 90x100") == "OK accepted=100 late=0"
@@ -553,21 +553,18 @@ test "a console that polls the log through a hang is off the air two seconds aft
 }
 
 test "a time-out isn't held up behind reads of the log while the disk hangs" {
-  with_county(
-    county_file.replace(`"sites"`, `"tuning": { "key_timeout_frames": 30 }, "sites"`),
-    () => {
-      sign_in(["ann"])
-      hang_disk()
-      sent = Clock.now()
-      replies = write_bytes("ann", "KEY north\n{"CALLS\n".repeat(6)}", 2s).bytes().utf8_lossy()
-      wait(sent + 2.8s - Clock.now())
-      early = write_bytes("ann", "", 50ms).bytes().utf8_lossy()
-      notice = write_bytes("ann", "", 200ms).bytes().utf8_lossy()
-      set_disk_fault(:ok)
-      expect (replies, early, notice)
-        == ("OK north\n{"ERR down\n".repeat(6)}", "", "TIMEOUT north\n")
-    },
-  )
+  county = County { ..sample_county(), tuning: Tuning { key_timeout_frames: 30 } }
+  with_server(county: county, () => {
+    sign_in(["ann"])
+    hang_disk()
+    sent = Clock.now()
+    replies = write_bytes("ann", "KEY north\n{"CALLS\n".repeat(6)}", 2s).bytes().utf8_lossy()
+    wait(sent + 2.8s - Clock.now())
+    early = write_bytes("ann", "", 50ms).bytes().utf8_lossy()
+    notice = write_bytes("ann", "", 200ms).bytes().utf8_lossy()
+    set_disk_fault(:ok)
+    expect (replies, early, notice) == ("OK north\n{"ERR down\n".repeat(6)}", "", "TIMEOUT north\n")
+  })
 }
 
 // Each kind of request, and how its reply begins while the disk hangs.
@@ -702,7 +699,7 @@ fn interrupted_key(frame: Int) -> Timeline {
 }
 
 test "a key that's pressed again after a short break has only the time that was left" {
-  with_hasty_server(() => {
+  with_server(county: hasty_county(), () => {
     timeline = interrupted_key(15)
     expect timeline.send(18, "ann", "KEY north") == "OK north"
     expect timeline.await_timeout("ann", "north") == 23
@@ -718,7 +715,7 @@ test "a key that's pressed again after a short break has only the time that was 
 }
 
 test "a key's time carries on through several breaks" {
-  with_hasty_server(() => {
+  with_server(county: hasty_county(), () => {
     timeline = interrupted_key(8)
     expect timeline.send(40, "ann", "KEY") == "OK central"
     timeline.break_link(48)
@@ -728,7 +725,7 @@ test "a key's time carries on through several breaks" {
 }
 
 test "a break of fifty frames gives a key its full time again, and a shorter one doesn't" {
-  with_hasty_server(() => {
+  with_server(county: hasty_county(), () => {
     (keyed, cut_off) = each((64, 69), (65, 85))
     timeline = interrupted_key(15)
     expect timeline.send(keyed, "ann", "KEY") == "OK central"
@@ -737,7 +734,7 @@ test "a break of fifty frames gives a key its full time again, and a shorter one
 }
 
 test "an UNKEY from any of the console's connections gives a key its full time again" {
-  with_hasty_server(() => {
+  with_server(county: hasty_county(), () => {
     expect send("spare", "CONSOLE {token_of("ann")}") == "OK"
     timeline = interrupted_key(15)
     expect timeline.send(17, each("ann", "spare"), "UNKEY") == "OK"
@@ -747,7 +744,7 @@ test "an UNKEY from any of the console's connections gives a key its full time a
 }
 
 test "a restart gives a key its full time again" {
-  with_hasty_server(() => {
+  with_server(county: hasty_county(), () => {
     _ = interrupted_key(15)
     send_sigterm()
     start_again()
@@ -758,7 +755,7 @@ test "a restart gives a key its full time again" {
 }
 
 test "another console has its full time during a break, and a refused KEY changes nothing" {
-  with_hasty_server(() => {
+  with_server(county: hasty_county(), () => {
     sign_in(["bo"])
     timeline = interrupted_key(15)
     expect timeline.send(16, "bo", "KEY") == "OK central"
@@ -770,7 +767,7 @@ test "another console has its full time during a break, and a refused KEY change
 }
 
 test "a line that's too long is a break like any other" {
-  with_hasty_server(() => {
+  with_server(county: hasty_county(), () => {
     sign_in(["ann", "bo"])
     timeline = Timeline()
     expect timeline.send(0, "bo", "KEY") == "OK central"
@@ -1216,7 +1213,7 @@ test "identical moves within a frame share an entry" {
 }
 
 test "a moved key keeps its place in STATUS" {
-  with_county(county_with_east(), () => {
+  with_server(county: county_with(["east"]), () => {
     sign_in(["ann", "bo"])
     expect send("ann", "KEY north") == "OK north" and send("bo", "KEY south") == "OK south"
     expect send("ann", "MOVE east") == "OK east" and status("keyed") == "east:ann,south:bo"
@@ -1279,7 +1276,7 @@ test "an alert cuts off a moved key where it is now, and the key keeps the time 
 }
 
 test "consoles that move at the same moment never overlap, and neither loses its key" {
-  with_county(county_with_east(), () => {
+  with_server(county: county_with(["east"]), () => {
     sign_in(["ann", "bo"])
     expect send("ann", "KEY north") == "OK north" and send("bo", "KEY east") == "OK east"
     moves = [("ann", "central"), ("bo", "south")]
@@ -1629,34 +1626,31 @@ test "a shutdown doesn't wait for a disk that hangs, and doubts only what has ch
 
 test "a shutdown counts the calls that a full queue turned away, unless a save has worked since" {
   set_time_limit(120s)
-  hills = List.filled_by(100, n => "hill-{n}")
-  with_county(
-    county_file.replace(`"north", "south"]`, `"north", "south", "` + hills.join(`", "`) + `"]`),
-    () => {
-      sign_in(["ann"])
-      set_disk_fault(:error)
-      for _ in 0..101 {
-        _ = send("ann", "PAGE 1 {hills.join(" ")}")
-        wait(100ms)
-      }
+  hills = List.filled_by(100, n => Name("hill-{n}"))
+  with_server(county: county_with(hills), () => {
+    sign_in(["ann"])
+    set_disk_fault(:error)
+    for _ in 0..101 {
+      _ = send("ann", "PAGE 1 {hills.join(" ")}")
+      wait(100ms)
+    }
 
-      expect status("unsaved") == "10000" and status("lost") == "100"
-      if each(true, false) {
-        expect shut_down()
-          == (
-            [1],
-            [
-              "10100 calls may be lost, but the controls are saved",
-              "the latest page number may be lost",
-            ],
-          )
-      } else {
-        set_disk_fault(:ok)
-        wait(10s)
-        expect shut_down() == ([0], [])
-      }
-    },
-  )
+    expect status("unsaved") == "10000" and status("lost") == "100"
+    if each(true, false) {
+      expect shut_down()
+        == (
+          [1],
+          [
+            "10100 calls may be lost, but the controls are saved",
+            "the latest page number may be lost",
+          ],
+        )
+    } else {
+      set_disk_fault(:ok)
+      wait(10s)
+      expect shut_down() == ([0], [])
+    }
+  })
 }
 
 test "a shutdown exits with 0 if the disk has recovered" {

@@ -1,11 +1,13 @@
 // Starts and stops the real main, on a simulated network, disk and clock.
+import json
 import server/rules
 import server/saved_state
 import server/saved_state_disk
 import server/scenarios { checkpoint, close, send_sigterm, set_disk_fault, start, wait }
 import /src/archive { Entry, database }
 import /src/calls { Traffic }
-import /src/fixtures { county_file }
+import /src/county { County, Name, Tuning }
+import /src/fixtures { county_file, sample_county }
 import /src/main
 import ./client { sign_in }
 
@@ -13,22 +15,23 @@ pub const site_names: List<Text> = ["ridge", "quarry", "town", "lake"]
 pub const console_names: List<Text> = ["ann", "bo", "cy"]
 
 pub fn token_of(name: Str) -> Text { "the-test-token-of-{name}" }
-pub fn token_list(names: [Text]) -> Text { names.map(name => "{name}:{token_of(name)}").join(",") }
+fn token_list(names: [Text]) -> Text { names.map(name => "{name}:{token_of(name)}").join(",") }
 
-pub fn with_server(scenario: fn()) { with_county(county_file, scenario) }
-
-// The same, but a receiver sticks and a key times out in twenty frames.
-pub fn with_hasty_server(scenario: fn()) {
-  tuning = `"tuning": { "stuck_frames": 20, "key_timeout_frames": 20 }, "sites"`
-  with_county(county_file.replace(`"sites"`, tuning), scenario)
+// The sample county, but a receiver sticks and a key times out in twenty frames.
+pub fn hasty_county() -> County {
+  County { ..sample_county(), tuning: Tuning { stuck_frames: 20, key_timeout_frames: 20 } }
 }
 
-// The sample county, with a fourth transmitter that overlaps no other.
-pub fn county_with_east() -> List<u8> {
-  county_file.replace(`"north", "south"]`, `"north", "south", "east"]`)
+// The sample county, with more transmitters that overlap no other.
+pub fn county_with(transmitters: List<Name>) -> County {
+  var county = sample_county()
+  county.transmitters.append(transmitters)
+  county
 }
 
-pub fn with_county(file: [u8], scenario: fn()) {
+// Runs the scene on a new server. With no county, that reads the sample's file as it's written.
+pub fn with_server(county: County? = none, scene: fn()) {
+  file = if county is some(changed) { json.encode(changed).into_bytes() } else { copy county_file }
   site_tokens = "SITE_TOKENS={token_list(site_names)}"
   console_tokens = "CONSOLE_TOKENS={token_list(console_names)}"
   scenarios.run(
@@ -42,7 +45,7 @@ pub fn with_county(file: [u8], scenario: fn()) {
       console_tokens,
     ],
     files: [("county.json", file)],
-    scenario,
+    scene,
   )
 }
 

@@ -2,7 +2,7 @@
 import tasks
 import server/scenarios { close, wait, write_bytes }
 import ./client { air_in, current_frame, send, sign_in }
-import ./server { with_hasty_server }
+import ./server { hasty_county, with_server }
 
 // Counts frames from `first`, which is a little ahead when the timeline is made.
 pub type Timeline { pub first: Int, start: Moment }
@@ -14,7 +14,7 @@ pub fn Timeline.new() -> Timeline {
 
 // Runs a hasty server, with two consoles and two sites signed in.
 pub fn with_dispatchers(scenario: fn(Timeline)) {
-  with_hasty_server(() => {
+  with_server(county: hasty_county(), () => {
     sign_in(["ann", "bo", "ridge", "lake"])
     scenario(Timeline())
   })
