@@ -6,29 +6,28 @@ import server/scenarios {
   DiskFault, checkpoint, close, move_clock, power_loss, send_sigterm, set_disk_fault, start, wait,
   write_bytes, write_file,
 }
+import ./access { Refusal }
 import ./calls { Traffic }
 import ./county { County, Name, Tuning }
 import ./fixtures { county_file, sample_county }
 import ./playlist { Page }
 import ./scenes/helpers/client {
-  air_in, logged_calls, current_frame, lake_health, receive, report, script, send,
-  send_without_waiting, sign_in, sign_in_line, status, tap_entry, tap_key, whole_log,
+  air_in, current_frame, exchange, lake_health, logged_calls, receive, report, send,
+  send_too_long_a_line, send_without_waiting, sign_in, sign_in_line, sign_in_on, status,
+  stop_reading, tap_entry, tap_key, whole_log,
 }
 import ./scenes/helpers/server {
   console_names, county_with, hasty_county, hang_disk, shut_down, site_names, start_again,
   stop_and_log, token_of, with_server,
 }
-import ./scenes/helpers/timeline { Timeline, quiet_county, with_dispatchers }
+import ./scenes/helpers/timeline { Timeline, with_dispatchers }
 
 with scenarios
 
 test "a client that doesn't sign in is disconnected, and its later lines aren't run" {
   with_server(() => {
-    for line in ["SITES", "", "CONSOLE", "CONSOLE guess", "CONSOLE the-test-token-of-ridge"] {
-      reply = write_bytes("stranger", "{line}\nSITES\n", 1s)
-      expect reply.bytes() == "ERR denied\n"
-      expect reply.is_closed()
-      close("stranger")
+    for line in ["SITES", "", "CONSOLE", "CONSOLE guess", "CONSOLE {token_of("ridge")}"] {
+      expect is_turned_away(line, :denied)
     }
   })
 }
@@ -48,9 +47,9 @@ test "the server won't start with tokens that don't fit the county" {
     since = checkpoint()
     start([
       each(
-        "SITE_TOKENS=nowhere:the-test-token-of-nowhere",
-        "CONSOLE_TOKENS=a=b:the-test-token-of-ann",
-        "CONSOLE_TOKENS=ann:the-test-token-of-ridge",
+        "SITE_TOKENS=nowhere:{token_of("nowhere")}",
+        "CONSOLE_TOKENS=a=b:{token_of("ann")}",
+        "CONSOLE_TOKENS=ann:{token_of("ridge")}",
       ),
     ])
     expect since.exit_codes() == [2]
@@ -97,34 +96,40 @@ test "a shutdown doesn't wait for an idle client" {
 
 // ## Connections
 
-fn is_turned_away(lines: Str) -> Bool {
+// Whether a new connection that sends these lines is refused and closed, with no later line
+// answered.
+fn is_turned_away(lines: Str, reason: Refusal) -> Bool {
   reply = write_bytes("extra", "{lines}\nTIME\n", 1s)
   close("extra")
-  reply.bytes() == "ERR too_many\n" and reply.is_closed()
+  reply.bytes() == "ERR {reason.name}\n" and reply.is_closed()
+}
+
+// The connections have the client's name and a number, from 0 to 15.
+fn take_all_places(name: Str) {
+  for n in 0..16 { sign_in_on("{name}-{n}", name) }
 }
 
 test "a site has sixteen places, and gets one back whenever a connection ends" {
   with_server(() => {
-    as_ridge = sign_in_line("ridge")
-    for n in 0..16 { expect send("ridge-{n}", as_ridge) == "OK" }
-    for _ in 0..100 { expect is_turned_away(as_ridge) }
+    take_all_places("ridge")
+    for _ in 0..100 { expect is_turned_away(sign_in_line("ridge"), :too_many) }
     for n in 0..16 { expect send("ridge-{n}", "TIME").starts_with("OK ") }
     sign_in(["lake", "ann"])
 
     close("ridge-0")
-    expect send("ridge-1", "TIME".pad_end(4_097)) == "ERR too_long"
-    for n in 16..18 { expect send("ridge-{n}", as_ridge) == "OK" }
-    expect is_turned_away(as_ridge)
+    send_too_long_a_line("ridge-1")
+    for n in 16..18 { sign_in_on("ridge-{n}", "ridge") }
+    expect is_turned_away(sign_in_line("ridge"), :too_many)
   })
 }
 
 test "a console that's turned away keeps the key that it holds" {
   with_server(() => {
     sign_in(["ann"])
-    as_bo = sign_in_line("bo")
-    for n in 0..16 { expect send("bo-{n}", as_bo) == "OK" }
+    take_all_places("bo")
     expect send("bo-0", "KEY") == "OK central"
-    expect is_turned_away("{as_bo}\nUNKEY") and status("keyed") == "central:bo"
+    expect is_turned_away("{sign_in_line("bo")}\nUNKEY", :too_many)
+      and status("keyed") == "central:bo"
   })
 }
 
@@ -132,21 +137,21 @@ test "a site and a console that share a name are counted apart" {
   with_server(() => {
     send_sigterm()
     start(["CONSOLE_TOKENS=ridge:{token_of("ann")}"])
-    for line in ["SITE {token_of("ridge")}", "CONSOLE {token_of("ann")}"] {
-      for n in 0..16 { expect send("{line}-{n}", line) == "OK" }
-      expect is_turned_away(line)
+    for holder in ["ridge", "ann"] {  // Ann's token now belongs to a console named ridge.
+      take_all_places(holder)
+      expect is_turned_away(sign_in_line(holder), :too_many)
     }
   })
 }
 
 test "a client that stops reading gets its place back once the server gives up on it" {
   with_server(() => {
-    as_ridge = sign_in_line("ridge")
-    for n in 0..16 { expect send("ridge-{n}", as_ridge) == "OK" }
-    _ = write_bytes("ridge-0", "SITES\n".repeat(2_000), 0s)
-    expect is_turned_away(as_ridge)
+    take_all_places("ridge")
+    stop_reading("ridge-0")
+    expect is_turned_away(sign_in_line("ridge"), :too_many)
     wait(2m)
-    expect send("ridge-16", as_ridge) == "OK" and is_turned_away(as_ridge)
+    sign_in_on("ridge-16", "ridge")
+    expect is_turned_away(sign_in_line("ridge"), :too_many)
   })
 }
 
@@ -169,10 +174,10 @@ data Rush { sites: Crowd, consoles: Crowd, farewells: [Farewell; 3] }
 fn end_connection(connection: Str, farewell: Farewell) {
   match farewell {
     :hang_up => {}
-    :hang_up_mid_line => _ = write_bytes(connection, "TI", 0s)
-    :hang_up_unanswered => _ = write_bytes(connection, "KEY\nCALLS\n", 0s)
+    :hang_up_mid_line => _ = send_without_waiting(connection, "TI")
+    :hang_up_unanswered => _ = send_without_waiting(connection, "KEY\nCALLS\n")
     :too_long => {
-      expect send(connection, "TIME".pad_end(4_097)) == "ERR too_long"
+      send_too_long_a_line(connection)
       return
     }
   }
@@ -286,9 +291,11 @@ test "a dead carrier is sidelined after thirty seconds" {
 }
 
 test "a dead carrier that stays flat stays sidelined, whatever was heard just before it" {
-  with_server(() => {
-    report([("town", 0, "86 90x320 91x200"), ("lake", 310, "50 60 ".repeat(50))])
-    wait(36s)
+  with_dispatchers(timeline => {
+    sign_in(["town"])
+    report("town", "86 90x320 91x200", from: timeline.first)
+    report("lake", "50 60 ".repeat(50), from: timeline.first + 310)
+    timeline.wait_until(360)
     expect status("selected") == "lake" and status("steer") == "south"
     expect send("ann", "SITES").contains("town transmitter=central health=stuck quality=91")
   })
@@ -299,9 +306,9 @@ test "a dead carrier that stays flat stays sidelined, whatever was heard just be
 test "a console disables a noisy site and forces another" {
   with_server(() => {
     sign_in(["ann", "bo", "ridge", "town", "lake"])
-    script("ridge", "90x200")
-    script("town", "60x200")
-    script("lake", "30x200")
+    report("ridge", "90x200")
+    report("town", "60x200")
+    report("lake", "30x200")
     wait(1s)
     expect send("bo", "DISABLE ridge") == "OK" and status("selected") == "town"
     expect send("ann", "SITES").contains("ridge transmitter=north health=disabled quality=90")
@@ -400,7 +407,7 @@ test "no other control brings a stuck site back, and FORCE brings back only the 
 test "a reply goes out where the call came in, and blocks the transmitters that overlap" {
   with_server(() => {
     sign_in(["ann", "bo", "lake"])
-    script("lake", "70x10")
+    report("lake", "70x10")
     wait(3s)
     expect send("ann", "KEY") == "OK south"
     expect send("bo", "KEY") == "ERR busy" and send("bo", "KEY central") == "ERR busy"
@@ -416,7 +423,7 @@ test "a key stays on its transmitter when the steering moves" {
   with_server(() => {
     sign_in(["ann", "lake"])
     expect send("ann", "KEY") == "OK central"
-    script("lake", "70x10")
+    report("lake", "70x10")
     wait(1s)
     expect status("steer") == "south" and status("keyed") == "central:ann"
   })
@@ -458,7 +465,7 @@ test "a key times out even if its console has stopped reading" {
     sign_in(["ann", "bo"])
     expect send("bo", "KEY") == "OK central"
     wait(30s)
-    _ = write_bytes("bo", "SITES\n".repeat(2_000), 0s)
+    stop_reading("bo")
     wait(29s)
     expect status("keyed") == "central:bo"
     wait(1s)
@@ -492,13 +499,12 @@ test "a key times out on time while a save hangs" {
   })
 }
 
-// The store's upkeep has to meet the stall first, since a scene can't go on from one inside a save.
 test "the radios work, and a key times out on time, while the disk doesn't answer at all" {
   with_server(() => {
     sign_in(["ann", "bo", "lake"])
     expect send("bo", "KEY") == "OK central"
-    set_disk_fault(:stalled("data"))
-    wait(55s)
+    hang_disk()
+    wait(45s)
     _ = send("lake", "REPORT now 70x20")
     wait(1s)
     selected = status("selected")
@@ -520,7 +526,7 @@ test "a read of the log doesn't hold up a console's UNKEY while the disk doesn't
     sign_in(["bo"])
     expect send("bo", "KEY") == "OK central"
     hang_disk()
-    replies = write_bytes("bo", "CALLS\nUNKEY\n", 2s).bytes().utf8_lossy()
+    replies = exchange("bo", "CALLS\nUNKEY\n", 2s)
     set_disk_fault(:ok)
     expect replies == "ERR down\nOK\n"
   })
@@ -558,10 +564,10 @@ test "a time-out isn't held up behind reads of the log while the disk hangs" {
     sign_in(["ann"])
     hang_disk()
     sent = Clock.now()
-    replies = write_bytes("ann", "KEY north\n{"CALLS\n".repeat(6)}", 2s).bytes().utf8_lossy()
+    replies = exchange("ann", "KEY north\n{"CALLS\n".repeat(6)}", 2s)
     wait(sent + 2.8s - Clock.now())
-    early = write_bytes("ann", "", 50ms).bytes().utf8_lossy()
-    notice = write_bytes("ann", "", 200ms).bytes().utf8_lossy()
+    early = receive("ann", 50ms)
+    notice = receive("ann", 200ms)
     set_disk_fault(:ok)
     expect (replies, early, notice) == ("OK north\n{"ERR down\n".repeat(6)}", "", "TIMEOUT north\n")
   })
@@ -657,9 +663,9 @@ test "a slow connection is told of its time-out, though another has unkeyed sinc
     sign_in(["bo"])
     expect send("bo", "KEY") == "OK central"
     wait(30s)
-    _ = write_bytes("bo", "SITES\n".repeat(2_000), 0s)
+    stop_reading("bo")
     wait(31s)
-    expect send("spare", "CONSOLE {token_of("bo")}\nUNKEY") == "OK\nOK"
+    expect send("spare", "{sign_in_line("bo")}\nUNKEY") == "OK\nOK"
     expect receive("bo").count("TIMEOUT central\n") == 1
   })
 }
@@ -668,7 +674,7 @@ test "a line that's too long ends the connection, and takes its key off the air"
   with_server(() => {
     sign_in(["ann", "bo"])
     expect send("bo", "KEY".pad_end(4_096)) == "OK central"
-    expect send("bo", "TIME".pad_end(4_097)) == "ERR too_long"
+    send_too_long_a_line("bo")
     expect status("keyed") == "-"
   })
 }
@@ -677,7 +683,7 @@ test "a key ends with the connection that pressed it, and not with the console's
   with_server(() => {
     sign_in(["ann", "bo"])
     expect send("bo", "KEY") == "OK central"
-    expect send("spare", "CONSOLE {token_of("bo")}\nUNKEY\nKEY") == "OK\nOK\nOK central"
+    expect send("spare", "{sign_in_line("bo")}\nUNKEY\nKEY") == "OK\nOK\nOK central"
     close("bo")
     wait(100ms)
     expect status("keyed") == "central:bo"
@@ -735,7 +741,7 @@ test "a break of fifty frames gives a key its full time again, and a shorter one
 
 test "an UNKEY from any of the console's connections gives a key its full time again" {
   with_server(county: hasty_county(), () => {
-    expect send("spare", "CONSOLE {token_of("ann")}") == "OK"
+    sign_in_on("spare", "ann")
     timeline = interrupted_key(15)
     expect timeline.send(17, each("ann", "spare"), "UNKEY") == "OK"
     expect timeline.send(18, "ann", "KEY") == "OK central"
@@ -772,7 +778,7 @@ test "a line that's too long is a break like any other" {
     timeline = Timeline()
     expect timeline.send(0, "bo", "KEY") == "OK central"
     timeline.wait_until(15)
-    expect send("bo", "TIME".pad_end(4_097)) == "ERR too_long"
+    send_too_long_a_line("bo")
     close("bo")
     sign_in(["bo"])
     expect timeline.send(20, "bo", "KEY") == "OK central"
@@ -783,7 +789,7 @@ test "a line that's too long is a break like any other" {
 // ## Pages
 
 test "a page reaches the whole county in turns, though its console disconnects" {
-  with_dispatchers(timeline => {
+  with_dispatchers(county: hasty_county(), timeline => {
     expect timeline.send(0, "ann", "PAGE 10\nPAGES")
       == "OK 1\nOK 1\n1 PAGE console=ann frames=10 done=- on_air=- waiting=central,north,south"
     close("ann")
@@ -801,7 +807,7 @@ test "a page reaches the whole county in turns, though its console disconnects" 
 }
 
 test "a key cuts off a routine turn, which plays again whole, and a refused key cuts off none" {
-  with_dispatchers(timeline => {
+  with_dispatchers(county: hasty_county(), timeline => {
     expect timeline.send(0, "ann", "PAGE 10 south north") == "OK 1"
     replies = timeline.send(5, "bo", "KEY north\nSTATUS")
     expect replies.starts_with("OK north\n") and replies.contains(" keyed=north:bo,south:1 ")
@@ -822,7 +828,7 @@ test "a key cuts off a routine turn, which plays again whole, and a refused key 
 }
 
 test "routine pages wait in order behind a key, and a console that timed out may page" {
-  with_dispatchers(timeline => {
+  with_dispatchers(county: hasty_county(), timeline => {
     expect timeline.send_behind_key("PAGE 5 central\nPAGE 5 south") == "OK 1\nOK 2"
     timeline.expect_keyed(1, 19, "north:bo")
     timeline.expect_keyed(20, 24, "central:1", timed_out: "north:bo")
@@ -834,14 +840,12 @@ test "routine pages wait in order behind a key, and a console that timed out may
 }
 
 test "an alert cuts off a key, which is told, and keeps the time that it had left" {
-  with_dispatchers(timeline => {
+  with_dispatchers(county: hasty_county(), timeline => {
     expect timeline.send(0, "bo", "KEY north") == "OK north"
     expect timeline.send(7, "ann", "ALERT 5") == "OK 1"
     _ = tasks.all(
       () => timeline.expect_keyed(8, 8, "central:1"),
-      () => {
-        expect write_bytes("bo", "", 1ms).bytes() == "PREEMPTED north\n"
-      },
+      () => { expect receive("bo", 1ms) == "PREEMPTED north\n" },
     )
     for frame in [9, 17] { expect timeline.send(frame, "bo", "KEY north") == "ERR busy" }
     expect timeline.send(18, "bo", "KEY north") == "OK north"
@@ -857,7 +861,7 @@ test "an alert cuts off a key, which is told, and keeps the time that it had lef
 }
 
 test "an alert cuts off a routine turn, and waits for an earlier alert" {
-  with_dispatchers(timeline => {
+  with_dispatchers(county: hasty_county(), timeline => {
     expect timeline.send(0, "ann", "PAGE 10 north south") == "OK 1"
     expect timeline.send(3, "bo", "ALERT 4 north") == "OK 2"
     expect timeline.send(4, "ann", "PAGES") == """
@@ -875,7 +879,7 @@ test "an alert cuts off a routine turn, and waits for an earlier alert" {
 }
 
 test "a key whose time is up as an alert starts has timed out, and isn't preempted" {
-  with_dispatchers(timeline => {
+  with_dispatchers(county: hasty_county(), timeline => {
     expect timeline.send(0, "bo", "KEY north") == "OK north"
     expect timeline.send(19, "ann", "ALERT 5 north") == "OK 1"
     timeline.expect_keyed(20, 20, "north:1", timed_out: "north:bo")
@@ -884,9 +888,9 @@ test "a key whose time is up as an alert starts has timed out, and isn't preempt
 }
 
 test "a console's own alert cuts off its key, and it's told ahead of an UNKEY that just missed" {
-  with_dispatchers(timeline => {
+  with_dispatchers(county: hasty_county(), timeline => {
     timeline.wait_until(0)
-    _ = write_bytes("bo", "KEY north\nALERT 5\n", 0s)
+    _ = send_without_waiting("bo", "KEY north\nALERT 5\n")
     wait(1ms)
     scenarios.main_host().pause(1s)
     expect send("bo", "UNKEY") == "OK north\nOK 1"
@@ -896,7 +900,7 @@ test "a console's own alert cuts off its key, and it's told ahead of an UNKEY th
 }
 
 test "any console can cancel a page, which leaves the air at once" {
-  with_dispatchers(timeline => {
+  with_dispatchers(county: hasty_county(), timeline => {
     expect timeline.send(0, "ann", "ALERT 10\nPAGE 5 south") == "OK 1\nOK 2"
     replies = timeline.send(4, "bo", "CANCEL 1\nSTATUS\nCANCEL 1")
     expect replies.starts_with("OK\n") and replies.ends_with("\nERR no_such_page")
@@ -911,7 +915,7 @@ test "any console can cancel a page, which leaves the air at once" {
 }
 
 test "a page is refused for its arguments, its client or a full queue, and a restart forgets it" {
-  with_dispatchers(_ => {
+  with_dispatchers(county: hasty_county(), _ => {
     bad = ["PAGE", "PAGE 0", "ALERT 21", "PAGE 21 west", "PAGE 5 north north", "PAGE 5 west west"]
     for request in bad { expect send("ann", request) == "ERR bad" }
     for request in ["CANCEL x", "CANCEL", "CANCEL -1", "CANCEL 1 2", "PAGES 1", "ALERT north"] {
@@ -937,7 +941,7 @@ test "a page is refused for its arguments, its client or a full queue, and a res
 }
 
 test "a shutdown logs the turn that it cuts short" {
-  with_dispatchers(timeline => {
+  with_dispatchers(county: hasty_county(), timeline => {
     expect timeline.send(0, "ann", "ALERT 10\nPAGE 10") == "OK 1\nOK 2"
     timeline.wait_until(4)
     send_sigterm()
@@ -954,7 +958,7 @@ fn frames_around(replies: Str) -> (Int, Int) {
 }
 
 test "consoles that page and key at the same moment get each page played whole, once" {
-  with_dispatchers(_ => {
+  with_dispatchers(county: hasty_county(), _ => {
     sign_in(["cy"])
     requests = [("ann", "PAGE 5"), ("bo", "ALERT 5"), ("cy", "PAGE 5\nKEY north")]
     replies = simulate(only: [], () => {
@@ -1113,8 +1117,7 @@ test "however the server stops, a number that was logged or could be saved isn't
 // ## Moving a key
 
 test "a moved reply is logged as two stretches, and a move to where it is changes nothing" {
-  with_server(() => {
-    timeline = quiet_county()
+  with_dispatchers(timeline => {
     expect timeline.send(0, "ann", "KEY north") == "OK north"
     replies = timeline.send(4, "ann", "MOVE central\nSTATUS")
     expect replies.starts_with("OK central\n") and replies.contains(" keyed=central:ann ")
@@ -1138,8 +1141,7 @@ test "a moved reply is logged as two stretches, and a move to where it is change
 }
 
 test "a move that names no transmitter goes to the one that's steered to now" {
-  with_server(() => {
-    timeline = quiet_county()
+  with_dispatchers(timeline => {
     expect send("lake", "REPORT {timeline.first} 80x10") == "OK accepted=10 late=0"
     expect timeline.send(0, "ann", "KEY") == "OK central"
     replies = timeline.send(15, "ann", "STATUS\nMOVE")
@@ -1170,9 +1172,8 @@ test "a move is refused for its arguments, its client or having no key, and chan
 }
 
 test "a key that another connection moves still ends with the one that pressed it" {
-  with_server(() => {
-    timeline = quiet_county()
-    expect send("spare", sign_in_line("ann")) == "OK"
+  with_dispatchers(timeline => {
+    sign_in_on("spare", "ann")
     expect timeline.send(0, "ann", "KEY north") == "OK north"
     expect timeline.send(3, "spare", "MOVE south") == "OK south"
     close("spare")
@@ -1188,8 +1189,7 @@ test "a key that another connection moves still ends with the one that pressed i
 }
 
 test "a page that waited behind a key starts once the key has moved away" {
-  with_server(() => {
-    timeline = quiet_county()
+  with_dispatchers(timeline => {
     expect timeline.send_behind_key("PAGE 5 north") == "OK 1"
     expect timeline.send(4, "bo", "MOVE south") == "OK south"
     timeline.expect_keyed(5, 9, "south:bo,north:1")
@@ -1198,8 +1198,7 @@ test "a page that waited behind a key starts once the key has moved away" {
 }
 
 test "identical moves within a frame share an entry" {
-  with_server(() => {
-    timeline = quiet_county()
+  with_dispatchers(timeline => {
     expect timeline.send(0, "ann", "KEY north\nMOVE south\nMOVE north\nMOVE south")
       == "OK north\nOK south\nOK north\nOK south"
     expect timeline.send(3, "ann", "UNKEY") == "OK"
@@ -1221,7 +1220,7 @@ test "a moved key keeps its place in STATUS" {
 }
 
 test "a move toward another console's key or an alert is refused, and cuts off nothing" {
-  with_dispatchers(timeline => {
+  with_dispatchers(county: hasty_county(), timeline => {
     expect timeline.send(0, "bo", "KEY north") == "OK north"
     (request, south) = each(("KEY south", "south:ann"), ("ALERT 10 south", "south:1"))
     expect timeline.send(2, "ann", request).starts_with("OK ")
@@ -1233,7 +1232,7 @@ test "a move toward another console's key or an alert is refused, and cuts off n
 }
 
 test "a move cuts off a routine turn, which plays again whole" {
-  with_dispatchers(timeline => {
+  with_dispatchers(county: hasty_county(), timeline => {
     expect timeline.send_behind_key("PAGE 6 south") == "OK 1"
     replies = timeline.send(4, "bo", "MOVE central\nSTATUS")
     expect replies.starts_with("OK central\n") and replies.contains(" keyed=central:bo ")
@@ -1249,8 +1248,8 @@ test "a move cuts off a routine turn, which plays again whole" {
 }
 
 test "a moved key times out on time, and only the connection that pressed it is told" {
-  with_dispatchers(timeline => {
-    expect send("spare", sign_in_line("bo")) == "OK"
+  with_dispatchers(county: hasty_county(), timeline => {
+    sign_in_on("spare", "bo")
     expect timeline.send(0, "bo", "KEY north") == "OK north"
     expect timeline.send(15, each("bo", "spare"), "MOVE south") == "OK south"
     expect timeline.await_timeout("bo", "south") == 20
@@ -1264,7 +1263,7 @@ test "a moved key times out on time, and only the connection that pressed it is 
 }
 
 test "an alert cuts off a moved key where it is now, and the key keeps the time that it had left" {
-  with_dispatchers(timeline => {
+  with_dispatchers(county: hasty_county(), timeline => {
     expect timeline.send(0, "bo", "KEY north") == "OK north"
     expect timeline.send(4, "bo", "MOVE south") == "OK south"
     expect timeline.send(5, "ann", "ALERT 2 north") == "OK 1"
@@ -1292,58 +1291,63 @@ test "consoles that move at the same moment never overlap, and neither loses its
 
 // ## Steering
 
-const lake_call: (Str, Int, Str) = ("lake", 0, "90x10 80x10")
+const lake_call = "90x10 80x10"
 
 test "a receiver that closes a frame late doesn't take the reply" {
-  with_server(() => {
-    report([lake_call, ("ridge", 0, "22x21")])
-    wait(5s)
+  with_dispatchers(timeline => {
+    report("lake", lake_call, from: timeline.first)
+    report("ridge", "22x21", from: timeline.first)
+    timeline.wait_until(50)
     expect logged_calls() == ["1 RX frames=21 sites=lake:20:best,ridge:1:fallback"]
     expect send("ann", "KEY") == "OK south"
   })
 }
 
 test "a frame of noise after the call doesn't take the reply" {
-  with_server(() => {
-    report([lake_call, ("ridge", 32, "21")])
-    wait(5s)
+  with_dispatchers(timeline => {
+    report("lake", lake_call, from: timeline.first)
+    report("ridge", "21", from: timeline.first + 32)
+    timeline.wait_until(50)
     expect send("ann", "KEY") == "OK south"
   })
 }
 
 test "half a second of noise takes the reply by the tie, and less doesn't" {
-  with_server(() => {
+  with_dispatchers(timeline => {
     (noise, steered) = each(("60x4", "south"), ("60x5", "north"))
-    report([lake_call, ("ridge", 40, noise)])
-    wait(6s)
+    report("lake", lake_call, from: timeline.first)
+    report("ridge", noise, from: timeline.first + 40)
+    timeline.wait_until(60)
     expect status("steer") == steered
   })
 }
 
 test "the reply goes to where a moving caller ended up" {
-  with_server(() => {
-    report([
-      ("ridge", 0, "85x10 75x10 60x10 40x10 25x10"),
-      ("lake", 0, "10x10 45x10 65x10 75x10 90x10"),
-    ])
-    wait(8s)
+  with_dispatchers(timeline => {
+    report("ridge", "85x10 75x10 60x10 40x10 25x10", from: timeline.first)
+    report("lake", "10x10 45x10 65x10 75x10 90x10", from: timeline.first)
+    timeline.wait_until(80)
     expect logged_calls() == ["1 RX frames=50 sites=ridge:34:best,lake:16:better"]
     expect send("ann", "KEY") == "OK south"
   })
 }
 
 test "sites that share a transmitter count together" {
-  with_server(() => {
-    report([("ridge", 0, "60x3"), ("quarry", 3, "60x3"), ("lake", 6, "60x4")])
-    wait(3s)
+  with_dispatchers(timeline => {
+    sign_in(["quarry"])
+    report("ridge", "60x3", from: timeline.first)
+    report("quarry", "60x3", from: timeline.first + 3)
+    report("lake", "60x4", from: timeline.first + 6)
+    timeline.wait_until(30)
     expect send("ann", "KEY") == "OK north"
   })
 }
 
 test "a disabled site's frames are forgotten for good, and older ones count in their place" {
-  with_server(() => {
-    report([lake_call, ("ridge", 40, "50x20")])
-    wait(8s)
+  with_dispatchers(timeline => {
+    report("lake", lake_call, from: timeline.first)
+    report("ridge", "50x20", from: timeline.first + 40)
+    timeline.wait_until(80)
     expect status("steer") == "north"
     expect send("ann", "DISABLE ridge") == "OK" and status("steer") == "south"
     expect send("ann", "ENABLE ridge") == "OK" and status("steer") == "south"
@@ -1351,9 +1355,10 @@ test "a disabled site's frames are forgotten for good, and older ones count in t
 }
 
 test "a stuck site's frames are forgotten with no command" {
-  with_server(() => {
-    report([lake_call, ("ridge", 40, "50x300")])
-    wait(30s)
+  with_dispatchers(timeline => {
+    report("lake", lake_call, from: timeline.first)
+    report("ridge", "50x300", from: timeline.first + 40)
+    timeline.wait_until(300)
     expect status("steer") == "north"
     wait(10s)
     expect status("steer") == "south"
@@ -1361,17 +1366,18 @@ test "a stuck site's frames are forgotten with no command" {
 }
 
 test "one frame steers the reply if there are no others" {
-  with_server(() => {
-    report([("lake", 0, "60")])
-    wait(2s)
+  with_dispatchers(timeline => {
+    report("lake", "60", from: timeline.first)
+    timeline.wait_until(20)
     expect send("ann", "KEY") == "OK south"
   })
 }
 
 test "forcing a site steers to it at once" {
-  with_server(() => {
-    report([("ridge", 0, "80x40"), ("lake", 0, "40x40")])
-    wait(2.5s)
+  with_dispatchers(timeline => {
+    report("ridge", "80x40", from: timeline.first)
+    report("lake", "40x40", from: timeline.first)
+    timeline.wait_until(25)
     expect status("steer") == "north"
     expect send("ann", "FORCE lake") == "OK"
     expect status("selected") == "lake" and status("steer") == "south"
@@ -1385,8 +1391,8 @@ test "the log says which sites carried a call and when, and survives a power fai
     sign_in(["ann", "ridge", "lake"])
     first = current_frame() + 50
     expected_start = Clock.now() + 5s
-    _ = send("ridge", "REPORT {first} 80x20 40x20")
-    _ = send("lake", "REPORT {first} 60x40")
+    report("ridge", "80x20 40x20", from: first)
+    report("lake", "60x40", from: first)
     wait(12s)
     expect logged_calls() == ["1 RX frames=40 sites=ridge:24:best,lake:16:better"]
     shown = send("ann", "CALLS")
@@ -1458,8 +1464,8 @@ test "a full page of the longest calls can be read" {
     sign_in(["ann", "ridge", "lake"])
     first = current_frame() + 10
     for part in 0..8 {
-      _ = send("ridge", "REPORT {first + 400 * part}{" 90 0 80 0".repeat(100)}")
-      _ = send("lake", "REPORT {first + 400 * part}{" 0 90 0 80".repeat(100)}")
+      report("ridge", "90 0 80 0 ".repeat(100), from: first + 400 * part)
+      report("lake", "0 90 0 80 ".repeat(100), from: first + 400 * part)
       wait(39s)
     }
 
@@ -1471,7 +1477,7 @@ test "a full page of the longest calls can be read" {
 test "a shutdown logs the calls that it cuts short" {
   with_server(() => {
     sign_in(["ann", "lake"])
-    script("lake", "70x100")
+    report("lake", "70x100")
     wait(1s)
     expect send("ann", "KEY") == "OK south"
     send_sigterm()
@@ -1487,7 +1493,7 @@ test "the radios work while the disk is full, and their calls are logged afterwa
     sign_in(["ann", "lake"])
     set_disk_fault(:full)
     tap_key("ann")
-    script("lake", "70x20")
+    report("lake", "70x20")
     wait(1s)
     expect status("selected") == "lake"
     wait(5s)
@@ -1504,11 +1510,11 @@ test "calls that end while a save is slow or failing are logged once each, with 
   with_server(() => {
     sign_in(["ann", "lake"])
     set_disk_fault(each(DiskFault.slow(5s), :slow(45s), :error, :full))
-    script("lake", "70x1 0x19 70x2 0x18 70x3 0x17 70x4 0x16 70x5")
+    report("lake", "70x1 0x19 70x2 0x18 70x3 0x17 70x4 0x16 70x5")
     wait(40s)
     set_disk_fault(:ok)
     wait(60s)
-    script("lake", "70x6")
+    report("lake", "70x6")
     wait(3s)
     expect logged_calls() == [1, 2, 3, 4, 5, 6].map(n => "{n} RX frames={n} sites=lake:{n}:best")
     expect status("unsaved") == "0" and status("lost") == "0"

@@ -49,20 +49,22 @@ pub fn with_server(county: County? = none, scene: fn()) {
   )
 }
 
+// Starts the server on the same disk, and replaces Ann's connection.
 pub fn start_again() {
   start([])
   close("ann")
   sign_in(["ann"])
 }
 
-// Returns the exit codes, and what standard error says may be lost.
+// Sends SIGTERM. Returns the exit codes, and what standard error says may be lost.
 pub fn shut_down() -> (List<Int>, List<Text>) {
   since = checkpoint()
   send_sigterm()
   (since.exit_codes(), since.log_lines().filter(line => line.contains("may be lost")))
 }
 
-// Returns once the store's upkeep has met the hang.
+// Returns once the store's upkeep has met the hang, since a scene can't go on from one inside a
+// save.
 pub fn hang_disk() {
   set_disk_fault(:stalled("data"))
   wait(10s)

@@ -1,8 +1,17 @@
 // Acts in exact frames.
 import tasks
-import server/scenarios { close, wait, write_bytes }
-import ./client { air_in, current_frame, send, sign_in }
-import ./server { hasty_county, with_server }
+import server/scenarios { close, wait }
+import /src/county { County }
+import ./client { air_in, current_frame, receive, send, sign_in }
+import ./server { with_server }
+
+// Runs the scene on a new server, with two consoles and two sites signed in.
+pub fn with_dispatchers(county: County? = none, scene: fn(Timeline)) {
+  with_server(county: county, () => {
+    sign_in(["ann", "bo", "ridge", "lake"])
+    scene(Timeline())
+  })
+}
 
 // Counts frames from `first`, which is a little ahead when the timeline is made.
 pub type Timeline { pub first: Int, start: Moment }
@@ -10,20 +19,6 @@ pub type Timeline { pub first: Int, start: Moment }
 pub fn Timeline.new() -> Timeline {
   start = Clock.now() + 1s
   Timeline { first: current_frame() + 10, start }
-}
-
-// Runs a hasty server, with two consoles and two sites signed in.
-pub fn with_dispatchers(scenario: fn(Timeline)) {
-  with_server(county: hasty_county(), () => {
-    sign_in(["ann", "bo", "ridge", "lake"])
-    scenario(Timeline())
-  })
-}
-
-// Signs in two consoles and two sites.
-pub fn quiet_county() -> Timeline {
-  sign_in(["ann", "bo", "ridge", "lake"])
-  Timeline()
 }
 
 pub fn Timeline.wait_until(self, frame: Int) { wait(@start + 100ms * frame - Clock.now()) }
@@ -61,7 +56,7 @@ pub fn Timeline.break_link(self, frame: Int) {
 
 // Waits for the console's TIMEOUT line, and returns the frame in which it came.
 pub fn Timeline.await_timeout(self, console: Str, transmitter: Str) -> Int {
-  expect write_bytes(console, "", 5s).bytes() == "TIMEOUT {transmitter}\n"
+  expect receive(console, 5s) == "TIMEOUT {transmitter}\n"
   current_frame() - @first - 1  // A read returns a frame after the last byte.
 }
 
