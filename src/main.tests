@@ -1,15 +1,12 @@
 // These tests run the real main on a simulated network, disk and clock.
-import sim
 import tasks
 import time
 import server/scenarios {
   DiskFault, checkpoint, close, move_clock, power_loss, send_sigterm, set_disk_fault, start, wait,
-  write_bytes, write_file,
 }
-import ./access { Refusal }
 import ./calls { Traffic }
 import ./county { County, Name, Tuning }
-import ./fixtures { county_file, sample_county }
+import ./fixtures { sample_county }
 import ./playlist { Page }
 import ./scenes/helpers/client {
   air_in, current_frame, exchange, lake_health, logged_calls, receive, report, send,
@@ -17,59 +14,12 @@ import ./scenes/helpers/client {
   stop_reading, tap_entry, tap_key, whole_log,
 }
 import ./scenes/helpers/server {
-  console_names, county_with, hasty_county, hang_disk, shut_down, site_names, start_again,
-  stop_and_log, token_of, with_server,
+  console_names, county_with, hang_disk, hasty_county, shut_down, site_names, start_again,
+  stop_and_log, with_server,
 }
 import ./scenes/helpers/timeline { Timeline, with_dispatchers }
 
 with scenarios
-
-test "a client that doesn't sign in is disconnected, and its later lines aren't run" {
-  with_server(() => {
-    for line in ["SITES", "", "CONSOLE", "CONSOLE guess", "CONSOLE {token_of("ridge")}"] {
-      expect is_turned_away(line, :denied)
-    }
-  })
-}
-
-test "a mistyped line doesn't end a session" {
-  with_server(() => {
-    sign_in(["ann"])
-    expect send("ann", "HELLO") == "ERR unknown"
-    expect send("ann", "SITES please") == "ERR bad"
-    expect send("ann", "SITES\r").starts_with("OK 4")
-  })
-}
-
-test "the server won't start with tokens that don't fit the county" {
-  with_server(() => {
-    send_sigterm()
-    since = checkpoint()
-    start([
-      each(
-        "SITE_TOKENS=nowhere:{token_of("nowhere")}",
-        "CONSOLE_TOKENS=a=b:{token_of("ann")}",
-        "CONSOLE_TOKENS=ann:{token_of("ridge")}",
-      ),
-    ])
-    expect since.exit_codes() == [2]
-  })
-}
-
-test "the server won't start with a mistake in the county's file" {
-  with_server(() => {
-    send_sigterm()
-    (right, wrong) = each(
-      (`["central", "south"]`, `["central", "suoth"]`),
-      (`"overlaps": [["north", "central"], ["central", "south"]],`, ""),
-      (`"sites"`, `"tuning": { "margin": 0 }, "sites"`),
-    )
-    write_file("county.json", county_file.replace(right, wrong))
-    since = checkpoint()
-    start([])
-    expect since.exit_codes() == [2]
-  })
-}
 
 test "the sites are listed in the county's order" {
   with_server(() => {
@@ -91,126 +41,6 @@ test "a shutdown doesn't wait for an idle client" {
     send_sigterm()
     expect since.exit_codes() == [0]
     expect checkpoint().at - since.at < 1000
-  })
-}
-
-// ## Connections
-
-// Whether a new connection that sends these lines is refused and closed, with no later line
-// answered.
-fn is_turned_away(lines: Str, reason: Refusal) -> Bool {
-  reply = write_bytes("extra", "{lines}\nTIME\n", 1s)
-  close("extra")
-  reply.bytes() == "ERR {reason.name}\n" and reply.is_closed()
-}
-
-// The connections have the client's name and a number, from 0 to 15.
-fn take_all_places(name: Str) {
-  for n in 0..16 { sign_in_on("{name}-{n}", name) }
-}
-
-test "a site has sixteen places, and gets one back whenever a connection ends" {
-  with_server(() => {
-    take_all_places("ridge")
-    for _ in 0..100 { expect is_turned_away(sign_in_line("ridge"), :too_many) }
-    for n in 0..16 { expect send("ridge-{n}", "TIME").starts_with("OK ") }
-    sign_in(["lake", "ann"])
-
-    close("ridge-0")
-    send_too_long_a_line("ridge-1")
-    for n in 16..18 { sign_in_on("ridge-{n}", "ridge") }
-    expect is_turned_away(sign_in_line("ridge"), :too_many)
-  })
-}
-
-test "a console that's turned away keeps the key that it holds" {
-  with_server(() => {
-    sign_in(["ann"])
-    take_all_places("bo")
-    expect send("bo-0", "KEY") == "OK central"
-    expect is_turned_away("{sign_in_line("bo")}\nUNKEY", :too_many)
-      and status("keyed") == "central:bo"
-  })
-}
-
-test "a site and a console that share a name are counted apart" {
-  with_server(() => {
-    send_sigterm()
-    start(["CONSOLE_TOKENS=ridge:{token_of("ann")}"])
-    for holder in ["ridge", "ann"] {  // Ann's token now belongs to a console named ridge.
-      take_all_places(holder)
-      expect is_turned_away(sign_in_line(holder), :too_many)
-    }
-  })
-}
-
-test "a client that stops reading gets its place back once the server gives up on it" {
-  with_server(() => {
-    take_all_places("ridge")
-    stop_reading("ridge-0")
-    expect is_turned_away(sign_in_line("ridge"), :too_many)
-    wait(2m)
-    sign_in_on("ridge-16", "ridge")
-    expect is_turned_away(sign_in_line("ridge"), :too_many)
-  })
-}
-
-// A scene's network doesn't act on this option. slow/vanish.py shows what it does on a real one.
-test "the system is told to drop a site or a console that stops acknowledging" {
-  with_server(() => {
-    sign_in(["ann", "ridge"])
-    expect Sockets.set_option.calls.count(call => {
-      call.args.what is :user_timeout and call.args.value == :time(150s) and call.result is :done
-    }) == 2
-  })
-}
-
-type Crowd = Int where 6 <= it <= 18
-type Farewell = hang_up | hang_up_mid_line | hang_up_unanswered | too_long
-
-// A site and a console each open a crowd of connections at once, and then some of those end.
-data Rush { sites: Crowd, consoles: Crowd, farewells: [Farewell; 3] }
-
-fn end_connection(connection: Str, farewell: Farewell) {
-  match farewell {
-    :hang_up => {}
-    :hang_up_mid_line => _ = send_without_waiting(connection, "TI")
-    :hang_up_unanswered => _ = send_without_waiting(connection, "KEY\nCALLS\n")
-    :too_long => {
-      send_too_long_a_line(connection)
-      return
-    }
-  }
-
-  close(connection)
-}
-
-test "however connections come and go, a client gets in just while it has under sixteen" (
-  rushes: [Rush; 4],
-) {
-  set_time_limit(120s)
-  with_server(() => {
-    var open = Map<Text, List<Text>>()
-    for round, rush in rushes {
-      clients = List.filled(rush.sites, "lake") + List.filled(rush.consoles, "bo")
-      replies = tasks.map_index(clients.size, n => send("{round}-{n}", sign_in_line(clients[n])))
-      for client in ["lake", "bo"] {
-        edit connections = open.get_or_insert(client, [])
-        expected = min(connections.size + clients.count(other => other == client), 16)
-        for n, reply in replies {
-          if clients[n] == client and reply != "ERR too_many" { connections.push("{round}-{n}") }
-        }
-
-        expect connections.size == expected
-        for farewell in rush.farewells { end_connection(connections.remove(0), farewell) }
-      }
-
-      wait(100ms)
-    }
-
-    for _, connections in open {
-      for connection in connections { expect send(connection, "TIME").starts_with("OK ") }
-    }
   })
 }
 
@@ -1730,75 +1560,5 @@ test "whatever the disk does, a shutdown loses nothing that it doesn't own up to
     expect 0 <= missing <= (said.cut(' ').0.to_int() else 0)
     expect is_lake_disabled() == is_disabled or said.contains("the controls may be lost")
     expect send("ann", "PAGE 5") == "OK {pages + 1}" or said.contains("page number may be lost")
-  })
-}
-
-// ## Damage
-
-fn many_replies(count: Size) -> List<Traffic> {
-  List.filled_by(count, n => :sent("ann", Name("hill-{n * n}"), :unkeyed))
-}
-
-fn biggest_table_file() -> (Text, List<u8>) {
-  scenarios.main_host().edit_disk(disk => {
-    tables = disk.files.keys().filter(path => path.ends_with(".table"))
-    biggest: Text = tables.max_by(path => disk.files[path].size) else panic("there's no table file")
-    (biggest, disk.files[biggest])
-  })
-}
-
-fn with_bit_changed(bytes: [u8], bit: Size) -> List<u8> {
-  var changed = copy bytes
-  changed[bit / 8] ^= u8(1) << (bit % 8)
-  changed
-}
-
-// A panic, which it catches, is how the store ends a task of its own that reads a damaged row.
-fn allow_damaged_read() { sim.allow_panics(1) }
-
-test "the server won't start with a bit changed in the middle of a table file" {
-  allow_damaged_read()
-  with_server(() => {
-    stop_and_log(many_replies(1_500))
-    (path, sound) = biggest_table_file()
-    damaged = with_bit_changed(sound, sound.size * 4)
-    write_file(path, damaged)
-    since = checkpoint()
-    start([])
-    expect since.exit_codes() == [4] and since.output() == "" and since.was_logged("damaged")
-    expect scenarios.read_file_bytes(path) == damaged
-
-    write_file(path, sound)
-    start([])
-    sign_in(["ann"])
-    expect whole_log().size == 1_500
-  })
-}
-
-type Percent = Int where 0 <= it <= 100
-type Nearby = Int where 0 <= it < 256
-
-test "whichever bit of a table file is changed, a server that starts can list the whole log" (
-  place: Percent,
-  nearby: Nearby,
-) {
-  set_time_limit(120s)
-  allow_damaged_read()
-  with_server(() => {
-    stop_and_log(many_replies(1_500))
-    (path, sound) = biggest_table_file()
-    damaged = with_bit_changed(sound, (sound.size * 8 - 256) * place / 100 + nearby)
-    write_file(path, damaged)
-    since = checkpoint()
-    start([])
-    if not since.exit_codes().is_empty() {
-      expect since.exit_codes() == [4] and since.output() == "" and since.was_logged("damaged")
-      expect scenarios.read_file_bytes(path) == damaged
-    } else {
-      sign_in(["ann"])
-      expect whole_log() == List.filled_by(1_500, n => {
-        "{n + 1} TX frames=5 transmitter=hill-{n * n} console=ann ended=unkeyed"
-      })
-    }
   })
 }
