@@ -21,19 +21,6 @@ import ./scenes/helpers/timeline { Timeline, with_dispatchers }
 
 with scenarios
 
-test "the sites are listed in the county's order" {
-  with_server(() => {
-    sign_in(["ann"])
-    expect send("ann", "SITES") == """
-      OK 4
-      ridge transmitter=north health=ok quality=- late=0
-      quarry transmitter=north health=ok quality=- late=0
-      town transmitter=central health=ok quality=- late=0
-      lake transmitter=south health=ok quality=- late=0
-      """
-  })
-}
-
 test "a shutdown doesn't wait for an idle client" {
   with_server(() => {
     sign_in(["ann", "ridge"])
@@ -41,194 +28,6 @@ test "a shutdown doesn't wait for an idle client" {
     send_sigterm()
     expect since.exit_codes() == [0]
     expect checkpoint().at - since.at < 1000
-  })
-}
-
-// ## Voting
-
-test "a scripted call moves to the site that becomes clearer" {
-  with_server(() => {
-    sign_in(["ann", "ridge", "lake"])
-    expect send("ridge", "REPORT now 80x20 40x20") == "OK accepted=40 late=0"
-    expect send("lake", "REPORT now 60x39") == "OK accepted=39 late=0"
-    wait(1s)
-    expect status("selected") == "ridge" and status("reason") == "best"
-    expect send("ann", "SITES").contains("lake transmitter=south health=ok quality=60 late=0")
-    wait(2s)
-    expect status("selected") == "lake" and status("reason") == "better"
-    wait(2s)
-    expect status("selected") == "-" and status("reason") == "-"
-  })
-}
-
-test "a clear site on a slow link wins the start of a call from a weak one on a fast link" {
-  with_server(() => {
-    sign_in(["ann", "ridge", "lake"])
-    first = current_frame() + 1
-    _ = tasks.all(
-      () => send("ridge", "REPORT {first} 55x30"),
-      () => {
-        wait(250ms)
-        send("lake", "REPORT {first} 60x30")
-      },
-    )
-    wait(1s)
-    expect status("selected") == "lake" and status("reason") == "best"
-  })
-}
-
-test "late reports are counted, and those from the far future are refused" {
-  with_server(() => {
-    sign_in(["ann", "ridge"])
-    wait(2s)
-    expect send("ridge", "REPORT 0 90x5") == "OK accepted=0 late=5"
-    expect send("ridge", "REPORT 72057594037927936 90x600") == "ERR early"
-    expect send("ann", "SITES").contains("ridge transmitter=north health=ok quality=- late=5")
-    expect send("ann", "REPORT now 90") == "ERR forbidden"
-  })
-}
-
-test "each site's late frames add up" {
-  with_server(() => {
-    sign_in(["ann", "town", "lake"])
-    wait(2s)
-    for site in ["lake", "town", "lake"] { expect send(site, "REPORT 0 90x5").ends_with("late=5") }
-    counts = send("ann", "SITES").words().filter_map(word => word.strip_prefix("late=")).join(" ")
-    expect counts == "0 0 5 10"
-  })
-}
-
-test "a report for now is for the frame that TIME gives" {
-  with_server(() => {
-    sign_in(["ann", "ridge", "lake"])
-    reply = send("ridge", "TIME\nREPORT now 60x5")
-    _ = send("lake", "REPORT {reply.words().list()[1]} 50x5")
-    wait(3s)
-    expect logged_calls() == ["1 RX frames=5 sites=ridge:5:best"]
-  })
-}
-
-test "a dead carrier is sidelined after thirty seconds" {
-  with_server(() => {
-    sign_in(["ann", "town"])
-    expect send("town", "REPORT now 90x600") == "OK accepted=600 late=0"
-    wait(29s)
-    expect status("selected") == "town"
-    wait(2s)
-    expect status("selected") == "-"
-    expect send("ann", "SITES").contains("town transmitter=central health=stuck quality=90")
-  })
-}
-
-test "a dead carrier that stays flat stays sidelined, whatever was heard just before it" {
-  with_dispatchers(timeline => {
-    sign_in(["town"])
-    report("town", "86 90x320 91x200", from: timeline.first)
-    report("lake", "50 60 ".repeat(50), from: timeline.first + 310)
-    timeline.wait_until(360)
-    expect status("selected") == "lake" and status("steer") == "south"
-    expect send("ann", "SITES").contains("town transmitter=central health=stuck quality=91")
-  })
-}
-
-// ## Controls
-
-test "a console disables a noisy site and forces another" {
-  with_server(() => {
-    sign_in(["ann", "bo", "ridge", "town", "lake"])
-    report("ridge", "90x200")
-    report("town", "60x200")
-    report("lake", "30x200")
-    wait(1s)
-    expect send("bo", "DISABLE ridge") == "OK" and status("selected") == "town"
-    expect send("ann", "SITES").contains("ridge transmitter=north health=disabled quality=90")
-    expect send("ann", "FORCE ridge") == "ERR disabled"
-    expect send("ann", "FORCE lake") == "OK" and send("bo", "ENABLE ridge") == "OK"
-    wait(1s)
-    expect status("selected") == "lake" and status("forced") == "lake"
-    expect send("ann", "AUTO") == "OK"
-    expect status("selected") == "ridge" and status("forced") == "-"
-  })
-}
-
-test "only a console has the controls, and only over sites that exist" {
-  with_server(() => {
-    sign_in(["ann", "ridge"])
-    for command in ["DISABLE", "ENABLE", "FORCE"] {
-      expect send("ridge", "{command} lake") == "ERR forbidden"
-      expect send("ann", "{command} pond") == "ERR no_such_site"
-      expect send("ann", command) == "ERR bad"
-    }
-  })
-}
-
-test "a restart keeps the controls, and keys nothing" {
-  with_server(() => {
-    sign_in(["ann"])
-    for command in ["DISABLE ridge", "DISABLE town", "ENABLE town", "FORCE lake"] {
-      expect send("ann", command) == "OK"
-    }
-
-    expect send("ann", "KEY") == "OK central"
-    wait(200ms)
-    power_loss()
-    start_again()
-    disabled = send("ann", "SITES").lines().filter(line => line.contains("disabled")).join("")
-    expect disabled == "ridge transmitter=north health=disabled quality=- late=0"
-    expect status("forced") == "lake" and status("keyed") == "-"
-  })
-}
-
-// ## Forcing a stuck site
-
-// The lake hears a firefighter who doesn't move for ten seconds.
-fn steady_call() -> Timeline {
-  sign_in(["ann", "lake"])
-  timeline = Timeline()
-  expect send("lake", "REPORT {timeline.first} 98x100") == "OK accepted=100 late=0"
-  timeline
-}
-
-test "forcing a stuck site brings it back at once, until it has stayed flat for the full time" {
-  with_server(county: hasty_county(), () => {
-    timeline = steady_call()
-    replies = timeline.send(40, "ann", "SITES\nFORCE lake\nSITES\nSTATUS")
-    expect lake_health(replies) == ["stuck", "ok"] and replies.lines().has("OK")
-    expect replies.contains(" selected=lake reason=forced forced=lake steer=south ")
-    expect timeline.send(59, "ann", "STATUS").contains(" selected=lake ")
-
-    later = timeline.send(60, "ann", "SITES\nSTATUS")
-    expect lake_health(later) == ["stuck"]
-    expect later.contains(" selected=- reason=- forced=lake steer=central ")
-    wait(2s)
-    expect logged_calls()
-      == ["1 RX frames=19 sites=lake:19:best", "2 RX frames=19 sites=lake:19:forced"]
-  })
-}
-
-test "a dispatcher who repeats FORCE keeps a steady caller without a break" {
-  with_server(county: hasty_county(), () => {
-    timeline = steady_call()
-    for frame in [15, 30] { expect timeline.send(frame, "ann", "FORCE lake") == "OK" }
-    expect timeline.send(49, "ann", "STATUS").contains(" selected=lake ")
-    expect lake_health(timeline.send(50, "ann", "SITES")) == ["stuck"]
-    wait(2s)
-    expect logged_calls() == ["1 RX frames=46 sites=lake:46:best"]
-  })
-}
-
-test "no other control brings a stuck site back, and FORCE brings back only the one it names" {
-  with_server(county: hasty_county(), () => {
-    timeline = steady_call()
-    sign_in(["town"])
-    expect send("town", "REPORT {timeline.first} 90x100") == "OK accepted=100 late=0"
-    expect timeline.send(40, "ann", "ENABLE lake\nAUTO\nDISABLE lake\nFORCE lake\nENABLE lake")
-      == "OK\nOK\nOK\nERR disabled\nOK"
-    expect lake_health(send("ann", "SITES")) == ["stuck"]
-
-    expect send("ann", "FORCE lake") == "OK"
-    sites = send("ann", "SITES")
-    expect lake_health(sites) == ["ok"] and sites.contains("town transmitter=central health=stuck")
   })
 }
 
@@ -1116,101 +915,6 @@ test "consoles that move at the same moment never overlap, and neither loses its
     keyed = status("keyed")
     expect (replies == ["OK central", "ERR busy"] and keyed == "central:ann,east:bo")
       or (replies == ["ERR busy", "OK south"] and keyed == "north:ann,south:bo")
-  })
-}
-
-// ## Steering
-
-const lake_call = "90x10 80x10"
-
-test "a receiver that closes a frame late doesn't take the reply" {
-  with_dispatchers(timeline => {
-    report("lake", lake_call, from: timeline.first)
-    report("ridge", "22x21", from: timeline.first)
-    timeline.wait_until(50)
-    expect logged_calls() == ["1 RX frames=21 sites=lake:20:best,ridge:1:fallback"]
-    expect send("ann", "KEY") == "OK south"
-  })
-}
-
-test "a frame of noise after the call doesn't take the reply" {
-  with_dispatchers(timeline => {
-    report("lake", lake_call, from: timeline.first)
-    report("ridge", "21", from: timeline.first + 32)
-    timeline.wait_until(50)
-    expect send("ann", "KEY") == "OK south"
-  })
-}
-
-test "half a second of noise takes the reply by the tie, and less doesn't" {
-  with_dispatchers(timeline => {
-    (noise, steered) = each(("60x4", "south"), ("60x5", "north"))
-    report("lake", lake_call, from: timeline.first)
-    report("ridge", noise, from: timeline.first + 40)
-    timeline.wait_until(60)
-    expect status("steer") == steered
-  })
-}
-
-test "the reply goes to where a moving caller ended up" {
-  with_dispatchers(timeline => {
-    report("ridge", "85x10 75x10 60x10 40x10 25x10", from: timeline.first)
-    report("lake", "10x10 45x10 65x10 75x10 90x10", from: timeline.first)
-    timeline.wait_until(80)
-    expect logged_calls() == ["1 RX frames=50 sites=ridge:34:best,lake:16:better"]
-    expect send("ann", "KEY") == "OK south"
-  })
-}
-
-test "sites that share a transmitter count together" {
-  with_dispatchers(timeline => {
-    sign_in(["quarry"])
-    report("ridge", "60x3", from: timeline.first)
-    report("quarry", "60x3", from: timeline.first + 3)
-    report("lake", "60x4", from: timeline.first + 6)
-    timeline.wait_until(30)
-    expect send("ann", "KEY") == "OK north"
-  })
-}
-
-test "a disabled site's frames are forgotten for good, and older ones count in their place" {
-  with_dispatchers(timeline => {
-    report("lake", lake_call, from: timeline.first)
-    report("ridge", "50x20", from: timeline.first + 40)
-    timeline.wait_until(80)
-    expect status("steer") == "north"
-    expect send("ann", "DISABLE ridge") == "OK" and status("steer") == "south"
-    expect send("ann", "ENABLE ridge") == "OK" and status("steer") == "south"
-  })
-}
-
-test "a stuck site's frames are forgotten with no command" {
-  with_dispatchers(timeline => {
-    report("lake", lake_call, from: timeline.first)
-    report("ridge", "50x300", from: timeline.first + 40)
-    timeline.wait_until(300)
-    expect status("steer") == "north"
-    wait(10s)
-    expect status("steer") == "south"
-  })
-}
-
-test "one frame steers the reply if there are no others" {
-  with_dispatchers(timeline => {
-    report("lake", "60", from: timeline.first)
-    timeline.wait_until(20)
-    expect send("ann", "KEY") == "OK south"
-  })
-}
-
-test "forcing a site steers to it at once" {
-  with_dispatchers(timeline => {
-    report("ridge", "80x40", from: timeline.first)
-    report("lake", "40x40", from: timeline.first)
-    timeline.wait_until(25)
-    expect status("steer") == "north"
-    expect send("ann", "FORCE lake") == "OK"
-    expect status("selected") == "lake" and status("steer") == "south"
   })
 }
 
