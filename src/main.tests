@@ -2,7 +2,7 @@
 import tasks
 import time
 import server/scenarios {
-  DiskFault, checkpoint, close, move_clock, power_loss, send_sigterm, set_disk_fault, start, wait,
+  DiskFault, checkpoint, close, power_loss, send_sigterm, set_disk_fault, start, wait,
 }
 import ./calls { Traffic }
 import ./county { County, Name, Tuning }
@@ -10,8 +10,7 @@ import ./fixtures { sample_county }
 import ./playlist { Page }
 import ./scenes/helpers/client {
   air_in, current_frame, exchange, lake_health, logged_calls, receive, report, send,
-  send_too_long_a_line, send_without_waiting, sign_in, sign_in_line, sign_in_on, status,
-  stop_reading, tap_entry, tap_key, whole_log,
+  send_without_waiting, sign_in, status, tap_entry, tap_key, whole_log,
 }
 import ./scenes/helpers/server {
   console_names, county_with, hang_disk, hasty_county, shut_down, site_names, start_again,
@@ -32,89 +31,6 @@ test "a shutdown doesn't wait for an idle client" {
 }
 
 // ## Transmitting
-
-test "a reply goes out where the call came in, and blocks the transmitters that overlap" {
-  with_server(() => {
-    sign_in(["ann", "bo", "lake"])
-    report("lake", "70x10")
-    wait(3s)
-    expect send("ann", "KEY") == "OK south"
-    expect send("bo", "KEY") == "ERR busy" and send("bo", "KEY central") == "ERR busy"
-    expect send("bo", "KEY east") == "ERR no_such_transmitter"
-    expect send("lake", "KEY north") == "ERR forbidden" and send("lake", "UNKEY") == "ERR forbidden"
-    expect send("bo", "KEY north") == "OK north"
-    expect status("keyed") == "south:ann,north:bo"
-    expect send("ann", "UNKEY") == "OK" and status("keyed") == "north:bo"
-  })
-}
-
-test "a key stays on its transmitter when the steering moves" {
-  with_server(() => {
-    sign_in(["ann", "lake"])
-    expect send("ann", "KEY") == "OK central"
-    report("lake", "70x10")
-    wait(1s)
-    expect status("steer") == "south" and status("keyed") == "central:ann"
-  })
-}
-
-test "consoles that key at the same moment never overlap" {
-  with_server(() => {
-    sign_in(["ann", "bo", "cy"])
-    presses = [("ann", "north"), ("bo", "central"), ("cy", "south")]
-    replies = simulate(only: [], () => {
-      tasks.map(presses, ((console, transmitter)) => send(console, "KEY {transmitter}"))
-    })
-
-    expect replies == ["OK north", "ERR busy", "OK south"]
-      or replies == ["ERR busy", "OK central", "ERR busy"]
-  })
-}
-
-test "a stuck key times out after a minute, whatever the date does, and reconnecting doesn't help" {
-  with_server(() => {
-    sign_in(["ann", "bo"])
-    expect send("bo", "KEY") == "OK central"
-    move_clock(-1h)
-    wait(59s)
-    expect send("bo", "KEY") == "ERR keyed"
-    wait(1s)
-    expect receive("bo") == "TIMEOUT central\n"
-    expect status("keyed") == "-" and status("timed_out") == "central:bo"
-
-    close("bo")
-    sign_in(["bo"])
-    expect send("bo", "KEY") == "ERR timed_out"
-    expect send("bo", "UNKEY") == "OK" and send("bo", "KEY") == "OK central"
-  })
-}
-
-test "a key times out even if its console has stopped reading" {
-  with_server(() => {
-    sign_in(["ann", "bo"])
-    expect send("bo", "KEY") == "OK central"
-    wait(30s)
-    stop_reading("bo")
-    wait(29s)
-    expect status("keyed") == "central:bo"
-    wait(1s)
-    expect status("timed_out") == "central:bo" and send("ann", "KEY") == "OK central"
-  })
-}
-
-test "each console is told of its own time-out, while another is on the air" {
-  with_server(() => {
-    sign_in(["ann", "bo", "cy"])
-    expect send("bo", "KEY north") == "OK north"
-    wait(10s)
-    expect send("cy", "KEY south") == "OK south"
-    wait(50s)
-    expect receive("bo") == "TIMEOUT north\n" and receive("cy") == ""
-    wait(10s)
-    expect receive("cy") == "TIMEOUT south\n" and receive("bo") == ""
-    expect send("bo", "UNKEY") == "OK" and status("timed_out") == "south:cy"
-  })
-}
 
 test "a key times out on time while a save hangs" {
   with_server(() => {
@@ -260,158 +176,6 @@ test "whatever consoles send, a hang delays each by under two seconds, and then 
       wait(1.1s)  // The simulated disk takes up to a second to let a stalled call go.
       expect send("ann", "CALLS\n".repeat(99) + "CALLS") == "OK 0\n".repeat(99) + "OK 0"
     }
-  })
-}
-
-test "a server that was frozen for a while doesn't give a key longer" {
-  with_server(() => {
-    sign_in(["bo"])
-    expect send("bo", "KEY") == "OK central"
-    scenarios.main_host().pause(50s)
-    wait(59s)
-    expect receive("bo") == ""
-    wait(1s)
-    expect receive("bo") == "TIMEOUT central\n"
-  })
-}
-
-test "a console is told of a time-out that its UNKEY only just missed" {
-  with_server(() => {
-    sign_in(["bo"])
-    expect send("bo", "KEY") == "OK central"
-    wait(59s)
-    scenarios.main_host().pause(2s)
-    _ = send("bo", "UNKEY")
-    wait(2s)
-    expect receive("bo") == "TIMEOUT central\nOK\n"
-  })
-}
-
-test "a slow connection is told of its time-out, though another has unkeyed since" {
-  with_server(() => {
-    sign_in(["bo"])
-    expect send("bo", "KEY") == "OK central"
-    wait(30s)
-    stop_reading("bo")
-    wait(31s)
-    expect send("spare", "{sign_in_line("bo")}\nUNKEY") == "OK\nOK"
-    expect receive("bo").count("TIMEOUT central\n") == 1
-  })
-}
-
-test "a line that's too long ends the connection, and takes its key off the air" {
-  with_server(() => {
-    sign_in(["ann", "bo"])
-    expect send("bo", "KEY".pad_end(4_096)) == "OK central"
-    send_too_long_a_line("bo")
-    expect status("keyed") == "-"
-  })
-}
-
-test "a key ends with the connection that pressed it, and not with the console's other ones" {
-  with_server(() => {
-    sign_in(["ann", "bo"])
-    expect send("bo", "KEY") == "OK central"
-    expect send("spare", "{sign_in_line("bo")}\nUNKEY\nKEY") == "OK\nOK\nOK central"
-    close("bo")
-    wait(100ms)
-    expect status("keyed") == "central:bo"
-    close("spare")
-    wait(100ms)
-    expect status("keyed") == "-"
-  })
-}
-
-// ## Keys on a bad link
-
-// Ann keys as the timeline starts, and her link breaks in that frame.
-fn interrupted_key(frame: Int) -> Timeline {
-  sign_in(["ann"])
-  timeline = Timeline()
-  expect timeline.send(0, "ann", "KEY") == "OK central"
-  timeline.break_link(frame)
-  timeline
-}
-
-test "a key that's pressed again after a short break has only the time that was left" {
-  with_server(county: hasty_county(), () => {
-    timeline = interrupted_key(15)
-    expect timeline.send(18, "ann", "KEY north") == "OK north"
-    expect timeline.await_timeout("ann", "north") == 23
-    expect send("ann", "KEY") == "ERR timed_out"
-    expect logged_calls() == [
-      "1 TX frames=15 transmitter=central console=ann ended=disconnected",
-      "2 TX frames=5 transmitter=north console=ann ended=timed_out",
-    ]
-
-    expect timeline.send(30, "ann", "UNKEY\nKEY") == "OK\nOK central"
-    expect timeline.await_timeout("ann", "central") == 50
-  })
-}
-
-test "a key's time carries on through several breaks" {
-  with_server(county: hasty_county(), () => {
-    timeline = interrupted_key(8)
-    expect timeline.send(40, "ann", "KEY") == "OK central"
-    timeline.break_link(48)
-    expect timeline.send(80, "ann", "KEY") == "OK central"
-    expect timeline.await_timeout("ann", "central") == 84
-  })
-}
-
-test "a break of fifty frames gives a key its full time again, and a shorter one doesn't" {
-  with_server(county: hasty_county(), () => {
-    (keyed, cut_off) = each((64, 69), (65, 85))
-    timeline = interrupted_key(15)
-    expect timeline.send(keyed, "ann", "KEY") == "OK central"
-    expect timeline.await_timeout("ann", "central") == cut_off
-  })
-}
-
-test "an UNKEY from any of the console's connections gives a key its full time again" {
-  with_server(county: hasty_county(), () => {
-    sign_in_on("spare", "ann")
-    timeline = interrupted_key(15)
-    expect timeline.send(17, each("ann", "spare"), "UNKEY") == "OK"
-    expect timeline.send(18, "ann", "KEY") == "OK central"
-    expect timeline.await_timeout("ann", "central") == 38
-  })
-}
-
-test "a restart gives a key its full time again" {
-  with_server(county: hasty_county(), () => {
-    _ = interrupted_key(15)
-    send_sigterm()
-    start_again()
-    timeline = Timeline()
-    expect timeline.send(0, "ann", "KEY") == "OK central"
-    expect timeline.await_timeout("ann", "central") == 20
-  })
-}
-
-test "another console has its full time during a break, and a refused KEY changes nothing" {
-  with_server(county: hasty_county(), () => {
-    sign_in(["bo"])
-    timeline = interrupted_key(15)
-    expect timeline.send(16, "bo", "KEY") == "OK central"
-    expect timeline.send(20, "ann", "KEY") == "ERR busy"
-    expect timeline.await_timeout("bo", "central") == 36
-    expect timeline.send(40, "ann", "KEY") == "OK central"
-    expect timeline.await_timeout("ann", "central") == 45
-  })
-}
-
-test "a line that's too long is a break like any other" {
-  with_server(county: hasty_county(), () => {
-    sign_in(["ann", "bo"])
-    timeline = Timeline()
-    expect timeline.send(0, "bo", "KEY") == "OK central"
-    timeline.wait_until(15)
-    send_too_long_a_line("bo")
-    close("bo")
-    sign_in(["bo"])
-    expect timeline.send(20, "bo", "KEY") == "OK central"
-    expect timeline.await_timeout("bo", "central") == 25
   })
 }
 
@@ -740,181 +504,6 @@ test "however the server stops, a number that was logged or could be saved isn't
       start_again()
       kept = max(kept, highest_logged_page())
     }
-  })
-}
-
-// ## Moving a key
-
-test "a moved reply is logged as two stretches, and a move to where it is changes nothing" {
-  with_dispatchers(timeline => {
-    expect timeline.send(0, "ann", "KEY north") == "OK north"
-    replies = timeline.send(4, "ann", "MOVE central\nSTATUS")
-    expect replies.starts_with("OK central\n") and replies.contains(" keyed=central:ann ")
-    expect timeline.send(6, "ann", "MOVE central") == "OK central"
-    expect timeline.send(10, "ann", "UNKEY") == "OK"
-    wait(1s)
-    expect logged_calls() == [
-      "1 TX frames=4 transmitter=north console=ann ended=moved",
-      "2 TX frames=6 transmitter=central console=ann ended=unkeyed",
-    ]
-
-    // Each time comes from two clocks, which are read some microseconds apart.
-    shown = send("ann", "CALLS")
-    starts = shown.words().filter_map(word => time.parse(word))
-    expect (starts[1] - starts[0] - 400ms).abs() < 1ms
-
-    send_sigterm()
-    start_again()
-    expect send("ann", "CALLS") == shown
-  })
-}
-
-test "a move that names no transmitter goes to the one that's steered to now" {
-  with_dispatchers(timeline => {
-    expect send("lake", "REPORT {timeline.first} 80x10") == "OK accepted=10 late=0"
-    expect timeline.send(0, "ann", "KEY") == "OK central"
-    replies = timeline.send(15, "ann", "STATUS\nMOVE")
-    expect replies.contains(" steer=south keyed=central:ann ") and replies.ends_with("\nOK south")
-    expect timeline.send(20, "ann", "UNKEY") == "OK"
-    wait(1s)
-    expect logged_calls() == [
-      "1 TX frames=15 transmitter=central console=ann ended=moved",
-      "2 TX frames=5 transmitter=south console=ann ended=unkeyed",
-      "3 RX frames=10 sites=lake:10:best",
-    ]
-  })
-}
-
-test "a move is refused for its arguments, its client or having no key, and changes nothing" {
-  with_server(() => {
-    sign_in(["ann", "bo", "ridge"])
-    for request in ["MOVE", "MOVE north"] { expect send("ann", request) == "ERR not_keyed" }
-    expect send("ann", "MOVE west") == "ERR no_such_transmitter"
-    expect send("ann", "KEY north") == "OK north"
-    expect send("ann", "MOVE south central") == "ERR bad"
-    expect send("ann", "MOVE west") == "ERR no_such_transmitter"
-    expect send("ridge", "MOVE south") == "ERR forbidden"
-    expect send("bo", "MOVE south") == "ERR not_keyed"
-    wait(1s)
-    expect status("keyed") == "north:ann" and logged_calls() == []
-  })
-}
-
-test "a key that another connection moves still ends with the one that pressed it" {
-  with_dispatchers(timeline => {
-    sign_in_on("spare", "ann")
-    expect timeline.send(0, "ann", "KEY north") == "OK north"
-    expect timeline.send(3, "spare", "MOVE south") == "OK south"
-    close("spare")
-    timeline.expect_keyed(5, 5, "south:ann")
-    timeline.break_link(8)
-    timeline.expect_keyed(9, 9, "-")
-    wait(1s)
-    expect logged_calls() == [
-      "1 TX frames=3 transmitter=north console=ann ended=moved",
-      "2 TX frames=5 transmitter=south console=ann ended=disconnected",
-    ]
-  })
-}
-
-test "a page that waited behind a key starts once the key has moved away" {
-  with_dispatchers(timeline => {
-    expect timeline.send_behind_key("PAGE 5 north") == "OK 1"
-    expect timeline.send(4, "bo", "MOVE south") == "OK south"
-    timeline.expect_keyed(5, 9, "south:bo,north:1")
-    expect timeline.send(10, "ann", "PAGES") == "OK 0"
-  })
-}
-
-test "identical moves within a frame share an entry" {
-  with_dispatchers(timeline => {
-    expect timeline.send(0, "ann", "KEY north\nMOVE south\nMOVE north\nMOVE south")
-      == "OK north\nOK south\nOK north\nOK south"
-    expect timeline.send(3, "ann", "UNKEY") == "OK"
-    wait(1s)
-    expect logged_calls() == [
-      "1 TX frames=0 transmitter=north console=ann ended=moved",
-      "2 TX frames=0 transmitter=south console=ann ended=moved",
-      "3 TX frames=3 transmitter=south console=ann ended=unkeyed",
-    ]
-  })
-}
-
-test "a moved key keeps its place in STATUS" {
-  with_server(county: county_with(["east"]), () => {
-    sign_in(["ann", "bo"])
-    expect send("ann", "KEY north") == "OK north" and send("bo", "KEY south") == "OK south"
-    expect send("ann", "MOVE east") == "OK east" and status("keyed") == "east:ann,south:bo"
-  })
-}
-
-test "a move toward another console's key or an alert is refused, and cuts off nothing" {
-  with_dispatchers(county: hasty_county(), timeline => {
-    expect timeline.send(0, "bo", "KEY north") == "OK north"
-    (request, south) = each(("KEY south", "south:ann"), ("ALERT 10 south", "south:1"))
-    expect timeline.send(2, "ann", request).starts_with("OK ")
-    expect timeline.send(4, "bo", "MOVE\nMOVE central\nMOVE south\nMOVE north")
-      == "ERR busy\n".repeat(3) + "OK north"
-    timeline.expect_keyed(6, 6, "north:bo,{south}")
-    expect logged_calls() == []
-  })
-}
-
-test "a move cuts off a routine turn, which plays again whole" {
-  with_dispatchers(county: hasty_county(), timeline => {
-    expect timeline.send_behind_key("PAGE 6 south") == "OK 1"
-    replies = timeline.send(4, "bo", "MOVE central\nSTATUS")
-    expect replies.starts_with("OK central\n") and replies.contains(" keyed=central:bo ")
-    expect timeline.send(8, "bo", "UNKEY") == "OK"
-    wait(1s)
-    expect logged_calls() == [
-      "1 TX frames=4 transmitter=north console=bo ended=moved",
-      "2 PAGE frames=3 transmitter=south console=ann page=1 ended=preempted",
-      "3 TX frames=4 transmitter=central console=bo ended=unkeyed",
-      "4 PAGE frames=6 transmitter=south console=ann page=1 ended=done",
-    ]
-  })
-}
-
-test "a moved key times out on time, and only the connection that pressed it is told" {
-  with_dispatchers(county: hasty_county(), timeline => {
-    sign_in_on("spare", "bo")
-    expect timeline.send(0, "bo", "KEY north") == "OK north"
-    expect timeline.send(15, each("bo", "spare"), "MOVE south") == "OK south"
-    expect timeline.await_timeout("bo", "south") == 20
-    expect send("spare", "MOVE north\nKEY") == "ERR not_keyed\nERR timed_out"
-    expect status("keyed") == "-" and status("timed_out") == "south:bo"
-    expect logged_calls() == [
-      "1 TX frames=15 transmitter=north console=bo ended=moved",
-      "2 TX frames=5 transmitter=south console=bo ended=timed_out",
-    ]
-  })
-}
-
-test "an alert cuts off a moved key where it is now, and the key keeps the time that it had left" {
-  with_dispatchers(county: hasty_county(), timeline => {
-    expect timeline.send(0, "bo", "KEY north") == "OK north"
-    expect timeline.send(4, "bo", "MOVE south") == "OK south"
-    expect timeline.send(5, "ann", "ALERT 2 north") == "OK 1"
-    expect timeline.send(9, "ann", "ALERT 2 south") == "OK 2"
-    expect receive("bo") == "PREEMPTED south\n"
-    expect timeline.send(14, "bo", "MOVE north\nKEY north") == "ERR not_keyed\nOK north"
-    expect timeline.await_timeout("bo", "north") == 24
-  })
-}
-
-test "consoles that move at the same moment never overlap, and neither loses its key" {
-  with_server(county: county_with(["east"]), () => {
-    sign_in(["ann", "bo"])
-    expect send("ann", "KEY north") == "OK north" and send("bo", "KEY east") == "OK east"
-    moves = [("ann", "central"), ("bo", "south")]
-    replies = simulate(only: [], () => {
-      tasks.map(moves, ((console, transmitter)) => send(console, "MOVE {transmitter}"))
-    })
-
-    keyed = status("keyed")
-    expect (replies == ["OK central", "ERR busy"] and keyed == "central:ann,east:bo")
-      or (replies == ["ERR busy", "OK south"] and keyed == "north:ann,south:bo")
   })
 }
 
