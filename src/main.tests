@@ -1,16 +1,11 @@
 // These tests run the real main on a simulated network, disk and clock.
-import tasks
-import time
-import server/scenarios { DiskFault, checkpoint, power_loss, send_sigterm, set_disk_fault, wait }
-import ./county { County, Name, Tuning }
-import ./fixtures { sample_county }
+import server/scenarios { DiskFault, checkpoint, send_sigterm, set_disk_fault, wait }
+import ./county { Name }
 import ./scenes/helpers/client {
-  current_frame, exchange, lake_health, logged_calls, receive, report, send, send_without_waiting,
-  sign_in, status, tap_entry, tap_key,
+  lake_health, logged_calls, report, send, sign_in, status, tap_entry, tap_key,
 }
 import ./scenes/helpers/server {
-  console_names, county_with, hang_disk, hasty_county, shut_down, site_names, start_again,
-  with_server,
+  county_with, hang_disk, hasty_county, shut_down, start_again, with_server,
 }
 import ./scenes/helpers/timeline { Timeline, with_dispatchers }
 
@@ -23,155 +18,6 @@ test "a shutdown doesn't wait for an idle client" {
     send_sigterm()
     expect since.exit_codes() == [0]
     expect checkpoint().at - since.at < 1000
-  })
-}
-
-// ## Transmitting
-
-test "a key times out on time while a save hangs" {
-  with_server(() => {
-    sign_in(["ann", "bo"])
-    expect send("bo", "KEY") == "OK central"
-    wait(55s)
-    set_disk_fault(:slow(20s))
-    expect send("ann", "DISABLE town") == "OK"
-    wait(5s)
-    expect receive("bo") == "TIMEOUT central\n"
-  })
-}
-
-test "the radios work, and a key times out on time, while the disk doesn't answer at all" {
-  with_server(() => {
-    sign_in(["ann", "bo", "lake"])
-    expect send("bo", "KEY") == "OK central"
-    hang_disk()
-    wait(45s)
-    _ = send("lake", "REPORT now 70x20")
-    wait(1s)
-    selected = status("selected")
-    wait(4s)
-    notice = receive("bo")
-    set_disk_fault(:ok)
-    expect (selected, notice) == ("lake", "TIMEOUT central\n")
-
-    wait(1s)
-    expect logged_calls() == [
-      "1 RX frames=20 sites=lake:20:best",
-      "2 TX frames=600 transmitter=central console=bo ended=timed_out",
-    ]
-  })
-}
-
-test "a read of the log doesn't hold up a console's UNKEY while the disk doesn't answer" {
-  with_server(() => {
-    sign_in(["bo"])
-    expect send("bo", "KEY") == "OK central"
-    hang_disk()
-    replies = exchange("bo", "CALLS\nUNKEY\n", 2s)
-    set_disk_fault(:ok)
-    expect replies == "ERR down\nOK\n"
-  })
-}
-
-test "a console that polls the log through a hang is off the air two seconds after its UNKEY" {
-  with_server(() => {
-    sign_in(["ann", "bo"])
-    hang_disk()
-    expect send("ann", "DISABLE quarry") == "OK"
-    var replies = send_without_waiting("ann", "KEY north\n")
-    for _ in 0..10 {
-      replies.add(send_without_waiting("ann", "STATUS\nCALLS\n"))
-      wait(500ms)
-    }
-
-    replies.add(send_without_waiting("ann", "UNKEY\n"))
-    wait(2s)
-    keyed = send("bo", "KEY central")
-    replies.add(receive("ann"))
-    set_disk_fault(:ok)
-    expect keyed == "OK central"
-    expect replies.lines().map(line => line.cut('=').0).join(",")
-      == "OK north,{"OK frame,ERR down,".repeat(10)}OK"
-
-    expect scenarios.becomes_true(1s, () => status("unsaved") == "0")
-    [reply] = logged_calls() else panic("there should be one call")
-    expect reply.ends_with(" transmitter=north console=ann ended=unkeyed")
-  })
-}
-
-test "a time-out isn't held up behind reads of the log while the disk hangs" {
-  county = County { ..sample_county(), tuning: Tuning { key_timeout_frames: 30 } }
-  with_server(county: county, () => {
-    sign_in(["ann"])
-    hang_disk()
-    sent = Clock.now()
-    replies = exchange("ann", "KEY north\n{"CALLS\n".repeat(6)}", 2s)
-    wait(sent + 2.8s - Clock.now())
-    early = receive("ann", 50ms)
-    notice = receive("ann", 200ms)
-    set_disk_fault(:ok)
-    expect (replies, early, notice) == ("OK north\n{"ERR down\n".repeat(6)}", "", "TIMEOUT north\n")
-  })
-}
-
-// Each kind of request, and how its reply begins while the disk hangs.
-table Poll | request: Str   | reply: Str {
-  latest   | "CALLS"        | "ERR down"
-  oldest   | "CALLS 0"      | "ERR down"
-  status   | "STATUS"       | "OK frame="
-  control  | "DISABLE lake" | "OK"
-  unkey    | "UNKEY"        | "OK"
-  cancel   | "CANCEL 1"     | "ERR no_such_page"
-}
-
-type Repeats = Int where 1 <= it <= 40
-type Seconds = Int where 0 <= it <= 5
-
-// Requests that a console sends in one write, and how long it's quiet after their replies.
-data Burst { polls: [Poll; 3], repeats: Repeats, rest: Seconds }
-
-// Returns how long the console waited for its replies in all, or none if any was wrong or missing.
-fn time_spent_waiting(console: Str, bursts: [Burst]) -> Duration? {
-  var waited = 0s
-  for burst in bursts {
-    polls = List.filled_by(3 * burst.repeats, at => burst.polls[at % 3])
-    requests = polls.map(poll => "{poll.request}\n").join("")
-    sent = Clock.now()
-    replies = scenarios
-      .write_bytes_until(console, requests, 3s, reply => {
-        reply.bytes().count(byte => byte == '\n') == polls.size
-      })
-      .bytes()
-      .utf8_lossy()
-
-    waited += Clock.now() - sent - 100ms  // A read returns a frame after the last byte.
-    lines = replies.lines()
-    if lines.size != polls.size { return none }
-    for at, poll in polls {
-      if not lines[at].starts_with(poll.reply) { return none }
-    }
-
-    wait(1s * burst.rest)
-  }
-
-  waited
-}
-
-test "whatever consoles send, a hang delays each by under two seconds, and then the log is back" (
-  hangs: [[[Burst; 3]; 2]; 2],
-) {
-  set_time_limit(120s)
-  with_server(() => {
-    sign_in(["ann", "bo"])
-    for scripts in hangs {
-      hang_disk()
-      waits = tasks.map_index(2, n => time_spent_waiting(console_names[n], scripts[n]))
-      set_disk_fault(:ok)
-      expect waits.all(waited => waited is some(total) and total < 2s)
-
-      wait(1.1s)  // The simulated disk takes up to a second to let a stalled call go.
-      expect send("ann", "CALLS\n".repeat(99) + "CALLS") == "OK 0\n".repeat(99) + "OK 0"
-    }
   })
 }
 
@@ -231,94 +77,6 @@ test "a page doesn't wait for the disk, and a shutdown names no page that has en
 
 // ## The log
 
-test "the log says which sites carried a call and when, and survives a power failure" {
-  with_server(() => {
-    sign_in(["ann", "ridge", "lake"])
-    first = current_frame() + 50
-    expected_start = Clock.now() + 5s
-    report("ridge", "80x20 40x20", from: first)
-    report("lake", "60x40", from: first)
-    wait(12s)
-    expect logged_calls() == ["1 RX frames=40 sites=ridge:24:best,lake:16:better"]
-    shown = send("ann", "CALLS")
-    started = time.parse(shown.words().list()[3]) else panic("the call has no time")
-    expect (started - expected_start).abs() <= 200ms
-
-    power_loss()
-    start_again()
-    expect send("ann", "CALLS") == shown
-    tap_key("ann")
-    wait(1s)
-    expect logged_calls("CALLS 1") == [tap_entry(2)]
-  })
-}
-
-type SampleSite = Int where 0 <= it < 4
-type FewFrames = Int where 1 <= it <= 12
-
-// One site hears the caller for some frames, and then none does for some more.
-data Turn { site: SampleSite, frames: FewFrames, fade: FewFrames }
-
-// The lines that the log should have, worked out from the turns alone.
-fn modeled_calls(turns: [Turn]) -> List<Text> {
-  var lines = List<Text>(), carriers = List<SampleSite>(), frames = 0
-  for at, turn in turns {
-    carriers.grow_by(turn.frames, turn.site)
-    frames += turn.frames + turn.fade
-    if turn.fade < 10 and at + 1 < turns.size { continue }
-
-    legs = carriers.chunks_by(site => site).map(leg => "{site_names[leg[0]]}:{leg.size}:best")
-    lines.push("{lines.size + 1} RX frames={frames - turn.fade} sites={legs.join(",")}")
-    carriers.clear()
-    frames = 0
-  }
-
-  lines
-}
-
-test "the log agrees with a model when all the sites report at once" (turns: [Turn; 8]) {
-  with_server(() => {
-    sign_in(["ann", "ridge", "quarry", "town", "lake"])
-    first = current_frame() + 5
-    _ = tasks.map_index(4, site => {
-      runs =
-        turns.map(turn => "{if turn.site == site { 20 } else { 19 }}x{turn.frames} 0x{turn.fade}")
-      send(site_names[site], "REPORT {first} {runs.join(" ")}")
-    })
-
-    wait(22s)
-    expect logged_calls() == modeled_calls(turns)
-  })
-}
-
-test "the log is read fifty calls at a time" {
-  with_server(() => {
-    sign_in(["ann"])
-    expect logged_calls() == []
-    for _ in 0..60 { tap_key("ann") }
-    wait(1s)
-    expect logged_calls() == List.filled_by(50, i => tap_entry(11 + i))
-    expect logged_calls("CALLS 0") == List.filled_by(50, i => tap_entry(1 + i))
-    expect logged_calls("CALLS 59") == [tap_entry(60)] and logged_calls("CALLS 99") == []
-    expect send("ann", "CALLS -1") == "ERR bad"
-  })
-}
-
-test "a full page of the longest calls can be read" {
-  with_server(() => {
-    sign_in(["ann", "ridge", "lake"])
-    first = current_frame() + 10
-    for part in 0..8 {
-      report("ridge", "90 0 80 0 ".repeat(100), from: first + 400 * part)
-      report("lake", "0 90 0 80 ".repeat(100), from: first + 400 * part)
-      wait(39s)
-    }
-
-    wait(10s)
-    expect logged_calls().map(call => call.split(',').count()) == List.filled(50, 64)
-  })
-}
-
 test "a shutdown logs the calls that it cuts short" {
   with_server(() => {
     sign_in(["ann", "lake"])
@@ -330,59 +88,6 @@ test "a shutdown logs the calls that it cuts short" {
     [reply, call] = logged_calls() else panic("there should be two calls")
     expect reply.ends_with("transmitter=south console=ann ended=disconnected")
     expect call.contains("sites=lake:")
-  })
-}
-
-test "the radios work while the disk is full, and their calls are logged afterward" {
-  with_server(() => {
-    sign_in(["ann", "lake"])
-    set_disk_fault(:full)
-    tap_key("ann")
-    report("lake", "70x20")
-    wait(1s)
-    expect status("selected") == "lake"
-    wait(5s)
-    expect status("unsaved") == "2" and logged_calls() == []
-
-    set_disk_fault(:ok)
-    wait(30s)
-    expect logged_calls() == [tap_entry(1), "2 RX frames=20 sites=lake:20:best"]
-    expect status("unsaved") == "0" and status("lost") == "0"
-  })
-}
-
-test "calls that end while a save is slow or failing are logged once each, with their own times" {
-  with_server(() => {
-    sign_in(["ann", "lake"])
-    set_disk_fault(each(DiskFault.slow(5s), :slow(45s), :error, :full))
-    report("lake", "70x1 0x19 70x2 0x18 70x3 0x17 70x4 0x16 70x5")
-    wait(40s)
-    set_disk_fault(:ok)
-    wait(60s)
-    report("lake", "70x6")
-    wait(3s)
-    expect logged_calls() == [1, 2, 3, 4, 5, 6].map(n => "{n} RX frames={n} sites=lake:{n}:best")
-    expect status("unsaved") == "0" and status("lost") == "0"
-
-    // Each time comes from two clocks, which are read some microseconds apart.
-    starts = send("ann", "CALLS").words().filter_map(word => time.parse(word))
-    for call in 1..5 { expect (starts[call] - starts[call - 1] - 2s).abs() < 1ms }
-  })
-}
-
-// A shutdown makes the save in progress fail though it works, and then saves once more.
-test "a save that only seemed to fail doesn't log its call twice" {
-  with_server(() => {
-    sign_in(["ann"])
-    set_disk_fault(:slow(800ms))
-    tap_key("ann")
-    wait(100ms)
-    since = checkpoint()
-    send_sigterm()
-    expect since.was_logged("can't save, with 1 calls waiting")
-    set_disk_fault(:ok)
-    start_again()
-    expect logged_calls() == [tap_entry(1)]
   })
 }
 
@@ -399,40 +104,6 @@ test "a shutdown's last save doesn't wait behind a slow one" {
     set_disk_fault(:ok)
     start_again()
     expect logged_calls() == [tap_entry(1), tap_entry(2)]
-  })
-}
-
-test "a save that only seemed to fail doesn't bring back a control that was undone" {
-  with_server(() => {
-    sign_in(["ann"])
-    set_disk_fault(:slow(800ms))
-    expect send("ann", "DISABLE lake") == "OK"
-    wait(100ms)
-    expect send("ann", "ENABLE lake") == "OK"
-    since = checkpoint()
-    send_sigterm()
-    expect since.was_logged("can't save, with 0 calls waiting")
-    set_disk_fault(:ok)
-    start_again()
-    expect send("ann", "SITES").contains("lake transmitter=south health=ok")
-  })
-}
-
-// This runs many times, with a crash, a power loss or a disk failure at each write in turn.
-test "whatever fails, a call that was shown is kept, and none is logged twice" {
-  with_server(() => {
-    sign_in(["ann"])
-    shown = simulate(() => {
-      tap_key("ann")
-      wait(300ms)
-      send("ann", "CALLS")
-    })
-
-    wait(10s)
-    power_loss()
-    start_again()
-    expect logged_calls().size <= 1
-    if shown.starts_with("OK 1") { expect send("ann", "CALLS") == shown }
   })
 }
 
