@@ -1,13 +1,13 @@
-// These tests run the real main on a simulated network, disk and clock.
+// What a shutdown ends, saves and says.
 import server/scenarios { DiskFault, checkpoint, send_sigterm, set_disk_fault, wait }
-import ./county { Name }
-import ./scenes/helpers/client {
+import /src/county { Name }
+import ./helpers/client {
   lake_health, logged_calls, report, send, sign_in, status, tap_entry, tap_key,
 }
-import ./scenes/helpers/server {
+import ./helpers/server {
   county_with, hang_disk, hasty_county, shut_down, start_again, with_server,
 }
-import ./scenes/helpers/timeline { Timeline, with_dispatchers }
+import ./helpers/timeline { Timeline, with_dispatchers }
 
 with scenarios
 
@@ -21,7 +21,19 @@ test "a shutdown doesn't wait for an idle client" {
   })
 }
 
-// ## Pages
+test "a shutdown logs the calls that it cuts short" {
+  with_server(() => {
+    sign_in(["ann", "lake"])
+    report("lake", "70x100")
+    wait(1s)
+    expect send("ann", "KEY") == "OK south"
+    send_sigterm()
+    start_again()
+    [reply, call] = logged_calls() else panic("there should be two calls")
+    expect reply.ends_with("transmitter=south console=ann ended=disconnected")
+    expect call.contains("sites=lake:")
+  })
+}
 
 test "a shutdown logs the turn that it cuts short" {
   with_dispatchers(county: hasty_county(), timeline => {
@@ -33,8 +45,6 @@ test "a shutdown logs the turn that it cuts short" {
       == ["1 ALERT frames=3 transmitter=central console=ann page=1 ended=cancelled"]
   })
 }
-
-// ## Page numbers
 
 // The lines of standard error that name an unfinished page.
 fn unfinished_pages(since: scenarios.Checkpoint) -> List<Text> {
@@ -75,21 +85,15 @@ test "a page doesn't wait for the disk, and a shutdown names no page that has en
   })
 }
 
-// ## The log
+// ## On a bad disk
 
-test "a shutdown logs the calls that it cuts short" {
-  with_server(() => {
-    sign_in(["ann", "lake"])
-    report("lake", "70x100")
-    wait(1s)
-    expect send("ann", "KEY") == "OK south"
-    send_sigterm()
-    start_again()
-    [reply, call] = logged_calls() else panic("there should be two calls")
-    expect reply.ends_with("transmitter=south console=ann ended=disconnected")
-    expect call.contains("sites=lake:")
-  })
+fn key_and_disable_lake() {
+  timeline = Timeline()
+  expect timeline.send(0, "ann", "KEY north") == "OK north"
+  expect timeline.send(3, "ann", "UNKEY\nDISABLE lake") == "OK\nOK"
 }
+
+fn is_lake_disabled() -> Bool { lake_health(send("ann", "SITES")) == ["disabled"] }
 
 test "a shutdown's last save doesn't wait behind a slow one" {
   with_server(() => {
@@ -106,16 +110,6 @@ test "a shutdown's last save doesn't wait behind a slow one" {
     expect logged_calls() == [tap_entry(1), tap_entry(2)]
   })
 }
-
-// ## Shutting down on a bad disk
-
-fn key_and_disable_lake() {
-  timeline = Timeline()
-  expect timeline.send(0, "ann", "KEY north") == "OK north"
-  expect timeline.send(3, "ann", "UNKEY\nDISABLE lake") == "OK\nOK"
-}
-
-fn is_lake_disabled() -> Bool { lake_health(send("ann", "SITES")) == ["disabled"] }
 
 test "a shutdown that may have lost a call and a control says so, and exits with 1" {
   with_server(() => {
