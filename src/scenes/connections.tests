@@ -31,6 +31,17 @@ test "a client that doesn't sign in is disconnected, and its later lines aren't 
   })
 }
 
+test "a token with a space in it, or too long for a line, is accepted but can never sign in" {
+  with_server(() => {
+    (token, reply) = each<(Text, Text)>(
+      ("correct horse battery staple", "ERR denied"),
+      ("long".repeat(1_024), "ERR too_long"),
+    )
+    start(["CONSOLE_TOKENS=ann:{token}"])
+    expect send("ann", "CONSOLE {token}") == reply
+  })
+}
+
 test "a mistyped line doesn't end a session" {
   with_server(() => {
     sign_in(["ann"])

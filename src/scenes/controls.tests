@@ -1,8 +1,12 @@
 // Disabling and forcing sites.
-import server/scenarios { power_loss, wait }
+import json
+import server/scenarios { power_loss, start, wait, write_file }
+import /src/fixtures { county_file, sample_county }
 import ./helpers/client { lake_health, logged_calls, report, send, sign_in, status }
-import ./helpers/server { hasty_county, start_again, with_server }
-import ./helpers/timeline { Timeline }
+import ./helpers/server {
+  hasty_county, site_tokens, shut_down, site_names, start_again, with_server,
+}
+import ./helpers/timeline { Timeline, with_dispatchers }
 
 with scenarios
 
@@ -21,6 +25,18 @@ test "a console disables a noisy site and forces another" {
     expect status("selected") == "lake" and status("forced") == "lake"
     expect send("ann", "AUTO") == "OK"
     expect status("selected") == "ridge" and status("forced") == "-"
+  })
+}
+
+test "the reason stays forced after AUTO, and the log doesn't show a force partway through a leg" {
+  with_dispatchers(timeline => {
+    report("ridge", "80x40", from: timeline.first)
+    report("lake", "75x40", from: timeline.first)
+    replies = timeline.send(15, "ann", "FORCE ridge\nAUTO\nSTATUS")
+    expect replies.starts_with("OK\nOK\n")
+      and replies.contains(" selected=ridge reason=forced forced=- ")
+    timeline.wait_until(60)
+    expect logged_calls() == ["1 RX frames=40 sites=ridge:40:best"]
   })
 }
 
@@ -49,6 +65,25 @@ test "a restart keeps the controls, and keys nothing" {
     disabled = send("ann", "SITES").lines().filter(line => line.contains("disabled")).join("")
     expect disabled == "ridge transmitter=north health=disabled quality=- late=0"
     expect status("forced") == "lake" and status("keyed") == "-"
+  })
+}
+
+test "one start with a site missing from the county's file drops its DISABLE" {
+  with_server(() => {
+    sign_in(["ann"])
+    expect send("ann", "DISABLE lake") == "OK"
+    expect shut_down() == ([0], [])
+
+    var without_lake = sample_county()
+    without_lake.sites.retain(site => site.name != "lake")
+    write_file("county.json", json.encode(without_lake))
+    start([site_tokens(without_lake.sites.map(site => site.name))])
+    wait(500ms)
+    expect shut_down() == ([0], [])
+
+    write_file("county.json", county_file)
+    start_again([site_tokens(site_names)])
+    expect lake_health(send("ann", "SITES")) == ["ok"]
   })
 }
 

@@ -4,7 +4,7 @@ import server/scenarios { close, power_loss, send_sigterm, wait }
 import ./helpers/client {
   air_in, logged_calls, receive, send, send_without_waiting, sign_in, status,
 }
-import ./helpers/server { console_names, hasty_county, start_again }
+import ./helpers/server { console_names, hasty_county, start_again, with_server }
 import ./helpers/timeline { with_dispatchers }
 
 with scenarios
@@ -99,6 +99,21 @@ test "an alert cuts off a routine turn, and waits for an earlier alert" {
   })
 }
 
+test "one console's alerts refuse every key, until another console cancels them" {
+  with_dispatchers(timeline => {
+    expect timeline.send(0, "ann", List.filled(8, Text("ALERT 600")).join("\n"))
+      == List.filled_by(8, n => "OK {n + 1}").join("\n")
+    expect timeline.send(3, "bo", "KEY central\nKEY north\nKEY south")
+      == "ERR busy\nERR busy\nERR busy"
+    for number in reverse 1..=8 { expect send("bo", "CANCEL {number}") == "OK" }
+    expect send("bo", "KEY north") == "OK north"
+    wait(1s)
+    [turn] = logged_calls() else panic("there should be one entry")
+    expect turn.starts_with("1 ALERT ")
+      and turn.ends_with(" transmitter=central console=ann page=1 ended=cancelled")
+  })
+}
+
 test "a key whose time is up as an alert starts has timed out, and isn't preempted" {
   with_dispatchers(county: hasty_county(), timeline => {
     expect timeline.send(0, "bo", "KEY north") == "OK north"
@@ -117,6 +132,22 @@ test "a console's own alert cuts off its key, and it's told ahead of an UNKEY th
     expect send("bo", "UNKEY") == "OK north\nOK 1"
     wait(1s)
     expect receive("bo") == "PREEMPTED north\nOK\n"
+  })
+}
+
+test "turns count as played while the server is frozen" {
+  with_server(() => {
+    sign_in(["ann"])
+    _ = send_without_waiting("ann", "ALERT 10\n")
+    wait(1ms)
+    scenarios.main_host().pause(3s)
+    expect receive("ann") == "OK 1\n"
+    wait(3.2s)
+    expect logged_calls() == [
+      "1 ALERT frames=10 transmitter=central console=ann page=1 ended=done",
+      "2 ALERT frames=10 transmitter=north console=ann page=1 ended=done",
+      "3 ALERT frames=10 transmitter=south console=ann page=1 ended=done",
+    ]
   })
 }
 

@@ -4,7 +4,7 @@ import server/scenarios { checkpoint, send_sigterm, start, write_file }
 import /src/calls { Traffic }
 import /src/county { Name }
 import /src/fixtures { county_file }
-import ./helpers/client { sign_in, whole_log }
+import ./helpers/client { send, sign_in, status, whole_log }
 import ./helpers/server { stop_and_log, token_of, with_server }
 
 with scenarios
@@ -36,6 +36,16 @@ test "the server won't start with a mistake in the county's file" {
     since = checkpoint()
     start([])
     expect since.exit_codes() == [2]
+  })
+}
+
+test "a second server on the same data exits with 3, and leaves the first one alone" {
+  with_server(() => {
+    sign_in(["ann"])
+    expect send("ann", "KEY north") == "OK north"
+    second = scenarios.start_command("--listen 127.0.0.1:8091 --county county.json")
+    expect second.wait_for_exit(30s) == 3 and second.stdout() == ""
+    expect status("keyed") == "north:ann"
   })
 }
 

@@ -1,6 +1,6 @@
 // Reports, and the site that the vote selects.
 import tasks
-import server/scenarios { wait }
+import server/scenarios { close, wait }
 import ./helpers/client { current_frame, logged_calls, report, send, sign_in, status }
 import ./helpers/server { with_server }
 import ./helpers/timeline { with_dispatchers }
@@ -79,6 +79,29 @@ test "a report for now is for the frame that TIME gives" {
     _ = send("lake", "REPORT {reply.words().list()[1]} 50x5")
     wait(3s)
     expect logged_calls() == ["1 RX frames=5 sites=ridge:5:best"]
+  })
+}
+
+test "a clear site that misses every fifth report loses the call, and its reply, to a weak one" {
+  with_dispatchers(timeline => {
+    report("ridge", "21x50", from: timeline.first)
+    lossy = List.filled_by(10, n => "REPORT {timeline.first + 5 * n} 90x4")
+    expect send("lake", lossy.join("\n")).lines().count(line => line == "OK accepted=4 late=0")
+      == 10
+    timeline.wait_until(70)
+    expect logged_calls() == ["1 RX frames=50 sites=lake:4:best,ridge:46:fallback"]
+    expect send("ann", "KEY") == "OK north"
+    expect send("ann", "SITES").ends_with("\nlake transmitter=south health=ok quality=- late=0")
+  })
+}
+
+test "a second report replaces the first, and a script plays on after its site disconnects" {
+  with_dispatchers(timeline => {
+    expect send("lake", "REPORT {timeline.first} 80x30") == "OK accepted=30 late=0"
+    expect send("lake", "REPORT {timeline.first + 10} 0x10") == "OK accepted=10 late=0"
+    close("lake")
+    timeline.wait_until(50)
+    expect logged_calls() == [1, 2].map(n => "{n} RX frames=10 sites=lake:10:best")
   })
 }
 

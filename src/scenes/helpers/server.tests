@@ -16,6 +16,7 @@ pub const console_names: List<Text> = ["ann", "bo", "cy"]
 
 pub fn token_of(name: Str) -> Text { "the-test-token-of-{name}" }
 fn token_list(names: [Text]) -> Text { names.map(name => "{name}:{token_of(name)}").join(",") }
+pub fn site_tokens(names: [Text]) -> Text { "SITE_TOKENS={token_list(names)}" }
 
 // The sample county, but a receiver sticks and a key times out in twenty frames.
 pub fn hasty_county() -> County {
@@ -32,7 +33,6 @@ pub fn county_with(transmitters: List<Name>) -> County {
 // Runs the scene on a new server. With no county, that reads the sample's file as it's written.
 pub fn with_server(county: County? = none, scene: fn()) {
   file = if county is some(changed) { json.encode(changed).into_bytes() } else { copy county_file }
-  site_tokens = "SITE_TOKENS={token_list(site_names)}"
   console_tokens = "CONSOLE_TOKENS={token_list(console_names)}"
   scenarios.run(
     main.main,
@@ -41,7 +41,7 @@ pub fn with_server(county: County? = none, scene: fn()) {
       "127.0.0.1:8090",
       "--county",
       "county.json",
-      site_tokens,
+      site_tokens(site_names),
       console_tokens,
     ],
     files: [("county.json", file)],
@@ -50,8 +50,8 @@ pub fn with_server(county: County? = none, scene: fn()) {
 }
 
 // Starts the server on the same disk, and replaces Ann's connection.
-pub fn start_again() {
-  start([])
+pub fn start_again(settings: [Text] = []) {
+  start(settings)
   close("ann")
   sign_in(["ann"])
 }
