@@ -31,8 +31,11 @@ pub Archive is saved_state.Stored {
   }
 }
 
-// What a new run of the server starts from.
+// All that an archive holds, apart from the entries themselves. A new run starts from this.
 pub data Summary { last_call: CallNumber, last_page: PageNumber, controls: Controls }
+
+// One save: the entries that it adds to the log, and the archive's summary once it has.
+pub data Batch { entries: List<Entry>, summary: Summary }
 
 // Fails if any entry can't be read. The store finds damage only in the rows that it's asked for.
 pub fn read_summary() -> Summary {
@@ -49,11 +52,18 @@ pub fn read_summary() -> Summary {
   }
 }
 
-// Adds the calls that follow number `last`. It's safe to repeat, since a save that seemed to fail
-// may have worked.
-pub fn Archive.add_calls(edit self, last: CallNumber, entries: [Entry]) {
+// It's safe to repeat, since a save that seemed to fail may have worked.
+pub fn Archive.apply(edit self, batch: Batch) {
+  Summary { last_call, last_page, controls } = batch.summary
+  @add_calls(last_call - batch.entries.size, batch.entries)
+  @last_page = last_page
+  @controls = controls
+}
+
+// Adds those of the calls that follow this number and aren't here yet.
+pub fn Archive.add_calls(edit self, after: CallNumber, entries: [Entry]) {
   for offset, entry in entries {
-    number = last + 1 + offset
+    number = after + 1 + offset
     if number > @calls.size() { @calls.insert(number, entry) }
   }
 }

@@ -9,6 +9,15 @@ test "a save that's tried again adds only the calls that are new" {
   expect archive.calls.all().to_list() == [(1, entry(10)), (2, entry(20))]
 }
 
+test "a batch that's applied twice leaves the archive as its summary says" {
+  var archive = Archive {}
+  archive.add_calls(0, [entry(10)])
+  summary = Summary { last_call: 2, last_page: 7, controls: Controls { forced: "lake" } }
+  for _ in 0..2 { archive.apply(Batch { entries: [entry(20)], summary }) }
+  expect archive.calls.all().to_list() == [(1, entry(10)), (2, entry(20))]
+  expect archive.last_page == 7 and archive.controls == summary.controls
+}
+
 test "a logged call can't be changed or removed" {
   var before = Archive {}
   before.add_calls(0, [entry(10)])

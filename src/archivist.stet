@@ -4,16 +4,11 @@ import error
 import tasks
 import server/mailbox { Mailbox }
 import server/rules
-import ./archive { CallNumber, Entry, database }
-import ./controller { Controls }
+import ./archive { Batch, CallNumber, Entry, database }
 import ./live { Live }
-import ./playlist { PageNumber }
 
 // A console's next request waits behind its read, and may be an UNKEY.
 const read_timeout = 1s
-
-// The calls that follow number `last`, all of the controls, and the latest page's number.
-pub data Batch { last: CallNumber, entries: List<Entry>, controls: Controls, last_page: PageNumber }
 
 pub type Page = List<(CallNumber, Entry)>
 pub type ReadResult = found(Page) | failed(error.Error)
@@ -97,14 +92,7 @@ pub fn run() {
 }
 
 fn answer_save(take batch: Batch) -> error.Error? {
-  database.change(rules.no_caller(), (saved, _) => {
-    saved.add_calls(batch.last, batch.entries)
-    saved.controls = batch.controls
-    saved.last_page = batch.last_page
-  }) catch e {
-    return e
-  }
-
+  database.change(rules.no_caller(), (saved, _) => saved.apply(batch)) catch e { return e }
   none
 }
 

@@ -41,10 +41,10 @@ pub fn notice_for(id: KeyId) -> Notice? {
   })
 }
 
-// The date and time at which a frame began.
-pub fn start_of(frame: Frame) -> Moment {
-  began = shared_state.read(Live, state => state.started) + frame_length * frame
-  Clock.now() - (Clock.monotonic() - began)
+// The date and time at which frame 0 began, going by the date as it's set now.
+pub fn start_time() -> Moment {
+  started = shared_state.read(Live, state => state.started)
+  Clock.now() - (Clock.monotonic() - started)
 }
 
 // Ticks at the start of each frame, until it's canceled.

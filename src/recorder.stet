@@ -1,78 +1,103 @@
 // Saves in the background, so that voting and keying never wait for the disk.
 import tasks
-import ./archive { CallNumber, Entry, Summary }
-import ./archivist { Batch }
-import ./calls { Call }
-import ./controller { Controller, Controls }
+import ./archive { Batch, Entry, Summary }
+import ./archivist
+import ./controller { Controller }
 import ./live
-import ./playlist { Page, PageNumber }
+import ./playlist { Page }
 import ./signal { frame_length }
 
 const retry_delay = 5s
 const last_save_timeout = 2s
 
-// What's known to be on disk.
 type Recorder {
-  last_call: CallNumber,
-  last_page: PageNumber,
-  controls: Controls?,  // none after a failed save of other controls, which may have worked
+  on_disk: Summary,               // as of the last save that's known to have worked
+  doubts_controls: Bool = false,  // A save of other controls has failed since, and may have worked.
+  // How many calls a full queue had turned away when the disk last caught up. A shutdown doesn't
+  // count those as its own losses.
+  lost_earlier: Size = 0,
 }
 
-// What the disk should have, as of one moment.
-data Snapshot { calls: List<Call>, controls: Controls, last_page: PageNumber }
-
-fn snapshot_of(controller: Controller) -> Snapshot {
-  Snapshot {
-    calls: controller.calls_to_save(),
-    controls: controller.controls(),
-    last_page: controller.paging.last_number,
-  }
-}
-
-// Runs until it's canceled, and then saves what's left. Returns false if any of that may be lost.
+// Saves until it's canceled, which is how it learns of a shutdown. It's then what ends the call
+// that's being received and the unfinished pages, so that its last save logs them. Returns false if
+// anything may be lost.
 pub fn run(on_disk: Summary) -> Bool {
-  var recorder = Recorder {
-    last_call: on_disk.last_call,
-    last_page: on_disk.last_page,
-    controls: on_disk.controls,
-  }
+  var recorder = Recorder { on_disk }
+  recorder.keep_saving()
 
-  var delay = frame_length, lost_earlier = 0
+  (last_batch, lost_calls) = recorder.end_traffic()
+  _ = tasks.uncanceled(last_save_timeout, () => recorder.save(last_batch))
+  doubts = recorder.doubts(last_batch.summary, lost_calls)
+  if doubts.is_empty() { return true }
+  doubts.report()
+  false
+}
+
+// ## Saving
+
+fn Recorder.keep_saving(edit self) {
+  var delay = frame_length
   while tasks.sleep(delay) is :woke {
-    is_saved = recorder.save(live.read(snapshot_of))
+    started = live.start_time()
+    is_saved = @save(live.read(controller => @next_batch(controller, started)))
     if is_saved {
-      lost_earlier = live.read(controller => controller.lost_calls)
+      @lost_earlier = live.read(controller => controller.lost_calls)
     }
 
     delay = if is_saved { frame_length } else { retry_delay }
   }
-
-  recorder.shut_down(lost_earlier)
 }
 
-// The calls that a full queue has turned away count as lost, apart from those of a failure that the
-// disk recovered from.
-fn Recorder.shut_down(edit self, lost_earlier: Size) -> Bool {
-  (unfinished, last, turned_away) = live.change(controller => {
+// What would bring the disk up to date with a controller whose frame 0 began at `started`.
+fn Recorder.next_batch(self, controller: Controller, started: Moment) -> Batch {
+  entries = controller.calls_to_save().map(call => {
+    Entry {
+      started: started + frame_length * call.first,
+      frames: call.frames,
+      traffic: call.traffic,
+    }
+  })
+
+  summary = Summary {
+    last_call: @on_disk.last_call + entries.size,
+    last_page: controller.paging.last_number,
+    controls: controller.controls(),
+  }
+
+  Batch { entries, summary }
+}
+
+// Returns false if it has to be tried again.
+fn Recorder.save(edit self, batch: Batch) -> Bool {
+  if batch.summary == @on_disk and not @doubts_controls { return true }
+
+  count = batch.entries.size
+  archivist.save(batch) catch e {
+    if batch.summary.controls != @on_disk.controls { @doubts_controls = true }
+    Log.line("can't save, with {count} calls waiting: {e}")
+    return false
+  }
+
+  @on_disk = batch.summary
+  @doubts_controls = false
+  live.change(controller => controller.forget_saved_calls(count))
+  true
+}
+
+// ## Shutting down
+
+// Returns the last batch, and how many calls a full queue has turned away in all. The keys have
+// already ended with their connections.
+fn Recorder.end_traffic(self) -> (Batch, Size) {
+  started = live.start_time()
+  (unfinished, batch, lost_calls) = live.change(controller => {
     controller.end_reception()
     pages = controller.cancel_all()
-    (pages, snapshot_of(controller), controller.lost_calls - lost_earlier)
+    (pages, @next_batch(controller, started), controller.lost_calls)
   })
 
   for page in unfinished { report_unfinished(page) }
-  is_saved = tasks.uncanceled(last_save_timeout, () => @save(last))
-  if is_saved and turned_away == 0 { return true }
-
-  count = turned_away + if is_saved { 0 } else { last.calls.size }
-  calls_in_doubt: LogLine = if count == 1 { "1 call" } else { "{count} calls" }
-  if @controls == last.controls {
-    Log.line("{calls_in_doubt} may be lost, but the controls are saved")
-  } else {
-    Log.line("{calls_in_doubt} and the controls may be lost")
-  }
-
-  if @last_page != last.last_page { Log.line("the latest page number may be lost") }
-  false
+  (batch, lost_calls)
 }
 
 fn report_unfinished(page: Page) {
@@ -80,24 +105,26 @@ fn report_unfinished(page: Page) {
   Log.line("{kind} {page.number} from {page.console} is unfinished")
 }
 
-// Returns false if it has to be tried again.
-fn Recorder.save(edit self, snapshot: Snapshot) -> Bool {
-  Snapshot { calls, controls, last_page } = snapshot
-  if calls.is_empty() and @controls == controls and @last_page == last_page { return true }
+// What a shutdown may have lost.
+data Doubts { calls: Size, has_controls: Bool, has_last_page: Bool }
 
-  entries = calls.map(call => {
-    Entry { started: live.start_of(call.first), frames: call.frames, traffic: call.traffic }
-  })
+fn Recorder.doubts(self, wanted: Summary, lost_calls: Size) -> Doubts {
+  Doubts {
+    calls: (wanted.last_call - @on_disk.last_call) + (lost_calls - @lost_earlier),
+    has_controls: @doubts_controls or wanted.controls != @on_disk.controls,
+    has_last_page: wanted.last_page != @on_disk.last_page,
+  }
+}
 
-  archivist.save(Batch { last: @last_call, entries, controls, last_page }) catch e {
-    if @controls != controls { @controls = none }
-    Log.line("can't save, with {calls.size} calls waiting: {e}")
-    return false
+fn Doubts.is_empty(self) -> Bool { @calls == 0 and not @has_controls and not @has_last_page }
+
+fn Doubts.report(self) {
+  calls: LogLine = if @calls == 1 { "1 call" } else { "{@calls} calls" }
+  if @has_controls {
+    Log.line("{calls} and the controls may be lost")
+  } else {
+    Log.line("{calls} may be lost, but the controls are saved")
   }
 
-  @last_call += calls.size
-  @last_page = last_page
-  @controls = controls
-  live.change(controller => controller.forget_saved_calls(calls.size))
-  true
+  if @has_last_page { Log.line("the latest page number may be lost") }
 }
