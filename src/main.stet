@@ -14,11 +14,12 @@ import server/saved_state
 import server/saved_state_disk
 import ./access
 import ./archive { Summary, database }
-import ./archivist { Hang, Hangs, Reads, Saves }
+import ./archivist { Reads, Saves }
 import ./controller { Controller }
 import ./county { County }
 import ./keying { Keying }
 import ./live { Live }
+import ./log_reader { Hang, Hangs }
 import ./places { Occupancy, Places }
 import ./recorder
 import ./session { Session }
@@ -70,7 +71,7 @@ fn serve(address: net.Address, roster: access.Roster, on_disk: Summary) {
     connection => talk.handle_connection(edit connection, roster),
     talk.send_goodbye,
     background: () => {
-      _ = tasks.all(live.keep_time, archivist.watch_hangs, () => record(on_disk))
+      _ = tasks.all(live.keep_time, log_reader.watch_hangs, () => record(on_disk))
     },
   )
   if not has_listened { tasks.quit(1) }

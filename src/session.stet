@@ -1,10 +1,10 @@
 // Carries out a signed-in client's requests.
 import ./access { Client }
-import ./archivist
 import ./controller { Controller }
 import ./county { Name }
 import ./keying { KeyId }
 import ./live
+import ./log_reader
 import ./places { Place }
 import ./protocol { Control, Query }
 import ./rejection { Rejection }
@@ -116,7 +116,7 @@ fn answer(query: Query) -> Text {
     :status => live.read(replies.status)
     :sites => live.read(replies.sites)
     :pages => live.read(replies.pages)
-    :calls(after) => replies.calls(archivist.read_calls(after) else fail Rejection.down)
+    :calls(after) => replies.calls(log_reader.read_calls(after) else fail Rejection.down)
   }
 }
 
