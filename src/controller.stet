@@ -3,6 +3,7 @@ import shared_state { Queue, Visitor }
 import ./aligner { Aligner }
 import ./calls { Call, Ending, Reception, TurnEnding }
 import ./county { County, Name, SiteId }
+import ./coverage { Coverage }
 import ./keying { Key, KeyId, Keying }
 import ./paging { Paging }
 import ./playlist { Kind, Page, PageNumber, Turn }
@@ -36,7 +37,7 @@ pub type Controller {
   logged: ProofOnly<List<Call>> = proof_only([]),  // The received calls that `log` has been given.
 }
   // The parts' own claims are about the county's settings, and the timer never misses a frame.
-  claim @keying.overlaps == @county.overlaps
+  claim @keying.coverage.overlaps == @county.overlaps
     and @keying.timeout == @county.tuning.key_timeout_frames
     and @keying.now == @now
     and @voter.tuning == @county.tuning
@@ -140,11 +141,12 @@ pub fn Controller.new(county: County, last_page: PageNumber = 0) -> Controller {
   }
 
   site_count = county.sites.size
+  coverage = Frozen.of(Coverage(county.overlaps))
   Controller {
     county: Frozen.of(county),
     voter: Voter(site_count, county.tuning),
-    keying: Keying(county.overlaps, county.tuning.key_timeout_frames),
-    paging: Paging(county.overlaps, last_page),
+    keying: Keying(coverage, county.tuning.key_timeout_frames),
+    paging: Paging(coverage, last_page),
     late_frames: List.filled(site_count, 0),
     aligner: Aligner(site_count),
     reception: Reception(county.tuning.call_gap_frames),

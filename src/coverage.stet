@@ -1,5 +1,5 @@
-// Which transmitters clash. Pages ask this of every transmitter in every frame, so the county's
-// overlaps are indexed by name.
+// Which transmitters clash, for keys and pages alike. Pages ask this of every transmitter in every
+// frame, so the county's overlaps are indexed by name.
 import ./county { Name, Overlap }
 
 pub spec fn interfere(overlaps: [Overlap], first: Name, second: Name) -> Bool {

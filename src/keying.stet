@@ -1,7 +1,7 @@
 // The transmitters' interlock and time-out timer. Only this module can put a key on the air.
 import ./airtime { Event, frames_off_air, frames_used }
-import ./county { Name, Overlap, Period }
-import ./coverage { interfere }
+import ./county { Name, Period }
+import ./coverage { Coverage, interfere }
 import ./rejection { Rejection }
 import ./signal { Frame }
 
@@ -18,7 +18,7 @@ pub data Key { id: KeyId, console: Name, transmitter: Name, since: Frame, until:
 data Break { console: Name, since: Frame, frames_left: Period }
 
 pub type Keying {
-  pub readonly overlaps: Frozen<List<Overlap>>,
+  pub readonly coverage: Frozen<Coverage>,
   pub readonly timeout: Period,
   pub readonly now: Frame = 0,
   pub readonly on_air: List<Key> = [],
@@ -30,7 +30,7 @@ pub type Keying {
   // No two keys are on one transmitter, or on two whose coverage overlaps.
   claim every i, first in @on_air {
     every j, second in @on_air {
-      i == j or not interfere(@overlaps, first.transmitter, second.transmitter)
+      i == j or not interfere(@coverage.overlaps, first.transmitter, second.transmitter)
     }
   }
   // No key is on the air once its time is up.
@@ -66,23 +66,20 @@ pub type Keying {
   }
   // Only a tick moves the timer's clock, and nothing changes the settings.
   claim every method except [tick] { @now == old @now }
-  claim every method { @timeout == old @timeout and @overlaps == old @overlaps }
+  claim every method {
+    @timeout == old @timeout and @coverage.overlaps == old @coverage.overlaps
+  }
 
-pub fn Keying.new(take overlaps: List<Overlap>, timeout: Period) -> Keying {
-  Keying { overlaps: Frozen.of(overlaps), timeout }
+pub fn Keying.new(coverage: Frozen<Coverage>, timeout: Period) -> Keying {
+  Keying { coverage, timeout }
 }
 
-pub fn Keying.press(
-  edit self,
-  console: Name,
-  transmitter: Name,
-  is_under_alert: Bool = false,
-) -> Key {
+pub fn Keying.press(edit self, console: Name, transmitter: Name, is_under_alert: Bool) -> Key {
   // A console can key exactly when it has let go of its last key and nothing would interfere. So
   // pressing again doesn't restart the timer or bring back a key that timed out.
   spec has_let_go = every key in old @on_air + old @timed_out { key.console != console }
   spec is_clear = every key in old @on_air {
-    not interfere(old @overlaps, key.transmitter, transmitter)
+    not interfere(old @coverage.overlaps, key.transmitter, transmitter)
   }
 
   claim succeeds == (has_let_go and is_clear and not is_under_alert)
@@ -116,7 +113,7 @@ pub fn Keying.move(edit self, console: Name, transmitter: Name, is_under_alert: 
   // A key can move exactly when no other console's key and no alert would interfere.
   spec held = (old @on_air).first_where(key => key.console == console)
   spec is_clear = every key in old @on_air {
-    key.console == console or not interfere(old @overlaps, key.transmitter, transmitter)
+    key.console == console or not interfere(old @coverage.overlaps, key.transmitter, transmitter)
   }
 
   claim succeeds
@@ -141,16 +138,14 @@ pub fn Keying.move(edit self, console: Name, transmitter: Name, is_under_alert: 
   before
 }
 
-fn Keying.is_keyed_by_another(self, console: Name, transmitter: Name) -> Bool {
-  @on_air.any(key => key.transmitter == transmitter and key.console != console)
-}
-
 // A console's own key never blocks it, since a move leaves the old transmitter in the same step.
 fn Keying.is_blocked(self, console: Name, transmitter: Name) -> Bool {
-  @is_keyed_by_another(console, transmitter) or @overlaps.any(((first, second)) => {
-    (first == transmitter and @is_keyed_by_another(console, second))
-      or (second == transmitter and @is_keyed_by_another(console, first))
-  })
+  var keyed = Set<Name>()
+  for key in @on_air {
+    if key.console != console { keyed.add(key.transmitter) }
+  }
+
+  @coverage.clashes(transmitter, keyed)
 }
 
 // Lets go of the console's key, and returns it if it was on the air. Its next has the full time.

@@ -1,5 +1,5 @@
 // Who gives way to whom: keys to alerts, and routine pages to both.
-import ./county { Name, Overlap, Period }
+import ./county { Name, Period }
 import ./coverage { Coverage }
 import ./keying { Key, Keying }
 import ./playlist { Kind, Page, PageNumber, Playlist, Turn }
@@ -37,8 +37,7 @@ pub spec fn Paging.alerts_are_prompt(self) -> Bool {
   }
 }
 
-pub fn Paging.new(overlaps: List<Overlap>, last_number: PageNumber) -> Paging {
-  coverage = Frozen.of(Coverage(overlaps))
+pub fn Paging.new(coverage: Frozen<Coverage>, last_number: PageNumber) -> Paging {
   Paging { alerts: Playlist(coverage), routine: Playlist(coverage), last_number }
 }
 
