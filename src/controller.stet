@@ -363,38 +363,38 @@ pub fn Controller.steered_transmitter(self) -> Name {
   @steering.transmitter(@county, @voter)
 }
 
+// Whether a KEY or a MOVE names one of the county's transmitters, or none.
+spec fn Controller.can_choose(self, named: Str?) -> Bool {
+  named is not some(name) or @county.transmitters.any(known => known == name)
+}
+
+// Whether it's for this transmitter: the one that it names, or else the one that's steered to.
+spec fn Controller.chooses(self, named: Str?, transmitter: Name) -> Bool {
+  if named is some(name) {
+    transmitter == name and @county.transmitters.has(transmitter)
+  } else {
+    @steering.steers_to(@county, @voter, transmitter)
+  }
+}
+
 // Keys the transmitter that's named, or else the one that replies are steered to.
 pub fn Controller.key(edit self, console: Name, named: Str?) -> Key {
   claim if succeeds {
     @keying.on_air == old @keying.on_air + [result]
       and result.console == console
       and result.since == @now
-      and if named is some(name) {
-        result.transmitter == name and @county.transmitters.has(result.transmitter)
-      } else {
-        @steering.steers_to(@county, @voter, result.transmitter)
-      }
+      and @chooses(named, result.transmitter)
   } else {
     @keying.on_air == old @keying.on_air
   }
 
-  // If the county has the transmitter, only the interlock can refuse.
-  claim if named is not some(name) or @county.transmitters.any(known => known == name) {
-    succeeds or Keying.press failed _
-  }
-
-  // The interlock is told only of alerts, so a routine page never blocks a reply.
+  // Only the interlock can refuse. It's told only of alerts, so routine turns give way.
+  claim if @can_choose(named) { succeeds or Keying.press failed _ }
   claim before Keying.press(_, _, pressed, is_under_alert) {
     is_under_alert == (old @paging).alerts.is_in_way_of(pressed)
   }
 
-  // A key cuts off just the routine turns that it clashes with, which still have to be played.
-  claim identical(@paging.alerts, old @paging.alerts)
-    and @paging.routine.unfinished == old @paging.routine.unfinished
-  claim every turn in old @paging.routine.on_air {
-    @paging.routine.on_air.has(turn)
-      == (fails or not @paging.routine.clash(turn.transmitter, result.transmitter))
-  }
+  claim @paging.has_given_way(old @paging, if succeeds { result.transmitter } else { none })
 
   transmitter = @named_or_steered(named)
   key = @keying.press(console, transmitter, @paging.is_under_alert(transmitter))
@@ -415,31 +415,15 @@ pub fn Controller.move(edit self, console: Name, named: Str?) -> Name {
     }
   }
 
-  claim if succeeds {
-    held is not none
-      and if named is some(name) {
-        result == name and @county.transmitters.has(result)
-      } else {
-        @steering.steers_to(@county, @voter, result)
-      }
-  }
+  claim if succeeds { held is not none and @chooses(named, result) }
 
-  // If the county has the transmitter, only the interlock can refuse, and it's told only of alerts.
-  claim if named is not some(name) or @county.transmitters.any(known => known == name) {
-    succeeds or Keying.move failed _
-  }
-
+  // It's refused, and is given way to, as a press is.
+  claim if @can_choose(named) { succeeds or Keying.move failed _ }
   claim before Keying.move(_, _, wanted, is_under_alert) {
     is_under_alert == (old @paging).alerts.is_in_way_of(wanted)
   }
 
-  // It cuts off just the routine turns that it clashes with, which still have to be played.
-  claim identical(@paging.alerts, old @paging.alerts)
-    and @paging.routine.unfinished == old @paging.routine.unfinished
-  claim every turn in old @paging.routine.on_air {
-    @paging.routine.on_air.has(turn)
-      == (fails or not @paging.routine.clash(turn.transmitter, result))
-  }
+  claim @paging.has_given_way(old @paging, if succeeds { result } else { none })
 
   // The frames on the old transmitter are logged up to the one with which the new stretch begins.
   claim if succeeds and held is some(key) and key.transmitter != result {

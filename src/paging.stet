@@ -37,6 +37,17 @@ pub spec fn Paging.alerts_are_prompt(self) -> Bool {
   }
 }
 
+// Whether, since `before`, just those routine turns have left the air that clash with this newly
+// keyed transmitter, if there is one. They still have to be played, and the alerts are untouched.
+pub spec fn Paging.has_given_way(self, before: Paging, keyed: Name?) -> Bool {
+  identical(@alerts, before.alerts)
+    and @routine.unfinished == before.routine.unfinished
+    and every turn in before.routine.on_air {
+      @routine.on_air.has(turn)
+        == (keyed is not some(name) or not @routine.clash(turn.transmitter, name))
+    }
+}
+
 pub fn Paging.new(coverage: Frozen<Coverage>, last_number: PageNumber) -> Paging {
   Paging { alerts: Playlist(coverage), routine: Playlist(coverage), last_number }
 }
