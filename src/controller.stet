@@ -1,19 +1,17 @@
 // All of the live equipment, as one plain value. Nothing here waits or reads a clock.
-import shared_state { Queue, Visitor }
+import shared_state { Visitor }
 import ./aligner { Aligner }
-import ./calls { Call, Ending, Reception, TurnEnding }
+import ./backlog { Backlog }
+import ./calls { Call, Reception }
 import ./county { County, Name, SiteId }
 import ./coverage { Coverage }
 import ./keying { Key, KeyId, Keying }
 import ./paging { Paging }
-import ./playlist { Kind, Page, PageNumber, Turn }
+import ./playlist { Kind, Page, PageNumber }
 import ./rejection { Rejection }
 import ./signal { Frame, Quality, max_script_frames }
 import ./steering { Steering }
 import ./voter { Voter }
-
-// The radios have to go on working through a long disk failure, so memory can't fill with calls.
-const max_unsaved_calls = 10_000
 
 // Why a key was taken off the air while it was still held.
 pub type Cutoff = timed_out | preempted
@@ -28,13 +26,10 @@ pub type Controller {
   // Keys that were cut off, even if they've been released, until their connections have been told.
   pub readonly untold: List<Notice> = [],
   pub readonly late_frames: List<Size>,  // How many of each site's reports have missed their vote.
-  pub readonly unsaved_calls: Queue<Call> = Queue(),  // in the order that they ended
-  pub readonly lost_calls: Size = 0,  // These ended while `unsaved_calls` was full.
+  pub readonly backlog: Backlog = Backlog(),
   aligner: Aligner,
   reception: Reception,
-  released_this_frame: List<Call> = [],
   steering: Steering = Steering(),
-  logged: ProofOnly<List<Call>> = proof_only([]),  // The received calls that `log` has been given.
 }
   // The parts' own claims are about the county's settings, and the timer never misses a frame.
   claim @keying.coverage.overlaps == @county.overlaps
@@ -96,7 +91,7 @@ pub type Controller {
   // The received calls that are logged are those that end, once each and in order. That's so at
   // the start, and between any two commands.
   claim every pub method {
-    if old @logged == old @reception.ended { @logged == @reception.ended }
+    if old @backlog.received == old @reception.ended { @backlog.received == @reception.ended }
   }
   // Only a tick moves the clock, and nothing changes the county.
   claim every method except [tick] { @now == old @now }
@@ -135,7 +130,7 @@ pub fn Controller.new(county: County, last_page: PageNumber = 0) -> Controller {
     and result.paging.last_number == last_page
     and result.now == 0
     and result.steering.history.is_empty()
-    and result.logged == result.reception.ended
+    and result.backlog.received == result.reception.ended
   claim every site: SiteId {
     every frame: Frame { result.aligner.reported(site, frame) is none }
   }
@@ -155,7 +150,7 @@ pub fn Controller.new(county: County, last_page: PageNumber = 0) -> Controller {
 
 pub fn Controller.visit_tables(edit self, edit visitor: Visitor) {
   @aligner.visit_tables(edit visitor)
-  @unsaved_calls.visit(edit visitor)
+  @backlog.visit_tables(edit visitor)
 }
 
 // Moves to the start of the next frame, and votes on the one whose reports are now due.
@@ -215,7 +210,7 @@ pub fn Controller.tick(edit self) {
     and @paging.routine.keeps_or_has_played(old @paging.routine.unfinished)
 
   @now += 1
-  @released_this_frame.clear()
+  @backlog.begin_frame()
   timed_out = @keying.tick()
   changeover = @paging.tick(edit @keying)
   @untold.extend(timed_out.map(key => Notice { key, cause: :timed_out }))
@@ -226,11 +221,11 @@ pub fn Controller.tick(edit self) {
     none
   }
 
-  for key in timed_out { @log(calls.sent(key, @now, :timed_out)) }
-  for key in changeover.preempted_keys { @log(calls.sent(key, @now, :preempted)) }
-  @log_turns(changeover.done, :done)
-  @log_turns(changeover.preempted_turns, :preempted)
-  if ended is some(call) { @log(call) }
+  for key in timed_out { @backlog.add(calls.sent(key, @now, :timed_out)) }
+  for key in changeover.preempted_keys { @backlog.add(calls.sent(key, @now, :preempted)) }
+  @backlog.add_turns(changeover.done, @now, :done)
+  @backlog.add_turns(changeover.preempted_turns, @now, :preempted)
+  if ended is some(call) { @backlog.add(call) }
 }
 
 // Votes on the aligner's next frame, and returns the call that this ends. It takes the parts, since
@@ -398,7 +393,7 @@ pub fn Controller.key(edit self, console: Name, named: Str?) -> Key {
 
   transmitter = @named_or_steered(named)
   key = @keying.press(console, transmitter, @paging.is_under_alert(transmitter))
-  @log_turns(@paging.give_way(transmitter), :preempted)
+  @backlog.add_turns(@paging.give_way(transmitter), @now, :preempted)
   key
 }
 
@@ -427,7 +422,7 @@ pub fn Controller.move(edit self, console: Name, named: Str?) -> Name {
 
   // The frames on the old transmitter are logged up to the one with which the new stretch begins.
   claim if succeeds and held is some(key) and key.transmitter != result {
-    @released_this_frame.has(Call {
+    @backlog.stretches_this_frame.has(Call {
       first: key.since,
       frames: @now - key.since,
       traffic: :sent(console, key.transmitter, :moved),
@@ -438,10 +433,8 @@ pub fn Controller.move(edit self, console: Name, named: Str?) -> Name {
 
   transmitter = @named_or_steered(named)
   if @keying.move(console, transmitter, @paging.is_under_alert(transmitter)) is some(before) {
-    // The controller's claims don't hold until these have left the air, so nothing is logged yet.
-    preempted = @paging.give_way(transmitter)
-    @log_release(before, :moved)
-    @log_turns(preempted, :preempted)
+    @backlog.add_stretch(before, @now, :moved)
+    @backlog.add_turns(@paging.give_way(transmitter), @now, :preempted)
   }
 
   transmitter
@@ -460,7 +453,7 @@ pub fn Controller.unkey(edit self, console: Name) {
   claim @keying.on_air == (old @keying.on_air).filter(key => key.console != console)
   claim @keying.timed_out == (old @keying.timed_out).filter(key => key.console != console)
 
-  if @keying.release(console) is some(key) { @log_release(key, :unkeyed) }
+  if @keying.release(console) is some(key) { @backlog.add_stretch(key, @now, :unkeyed) }
 }
 
 // The connection that pressed this key has ended, or is done with it. One that timed out still has
@@ -468,16 +461,7 @@ pub fn Controller.unkey(edit self, console: Name) {
 pub fn Controller.abandon(edit self, id: KeyId) {
   @untold.retain(notice => notice.key.id != id)
   key: Key = @keying.on_air.first_where(other => other.id == id) else return
-  if @keying.interrupt(key) { @log_release(key, :disconnected) }
-}
-
-fn Controller.log_release(edit self, key: Key, ending: Ending) {
-  call = calls.sent(key, @now, ending)
-
-  // A chattering key could otherwise crowd real calls out of the queue before the next save.
-  if @released_this_frame.has(call) { return }
-  @released_this_frame.push(call)
-  @log(call)
+  if @keying.interrupt(key) { @backlog.add_stretch(key, @now, :disconnected) }
 }
 
 // ## Pages
@@ -531,44 +515,25 @@ pub fn Controller.cancel(edit self, number: PageNumber) {
     fail Rejection.no_such_page
   }
 
-  @log_turns(@paging.cancel(number), :cancelled)
+  @backlog.add_turns(@paging.cancel(number), @now, :cancelled)
 }
 
 // A shutdown does this, so that the turns that it cuts short are logged. Returns the pages that it
 // ends.
 pub fn Controller.cancel_all(edit self) -> List<Page> {
   pages = @paging.unfinished_pages()
-  for page in pages { @log_turns(@paging.cancel(page.number), :cancelled) }
-  pages
-}
+  for page in pages {
+    @backlog.add_turns(@paging.cancel(page.number), @now, :cancelled)
+  }
 
-fn Controller.log_turns(edit self, turns: [Turn], ending: TurnEnding) {
-  for turn in turns { @log(calls.played(turn, @now, ending)) }
+  pages
 }
 
 // ## The log
 
-// The proofs about the log stop here, since a Queue has no claims about what it holds.
-fn Controller.log(edit self, take call: Call) {
-  if call.traffic is :received(_) { @logged = proof_only(@logged + [call]) }
-  if @unsaved_calls.size() < max_unsaved_calls {
-    @unsaved_calls.push_back(call)
-  } else {
-    @lost_calls += 1
-  }
-}
-
 // Logs the call that's being received, as far as it has got.
 pub fn Controller.end_reception(edit self) {
-  if @reception.finish() is some(call) { @log(call) }
+  if @reception.finish() is some(call) { @backlog.add(call) }
 }
 
-pub fn Controller.calls_to_save(self) -> List<Call> {
-  var waiting = List<Call>()
-  @unsaved_calls.each(call => waiting.push(call))
-  waiting
-}
-
-pub fn Controller.forget_saved_calls(edit self, count: Size) {
-  for _ in 0..count { @unsaved_calls.pop_front() }
-}
+pub fn Controller.forget_saved_calls(edit self, count: Size) { @backlog.forget_oldest(count) }

@@ -58,13 +58,13 @@ test "a call is logged in the frames in which it was heard, with each site that 
     calls.Leg { site: "lake", reason: :better, frames: 6 },
     calls.Leg { site: "ridge", reason: :fallback, frames: 7 },
   ]
-  expect controller.calls_to_save() == [Call { first: 7, frames: 20, traffic: :received(legs) }]
+  expect controller.backlog.to_list() == [Call { first: 7, frames: 20, traffic: :received(legs) }]
 }
 
 test "each key is logged once, with how it ended" {
   var controller = Controller(sample_county())
   key = controller.key("ann", "north")
-  ending = each(Ending.all)
+  ending = each(calls.Ending.all)
   frames = if ending is :timed_out { 600 } else { 599 }
   controller.run_for(frames - 1)
   if ending is :preempted { _ = controller.page(:alert, "bo", 5, []) }
@@ -78,7 +78,7 @@ test "each key is logged once, with how it ended" {
     expected.push(Call { first: frames, frames: 0, traffic: :sent("ann", "south", :unkeyed) })
   }
 
-  expect controller.calls_to_save() == expected
+  expect controller.backlog.to_list() == expected
 }
 
 test "keys that time out together are both logged" {
@@ -86,7 +86,7 @@ test "keys that time out together are both logged" {
   _ = controller.key("ann", "north")
   _ = controller.key("bo", "south")
   controller.run_for(600)
-  expect controller.calls_to_save() == [
+  expect controller.backlog.to_list() == [
     Call { first: 0, frames: 600, traffic: :sent("ann", "north", :timed_out) },
     Call { first: 0, frames: 600, traffic: :sent("bo", "south", :timed_out) },
   ]
@@ -100,7 +100,7 @@ test "a tap just after a transmission isn't taken for the same one" {
     controller.unkey("ann")
   }
 
-  expect controller.calls_to_save().map(call => (call.first, call.frames)) == [(0, 5), (5, 0)]
+  expect controller.backlog.to_list().map(call => (call.first, call.frames)) == [(0, 5), (5, 0)]
 }
 
 test "calls that can't be kept are counted" {
@@ -111,7 +111,7 @@ test "calls that can't be kept are counted" {
     controller.tick()
   }
 
-  expect controller.unsaved_calls.size() == 10_000 and controller.lost_calls == 2
+  expect controller.backlog.size() == 10_000 and controller.backlog.lost == 2
 }
 
 test "saved controls for a site that has left the county are dropped" {
@@ -139,7 +139,7 @@ test "a key that chatters within a frame is logged once, and crowds out nothing"
     }
   }
 
-  expect controller.unsaved_calls.size() == 2 and controller.lost_calls == 0
+  expect controller.backlog.size() == 2 and controller.backlog.lost == 0
 }
 
 test "a key that's moved to and fro within a frame crowds out nothing" {
@@ -150,7 +150,7 @@ test "a key that's moved to and fro within a frame crowds out nothing" {
     for transmitter in ["south", "north"] { _ = controller.move("ann", transmitter) }
   }
 
-  expect controller.calls_to_save() == [
+  expect controller.backlog.to_list() == [
     Call { first: 0, frames: 2, traffic: :sent("ann", "north", :moved) },
     Call { first: 2, frames: 0, traffic: :sent("ann", "south", :moved) },
     Call { first: 2, frames: 0, traffic: :sent("ann", "north", :moved) },
@@ -279,7 +279,7 @@ test "the log counts each frame that was sent once, under its transmitter" (scen
   }
 
   for console in ["ann", "bo"] { controller.unkey(console) }
-  for call in controller.calls_to_save() {
+  for call in controller.backlog.to_list() {
     :sent(console, transmitter, _) = call.traffic else continue
     for offset in 0..call.frames { logged.push((call.first + offset, transmitter, console)) }
   }

@@ -221,7 +221,7 @@ fn act(edit controller: Controller, console: Name, action: Action, accepted: Siz
 
 // The log's lines, with each one's first frame in place of its number and time.
 fn log_of(controller: Controller) -> List<Text> {
-  controller.calls_to_save().map(call => {
+  controller.backlog.to_list().map(call => {
     entry = Entry { started: Moment.epoch(), frames: call.frames, traffic: call.traffic }
     "{call.first} {replies.calls([(1, entry)]).words().list()[4..].join(" ")}"
   })

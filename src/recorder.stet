@@ -41,7 +41,7 @@ fn Recorder.keep_saving(edit self) {
     started = live.start_time()
     is_saved = @save(live.read(controller => @next_batch(controller, started)))
     if is_saved {
-      @lost_earlier = live.read(controller => controller.lost_calls)
+      @lost_earlier = live.read(controller => controller.backlog.lost)
     }
 
     delay = if is_saved { frame_length } else { retry_delay }
@@ -50,7 +50,7 @@ fn Recorder.keep_saving(edit self) {
 
 // What would bring the disk up to date with a controller whose frame 0 began at `started`.
 fn Recorder.next_batch(self, controller: Controller, started: Moment) -> Batch {
-  entries = controller.calls_to_save().map(call => {
+  entries = controller.backlog.to_list().map(call => {
     Entry {
       started: started + frame_length * call.first,
       frames: call.frames,
@@ -93,7 +93,7 @@ fn Recorder.end_traffic(self) -> (Batch, Size) {
   (unfinished, batch, lost_calls) = live.change(controller => {
     controller.end_reception()
     pages = controller.cancel_all()
-    (pages, @next_batch(controller, started), controller.lost_calls)
+    (pages, @next_batch(controller, started), controller.backlog.lost)
   })
 
   for page in unfinished { report_unfinished(page) }

@@ -15,8 +15,8 @@ pub fn status(controller: Controller) -> Text {
     "steer={controller.steered_transmitter()}",
     "keyed={comma_list(key_labels(controller.keying.on_air) + turn_labels(controller))}",
     "timed_out={comma_list(key_labels(controller.keying.timed_out))}",
-    "unsaved={controller.unsaved_calls.size()}",
-    "lost={controller.lost_calls}",
+    "unsaved={controller.backlog.size()}",
+    "lost={controller.backlog.lost}",
   ].join(" ")
 }
 

@@ -35,7 +35,7 @@ test "a connection is told once of each time-out that's logged for it" (steps: L
     }
   }
 
-  calls = live.read(controller => controller.calls_to_save())
+  calls = live.read(controller => controller.backlog.to_list())
   for edit session in sessions { told.add(session.take_notice() else "") }
   for transmitter in transmitters {
     expect told.count("TIMEOUT {transmitter}")
