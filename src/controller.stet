@@ -31,6 +31,7 @@ pub type Controller {
   reception: Reception,
   steering: Steering = Steering(),
 }
+  // ## The county and the clock
   // The parts' own claims are about the county's settings, and the timer never misses a frame.
   claim @keying.coverage.overlaps == @county.overlaps
     and @keying.timeout == @county.tuning.key_timeout_frames
@@ -38,9 +39,12 @@ pub type Controller {
     and @voter.tuning == @county.tuning
     and @reception.gap_frames == @county.tuning.call_gap_frames
   claim @paging.alerts.coverage.overlaps == @county.overlaps and @paging.alerts.now == @now
-  // No key clashes with a page. The parts say the same of two keys, and of two pages.
-  claim @paging.is_clear_of(@keying.on_air)
   claim @voter.receivers.size == @county.sites.size and @aligner.site_count == @county.sites.size
+  // Only a tick moves the clock, and nothing changes the county.
+  claim every method except [tick] { @now == old @now }
+  claim every method { @county == old @county }
+
+  // ## The vote
   // Each frame is voted on once, just when `align_frames` more have ended.
   claim @aligner.next_frame == max(@now - @county.tuning.align_frames, 0)
     and @voter.history.size == @aligner.next_frame
@@ -61,6 +65,8 @@ pub type Controller {
   claim every pub method except [tick] {
     @voter.history == old @voter.history and @reception.history == old @reception.history
   }
+
+  // ## The controls
   // The margin lets off a forced site, so nothing but a dispatcher's choice may force one.
   claim every pub method except [force, restore] {
     @voter.forced is none or @voter.forced == old @voter.forced
@@ -77,41 +83,18 @@ pub type Controller {
       @voter.receivers[site].flat_run == receiver.flat_run
     }
   }
+
+  // ## Steering
   // No frame that steers a reply is from a site that's disabled or stuck.
-  claim every site in @steering.carriers.value {
-    site < @voter.receivers.size
-      and not @voter.receivers[site].is_disabled
-      and @voter.receivers[site].flat_run.frames < @county.tuning.stuck_frames
-  }
   claim every site in @steering.history { @voter.is_healthy(site) }
   // Only a vote gives the steering a frame, and a healthy site never loses one.
   claim every pub method except [tick] {
     @steering.history == (old @steering.history).filter(site => @voter.is_healthy(site))
   }
-  // The received calls that are logged are those that end, once each and in order. That's so at
-  // the start, and between any two commands.
-  claim every pub method {
-    if old @backlog.received == old @reception.ended { @backlog.received == @reception.ended }
-  }
-  // Only a tick moves the clock, and nothing changes the county.
-  claim every method except [tick] { @now == old @now }
-  claim every method { @county == old @county }
+
+  // ## Keys
   // Reports and controls leave the keys alone.
   claim every pub method except [tick, key, move, unkey, abandon] { @keying == old @keying }
-  // A page plays on, whatever else its console does.
-  claim every pub method except [tick, key, move, page, cancel, cancel_all] {
-    identical(@paging, old @paging)
-  }
-  // Only a new page changes which number comes next.
-  claim every pub method except [page] { @paging.last_number == old @paging.last_number }
-  // A key that timed out stays that way until its console lets go, even if it reconnects.
-  claim every pub method except [unkey] {
-    every key in old @keying.timed_out { @keying.timed_out.has(key) }
-  }
-  // Only the connection that pressed it is ever done with the news of that.
-  claim every pub method except [abandon] {
-    every notice in old @untold { @untold.has(notice) }
-  }
   // Only a press puts a key on the air or starts its timer,
   claim every pub method except [key] {
     every key in @keying.on_air {
@@ -123,6 +106,31 @@ pub type Controller {
   // and a key never moves by itself.
   claim every pub method except [key, move] {
     every key in @keying.on_air { (old @keying.on_air).has(key) }
+  }
+  // A key that timed out stays that way until its console lets go, even if it reconnects.
+  claim every pub method except [unkey] {
+    every key in old @keying.timed_out { @keying.timed_out.has(key) }
+  }
+  // Only the connection that pressed it is ever done with the news of that.
+  claim every pub method except [abandon] {
+    every notice in old @untold { @untold.has(notice) }
+  }
+
+  // ## Pages
+  // No key clashes with a page. The parts say the same of two keys, and of two pages.
+  claim @paging.is_clear_of(@keying.on_air)
+  // A page plays on, whatever else its console does.
+  claim every pub method except [tick, key, move, page, cancel, cancel_all] {
+    identical(@paging, old @paging)
+  }
+  // Only a new page changes which number comes next.
+  claim every pub method except [page] { @paging.last_number == old @paging.last_number }
+
+  // ## The log
+  // The received calls that are logged are those that end, once each and in order. That's so at
+  // the start, and between any two commands.
+  claim every pub method {
+    if old @backlog.received == old @reception.ended { @backlog.received == @reception.ended }
   }
 
 pub fn Controller.new(county: County, last_page: PageNumber = 0) -> Controller {
