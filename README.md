@@ -28,7 +28,7 @@ pipe and not to a file, or a disk that hangs under that file stops the server at
 
 Each start reads the whole log before it listens, so a long log makes it slower. On a fast disk, a
 million entries take under a second if they're short, and about eight seconds if each is a call of 64
-turns. The server won't start on damaged data, for which it exits with 4, or on a failing disk. To get
+legs. The server won't start on damaged data, for which it exits with 4, or on a failing disk. To get
 the radios back meanwhile:
 1. Keep the old data folder as it is, since it has the log.
 2. Start the server with `--data` naming a new folder on a sound disk, and with `DATA_THERE` unset.

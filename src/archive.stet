@@ -6,12 +6,15 @@ import ./calls { Traffic }
 import ./controller { Controls }
 import ./playlist { PageNumber }
 
-const page_size = 50
+const excerpt_size = 50
 
 // Calls are numbered from 1, in the order that they ended.
 pub type CallNumber = Size
 
 pub data Entry { started: Moment, frames: Size, traffic: Traffic }
+
+// As much of the log as one CALLS lists.
+pub type Excerpt = List<(CallNumber, Entry)>
 
 pub type Archive {
   pub controls: Controls = Controls {},
@@ -68,10 +71,10 @@ pub fn Archive.add_calls(edit self, after: CallNumber, entries: [Entry]) {
   }
 }
 
-// The page of calls that follows a number, or else the latest page.
-pub fn read_calls(after: CallNumber?) -> List<(CallNumber, Entry)> {
+// The calls that follow a number, or else the latest ones.
+pub fn read_calls(after: CallNumber?) -> Excerpt {
   store.read_state(database.state(), archive => {
-    skipped = after else max(archive.calls.size() - page_size, 0)
-    archive.calls.all().after(skipped).limit(page_size).to_list()
+    skipped = after else max(archive.calls.size() - excerpt_size, 0)
+    archive.calls.all().after(skipped).limit(excerpt_size).to_list()
   })
 }

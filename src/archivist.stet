@@ -4,11 +4,10 @@ import error
 import tasks
 import server/mailbox { Mailbox }
 import server/rules
-import ./archive { Batch, CallNumber, Entry, database }
+import ./archive { Batch, CallNumber, Excerpt, database }
 import ./live { Live }
 
-pub type Page = List<(CallNumber, Entry)>
-pub type ReadResult = found(Page) | failed(error.Error)
+pub type ReadResult = found(Excerpt) | failed(error.Error)
 
 // A save is answered with its failure, if it has one.
 pub locked port Saves = Mailbox<Batch, error.Error?>
@@ -50,6 +49,6 @@ fn answer_save(take batch: Batch) -> error.Error? {
 }
 
 fn answer_read(take after: CallNumber?) -> ReadResult {
-  page = archive.read_calls(after) catch e { return :failed(e) }
-  :found(page)
+  excerpt = archive.read_calls(after) catch e { return :failed(e) }
+  :found(excerpt)
 }

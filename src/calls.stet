@@ -8,7 +8,7 @@ import ./voter { Reason }
 // A call that changes site more often goes on as a new one, so that no entry grows without limit.
 const max_legs = 64
 
-// One site's turn at carrying a call. Its frames leave out those in which nothing was heard.
+// The part of a call that one site carried. Its frames leave out those in which nothing was heard.
 pub data Leg { site: Name, reason: Reason, frames: Size }
 
 pub type Ending = unkeyed | timed_out | disconnected | preempted | moved

@@ -124,7 +124,7 @@ pub type Controller {
     identical(@paging, old @paging)
   }
   // Only a new page changes which number comes next.
-  claim every pub method except [page] { @paging.last_number == old @paging.last_number }
+  claim every pub method except [page] { @paging.last_page == old @paging.last_page }
 
   // ## The log
   // The received calls that are logged are those that end, once each and in order. That's so at
@@ -135,7 +135,7 @@ pub type Controller {
 
 pub fn Controller.new(county: County, last_page: PageNumber = 0) -> Controller {
   claim result.county.value == county
-    and result.paging.last_number == last_page
+    and result.paging.last_page == last_page
     and result.now == 0
     and result.steering.history.is_empty()
     and result.backlog.received == result.reception.ended
@@ -496,9 +496,9 @@ pub fn Controller.page(
 
   // Its number is the next one, and a refused page uses none up.
   claim if succeeds {
-    result == old @paging.last_number + 1 and @paging.last_number == result
+    result == old @paging.last_page + 1 and @paging.last_page == result
   } else {
-    @paging.last_number == old @paging.last_number
+    @paging.last_page == old @paging.last_page
   }
 
   // It displaces no other.

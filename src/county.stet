@@ -21,7 +21,7 @@ pub type SiteId = Size
 // Two transmitters whose coverage overlaps, in either order.
 pub type Overlap = (Name, Name)
 
-// A threshold of 0 would make silence usable, and a margin of 0 would let equal sites take turns.
+// A threshold of 0 would make silence usable, and a margin of 0 would let equal sites swap a call.
 pub type Points = Int where 1 <= it <= 100
 
 // A length of time in frames, of up to a day.

@@ -23,7 +23,7 @@ pub fn new(take controller: Controller) -> SharedState<State> {
   shared_state.new(State { started: Clock.monotonic(), controller }, State.visit_tables)
 }
 
-// Every read and change catches up first, so none depends on `keep_time` having had its turn.
+// Every read and change catches up first, so none depends on `keep_time` having run.
 pub fn read<R: Owned>(look: pure fn(Controller) -> R uses nothing) -> R {
   catch_up()
   shared_state.read(Live, state => look(state.controller))

@@ -1,6 +1,6 @@
 import ./fixtures { lake, sample_county }
 
-// Nothing runs `keep_time` here, as when a busy server hasn't given it a turn.
+// Nothing runs `keep_time` here, as when a busy server hasn't got round to it.
 with Live = new(Controller(sample_county()))
 
 test "a read sees a key time out at a minute, even if nothing has ticked" {

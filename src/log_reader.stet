@@ -1,6 +1,6 @@
 // Reads the log for clients, and watches for a disk that hangs so that it can't hold them up.
 import tasks
-import ./archive { CallNumber, Entry }
+import ./archive { CallNumber, Excerpt }
 import ./archivist
 
 // A console's next request waits behind its read, and may be an UNKEY.
@@ -27,10 +27,10 @@ fn Hang.overdue_read(self) -> OverdueRead? { @overdue }
 
 // Returns none if the calls can't be read. Once a hang is known, it does so without waiting, or a
 // console's waits would add up.
-pub fn read_calls(after: CallNumber?) -> archivist.Page? {
+pub fn read_calls(after: CallNumber?) -> Excerpt? {
   if Hangs.overdue_read() is not none { return none }
   match tasks.within(read_timeout, () => archivist.read_calls(after)) {
-    :whole(:found(page)) | :cut_short(:found(page)) => return page
+    :whole(:found(excerpt)) | :cut_short(:found(excerpt)) => return excerpt
     :whole(:failed(e)) => Log.line("can't read the calls: {e}")
     :cut_short(:failed(_)) => {
       Hangs.begin(OverdueRead { after })

@@ -7,9 +7,9 @@ import ./playlist { Kind, Page, PageNumber, Playlist, Turn }
 pub type Paging {
   pub readonly alerts: Playlist,
   pub readonly routine: Playlist,
-  pub readonly last_number: PageNumber,  // the highest that was given, even before a restart
+  pub readonly last_page: PageNumber,  // the highest number given, even before a restart
 }
-  claim @alerts.last_number <= @last_number and @routine.last_number <= @last_number
+  claim @alerts.latest_added <= @last_page and @routine.latest_added <= @last_page
   claim @alerts.coverage.overlaps == @routine.coverage.overlaps and @alerts.now == @routine.now
   // No routine turn on the air clashes with an alert's.
   claim every alert in @alerts.on_air {
@@ -48,8 +48,8 @@ pub spec fn Paging.has_given_way(self, before: Paging, keyed: Name?) -> Bool {
     }
 }
 
-pub fn Paging.new(coverage: Frozen<Coverage>, last_number: PageNumber) -> Paging {
-  Paging { alerts: Playlist(coverage), routine: Playlist(coverage), last_number }
+pub fn Paging.new(coverage: Frozen<Coverage>, last_page: PageNumber) -> Paging {
+  Paging { alerts: Playlist(coverage), routine: Playlist(coverage), last_page }
 }
 
 pub fn Paging.add(
@@ -59,14 +59,14 @@ pub fn Paging.add(
   frames: Period,
   transmitters: List<Name>,
 ) -> PageNumber {
-  number = @last_number + 1
+  number = @last_page + 1
   page = Page { number, kind, console, frames }
   match kind {
     :alert => @alerts.add(page, transmitters)
     :routine => @routine.add(page, transmitters)
   }
 
-  @last_number = number
+  @last_page = number
   number
 }
 

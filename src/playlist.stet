@@ -24,15 +24,16 @@ pub type Playlist {
   // Oldest first. They're frozen, since every request that changes anything copies this list.
   pub readonly unfinished: List<Frozen<Progress>> = [],
   pub readonly on_air: List<Turn> = [],
-  pub readonly last_number: PageNumber = 0,
-  pub readonly done: ProofOnly<List<Turn>> = proof_only([]),  // Every turn that was played whole.
+  // For the claims, the number of the latest page that was added, and every turn played whole.
+  pub readonly latest_added: ProofOnly<PageNumber> = proof_only(0),
+  pub readonly done: ProofOnly<List<Turn>> = proof_only([]),
 }
   // Pages are in order of age, and no number is used again.
   claim every i, first in @unfinished {
-    first.page.number <= @last_number
+    first.page.number <= @latest_added
       and every j, second in @unfinished { i >= j or first.page.number < second.page.number }
   }
-  claim every turn in @done { turn.page.number <= @last_number }
+  claim every turn in @done { turn.page.number <= @latest_added }
   // No two turns on the air clash.
   claim @are_apart(@on_air)
   // Each is for a page that its transmitter has yet to play, and its time isn't up.
@@ -99,7 +100,7 @@ pub fn Playlist.new(coverage: Frozen<Coverage>) -> Playlist { Playlist { coverag
 
 // The page's turns will be tried in the order of `transmitters`.
 pub fn Playlist.add(edit self, page: Page, transmitters: List<Name>) {
-  proved require page.number > @last_number
+  proved require page.number > @latest_added
   require not transmitters.is_empty()
   claim fails == ((old @unfinished).count(other => other.page.console == page.console) >= 8)
   claim if fails {
@@ -112,7 +113,7 @@ pub fn Playlist.add(edit self, page: Page, transmitters: List<Name>) {
   queued = @unfinished.count(other => other.page.console == page.console)
   if queued >= max_pages_per_console { fail Rejection.queue_full }
   @unfinished.push(Frozen.of(Progress { page, transmitters, unplayed: transmitters }))
-  @last_number = page.number
+  @latest_added = proof_only(page.number)
 }
 
 // The transmitters that are on the air.

@@ -60,7 +60,7 @@ fn Recorder.next_batch(self, controller: Controller, started: Moment) -> Batch {
 
   summary = Summary {
     last_call: @on_disk.last_call + entries.size,
-    last_page: controller.paging.last_number,
+    last_page: controller.paging.last_page,
     controls: controller.controls(),
   }
 

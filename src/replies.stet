@@ -1,5 +1,5 @@
 // Words the answers to polls. A dash stands for "none", and no name can be mistaken for it.
-import ./archive { CallNumber, Entry }
+import ./archive { Entry, Excerpt }
 import ./controller { Controller }
 import ./county { SiteId }
 import ./keying { Key }
@@ -69,8 +69,8 @@ fn site_line(controller: Controller, id: SiteId) -> Text {
   ].join(" ")
 }
 
-pub fn calls(page: [(CallNumber, Entry)]) -> Text {
-  listing(page.map(((number, entry)) => "{number} {entry.started} {call_details(entry)}"))
+pub fn calls(excerpt: Excerpt) -> Text {
+  listing(excerpt.map(((number, entry)) => "{number} {entry.started} {call_details(entry)}"))
 }
 
 fn call_details(entry: Entry) -> Text {

@@ -16,7 +16,7 @@ const max_unacknowledged_time = 150s
 pub const options: listener.Options = listener.Options {
   request_read_timeout: 30s,
   shutdown_timeout: 4s,
-  memory_per_connection: 1 << 20,  // This allows for a page of the longest calls.
+  memory_per_connection: 1 << 20,  // This allows for listing 50 of the longest calls.
 }
 
 pub fn handle_connection(edit connection: listener.Connection, roster: Roster) {

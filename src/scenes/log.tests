@@ -33,18 +33,18 @@ type SampleSite = Int where 0 <= it < 4
 type FewFrames = Int where 1 <= it <= 12
 
 // One site hears the caller for some frames, and then none does for some more.
-data Turn { site: SampleSite, frames: FewFrames, fade: FewFrames }
+data Hearing { site: SampleSite, frames: FewFrames, fade: FewFrames }
 
-// The lines that the log should have, worked out from the turns alone.
-fn modeled_calls(turns: [Turn]) -> List<Text> {
+// The lines that the log should have, worked out from the hearings alone.
+fn modeled_calls(hearings: [Hearing]) -> List<Text> {
   var lines = List<Text>(), carriers = List<SampleSite>(), frames = 0
-  for at, turn in turns {
-    carriers.grow_by(turn.frames, turn.site)
-    frames += turn.frames + turn.fade
-    if turn.fade < 10 and at + 1 < turns.size { continue }
+  for at, hearing in hearings {
+    carriers.grow_by(hearing.frames, hearing.site)
+    frames += hearing.frames + hearing.fade
+    if hearing.fade < 10 and at + 1 < hearings.size { continue }
 
     legs = carriers.chunks_by(site => site).map(leg => "{site_names[leg[0]]}:{leg.size}:best")
-    lines.push("{lines.size + 1} RX frames={frames - turn.fade} sites={legs.join(",")}")
+    lines.push("{lines.size + 1} RX frames={frames - hearing.fade} sites={legs.join(",")}")
     carriers.clear()
     frames = 0
   }
@@ -52,18 +52,19 @@ fn modeled_calls(turns: [Turn]) -> List<Text> {
   lines
 }
 
-test "the log agrees with a model when all the sites report at once" (turns: [Turn; 8]) {
+test "the log agrees with a model when all the sites report at once" (hearings: [Hearing; 8]) {
   with_server(() => {
     sign_in(["ann", "ridge", "quarry", "town", "lake"])
     first = current_frame() + 5
     _ = tasks.map_index(4, site => {
-      runs =
-        turns.map(turn => "{if turn.site == site { 20 } else { 19 }}x{turn.frames} 0x{turn.fade}")
+      runs = hearings.map(
+        hearing => "{if hearing.site == site { 20 } else { 19 }}x{hearing.frames} 0x{hearing.fade}"
+      )
       send(site_names[site], "REPORT {first} {runs.join(" ")}")
     })
 
     wait(22s)
-    expect logged_calls() == modeled_calls(turns)
+    expect logged_calls() == modeled_calls(hearings)
   })
 }
 
@@ -80,7 +81,7 @@ test "the log is read fifty calls at a time" {
   })
 }
 
-test "a full page of the longest calls can be read" {
+test "fifty of the longest calls can be listed at once" {
   with_server(() => {
     sign_in(["ann", "ridge", "lake"])
     first = current_frame() + 10

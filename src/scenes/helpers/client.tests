@@ -87,7 +87,7 @@ pub fn lake_health(replies: Str) -> List<Text> {
   })
 }
 
-// The lines of a page of calls, without their times.
+// The lines that CALLS lists, without their times.
 pub fn logged_calls(request: Str = "CALLS") -> List<Text> {
   reply = send("ann", request)
   lines = reply.lines()
@@ -101,8 +101,8 @@ pub fn logged_calls(request: Str = "CALLS") -> List<Text> {
 pub fn whole_log() -> List<Text> {
   var lines = List<Text>()
   loop {
-    page = logged_calls("CALLS {lines.size}")
-    if page.is_empty() { return lines }
-    lines.append(page)
+    excerpt = logged_calls("CALLS {lines.size}")
+    if excerpt.is_empty() { return lines }
+    lines.append(excerpt)
   }
 }

@@ -60,7 +60,7 @@ pub fn Timeline.await_timeout(self, console: Str, transmitter: Str) -> Int {
   current_frame() - @first - 1  // A read returns a frame after the last byte.
 }
 
-// Checks STATUS in each of these frames. A read takes just over a frame, so two sites take turns.
+// Checks STATUS in each of these frames. A read takes just over a frame, so two sites alternate.
 pub fn Timeline.expect_keyed(self, first: Int, last: Int, keyed: Str, timed_out: Str = "-") {
   _ = tasks.map_index(last - first + 1, offset => {
     reply = @send(first + offset, if offset % 2 == 0 { "ridge" } else { "lake" }, "STATUS")
