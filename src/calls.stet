@@ -1,4 +1,5 @@
-// Turns the vote, frame by frame, into calls that say which sites carried them.
+// Makes the log's entries, which are all called calls: one for each stretch of a key, one for each
+// turn of a page, and from the vote, frame by frame, those that say which sites carried a caller.
 import ./county { Name, Period }
 import ./keying { Key }
 import ./playlist { Page, Turn }

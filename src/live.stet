@@ -59,6 +59,8 @@ fn until_next_tick() -> Duration {
 fn catch_up() {
   while until_next_tick() <= 0s {
     shared_state.change(Live, (state, tx) => {
+      // A tick puts no key on the air, and leaves a notice for just those that it takes off. So
+      // there's news for a connection exactly when there are fewer keys.
       keyed_before = state.controller.keying.on_air.size
       state.controller.tick()
       if state.controller.keying.on_air.size < keyed_before { tx.wake_all(key_cut_off) }

@@ -44,7 +44,7 @@ claim never uses Controller.cancel_all except [recorder.run]
 data Options is cli.Cli {
   listen: net.Address,  // where sites and consoles connect
   county: cli.File,     // the JSON file that lists the sites and transmitters
-  data: cli.File?,      // the folder that holds the log and the controls (data by default)
+  data: cli.File?,      // the folder for the log, controls and page numbers (data by default)
 }
 
 fn read_county(file: cli.File) -> County {
