@@ -39,6 +39,11 @@ pub fn Coverage.new(overlaps: List<Overlap>) -> Coverage {
 pub fn Coverage.clashes(self, transmitter: Name, others: Set<Name>) -> Bool {
   claim result == any other in others { interfere(@overlaps, transmitter, other) }
 
-  others.has(transmitter)
-    or (@neighbors.get(transmitter) is some(near) and near.any(neighbor => others.has(neighbor)))
+  @clashes_where(transmitter, other => others.has(other))
+}
+
+// The same, for a caller that would have to build the set at every request.
+pub fn Coverage.clashes_where(self, transmitter: Name, is_taken: pure fn(Name) -> Bool) -> Bool {
+  is_taken(transmitter)
+    or (@neighbors.get(transmitter) is some(near) and near.any(neighbor => is_taken(neighbor)))
 }

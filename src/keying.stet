@@ -140,12 +140,9 @@ pub fn Keying.move(edit self, console: Name, transmitter: Name, is_under_alert: 
 
 // A console's own key never blocks it, since a move leaves the old transmitter in the same step.
 fn Keying.is_blocked(self, console: Name, transmitter: Name) -> Bool {
-  var keyed = Set<Name>()
-  for key in @on_air {
-    if key.console != console { keyed.add(key.transmitter) }
-  }
-
-  @coverage.clashes(transmitter, keyed)
+  @coverage.clashes_where(transmitter, other => {
+    @on_air.any(key => key.transmitter == other and key.console != console)
+  })
 }
 
 // Lets go of the console's key, and returns it if it was on the air. Its next has the full time.
