@@ -223,6 +223,7 @@ pub fn Controller.tick(edit self) {
   changeover = @paging.tick(edit @keying)
   @untold.extend(timed_out.map(key => Notice { key, cause: :timed_out }))
   @untold.extend(changeover.preempted_keys.map(key => Notice { key, cause: :preempted }))
+  prove every key in changeover.preempted_keys { @untold.has(Notice { key, cause: :preempted }) }
   ended = if @aligner.next_frame + @county.tuning.align_frames < @now {
     vote(edit @aligner, edit @voter, edit @steering, edit @reception, @county)
   } else {
