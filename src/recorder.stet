@@ -2,6 +2,7 @@
 import tasks
 import ./archive { Batch, Entry, Summary }
 import ./archivist
+import ./calls { Call }
 import ./controller { Controller }
 import ./live
 import ./playlist { Page }
@@ -50,13 +51,11 @@ fn Recorder.keep_saving(edit self) {
 
 // What would bring the disk up to date with a controller whose frame 0 began at `started`.
 fn Recorder.next_batch(self, controller: Controller, started: Moment) -> Batch {
-  entries = controller.backlog.to_list().map(call => {
-    Entry {
-      started: started + frame_length * call.first,
-      frames: call.frames,
-      traffic: call.traffic,
-    }
-  })
+  var entries = List<Entry>()
+  for call in take controller.backlog.to_list() {
+    Call { first, frames, traffic } = take call
+    entries.push(Entry { started: started + frame_length * first, frames, traffic })
+  }
 
   summary = Summary {
     last_call: @on_disk.last_call + entries.size,
